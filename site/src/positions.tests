@@ -1,0 +1,41 @@
+import ./helpers { AnyMove, round_limits }
+import ./profile
+
+fn move_of(distance: F64) -> Motion { Motion(profile.quickest(distance, round_limits)) }
+
+expect Positions(10, [3, 2, 12, 9]).counts == [0, 3, 3, 10, 10, 10]
+expect Positions(1, []).counts == [0, 1]
+
+test "a short move's rows are the ones worked out by hand" {
+  positions = try sample(move_of(12.8), 1280, 0.02)
+  expect positions.counts == [0, 13, 107, 333, 640, 947, 1173, 1267, 1280]
+  expect positions.step_to(0) == 0 and positions.step_to(3) == 226
+}
+
+test "a move that ends between ticks arrives at the next one" {
+  expect ticks_needed(move_of(300.0), 0.001) == 750
+  expect ticks_needed(move_of(300.0), 0.004) == 188
+  expect (try sample(move_of(300.0), 7, 5.0)).counts == [0, 7]
+}
+
+test "the longest table is made, and a longer one is refused" {
+  longest = try sample(move_of(300.0), 16_000_000_000_000, 0.75 / 50_000.0)
+  expect longest.last_tick() == 50_000 and longest.counts[25_000] == 8_000_000_000_000
+  expect sample(move_of(300.0), 1000, 0.75 / 50_001.0) is none
+}
+
+test "every row is within half a count of the true position" (
+  move: AnyMove,
+  counts: u32,
+  ticks: u8,
+) {
+  motion = Motion(move.profile())
+  target = Int(counts) + 1
+  period = motion.duration / (F64(ticks) + 0.4)
+  positions = try sample(motion, target, period)
+  expect positions.last_tick() == Int(ticks) + 1
+  for tick, count in positions.counts {
+    exact = motion.state_at(F64(tick) * period).position / move.length() * F64(target)
+    expect (F64(count) - exact).abs() <= 0.501
+  }
+}
