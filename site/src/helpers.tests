@@ -1,4 +1,5 @@
 import ./profile { Limits, Profile }
+import ./torque { Axis }
 
 pub fn is_close(found: F64, expected: F64, within: F64 = 1e-9) -> Bool {
   (found - expected).abs() <= within * expected.abs()
@@ -23,3 +24,23 @@ pub fn AnyMove.limits(self) -> Limits {
 }
 
 pub fn AnyMove.profile(self) -> Profile { profile.quickest(@length(), @limits()) }
+
+// Its lever arm is 10 mm, and its rotor adds 2 kg to the carriage's 8.
+pub const round_axis = Axis {
+  mass: 8.0,
+  friction: 10.0,
+  drag: 0.0,
+  travel_per_turn: 62.83185307179586,
+  rotor_inertia: 2.0,
+}
+
+pub data AnyAxis { mass: u8, friction: u8, drag: u8 }
+
+pub fn AnyAxis.axis(self) -> Axis {
+  Axis {
+    ..round_axis,
+    mass: spread(@mass, 0.1, 100.0),
+    friction: F64(@friction),
+    drag: F64(@drag) * 10.0,
+  }
+}

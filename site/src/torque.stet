@@ -1,0 +1,69 @@
+// What a move asks of the motor. Torques are in newton meters.
+import ./motion { Motion, Segment, State }
+
+const tau = 6.283185307179586
+
+// The motor drives the carriage through a screw or a belt, on a level rail.
+pub data Axis {
+  mass: F64,             // kg
+  friction: F64,         // N
+  drag: F64,             // N for each m/s
+  travel_per_turn: F64,  // mm
+  rotor_inertia: F64,    // kg·cm²
+}
+
+// The lever arm, in meters, that turns a force on the carriage into a torque at the motor.
+pub fn Axis.radius(self) -> F64 { @travel_per_turn / 1000.0 / tau }
+
+// The carriage's mass, plus the mass that would be as hard to speed up as the rotor is.
+pub fn Axis.effective_mass(self) -> F64 { @mass + @rotor_inertia * 1e-4 / (@radius() * @radius()) }
+
+pub fn Axis.rpm(self, speed: F64) -> F64 { speed / @travel_per_turn * 60.0 }
+
+// This is for a carriage that's under way. Friction adds to the push, and helps with the braking.
+pub fn Axis.torque(self, state: State) -> F64 {
+  inertial_force = @effective_mass() * state.acceleration / 1000.0
+  (inertial_force + @friction + @drag * state.speed / 1000.0) * @radius()
+}
+
+pub fn Axis.torque_at(self, motion: Motion, time: F64) -> F64 {
+  if motion.segment_at(time) is none { 0.0 } else { @torque(motion.state_at(time)) }
+}
+
+pub data Peak { time: F64, state: State, torque: F64 }
+
+// Friction and drag make the push harder than the braking, so the peak is always a push.
+pub fn Axis.peak(self, motion: Motion) -> Peak {
+  var peak = Peak { time: 0.0, state: State {}, torque: 0.0 }
+  for segment in motion.segments {
+    for elapsed in [0.0, @turning_point(segment), segment.duration] {
+      state = segment.entry.after(elapsed)
+      torque = @torque(state)
+      if torque > peak.torque { peak = Peak { time: segment.start + elapsed, state, torque } }
+    }
+  }
+
+  peak
+}
+
+// While the acceleration eases off, drag can still grow faster, so the peak may be inside a phase.
+fn Axis.turning_point(self, segment: Segment) -> F64 {
+  entry = segment.entry
+  if @drag == 0.0 or entry.jerk == 0.0 { return 0.0 }
+  (-@effective_mass() / @drag - entry.acceleration / entry.jerk).clamp(0.0, segment.duration)
+}
+
+// The mean of the torque's square over part of a segment. That's a polynomial of degree four, for
+// which Gauss's three-point rule is exact.
+pub fn Axis.mean_square(self, segment: Segment, from: F64, to: F64) -> F64 {
+  middle = (from + to) / 2.0
+  reach = (to - from) / 2.0 * (0.6).sqrt()
+  points = [(middle - reach, 5.0), (middle, 8.0), (middle + reach, 5.0)]
+  points.sum(((time, weight)) => weight * @torque(segment.entry.after(time)).powi(2)) / 18.0
+}
+
+// The integral of the torque's square over the move, to which the winding's losses are
+// proportional.
+pub fn Axis.effort(self, motion: Motion) -> F64 {
+  motion.segments.sum(segment => @mean_square(segment, 0.0, segment.duration) * segment.duration)
+}
