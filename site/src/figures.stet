@@ -1,0 +1,54 @@
+// How numbers are written on the page. None has an exponent, so each can be typed back in.
+
+// Rounds to some significant digits, but never drops a digit before the point.
+pub fn plain(number: F64, digits: Int = 4) -> Text {
+  if number == 0.0 { return "0" }
+  leading = number.abs().log10().floor().to_int_clamped(-90, 90)
+  var text = number.to_fixed((digits - 1 - leading).clamp(0, 100))
+  if not text.has('.') { return text }
+  while text.ends_with("0") { text.truncate(text.size - 1) }
+  if text.ends_with(".") { text.truncate(text.size - 1) }
+  text
+}
+
+// For a value that's been computed at some scale, where anything tiny is only a rounding error.
+pub fn at_scale(number: F64, scale: F64, digits: Int = 4) -> Text {
+  if number.abs() < scale.abs() * 1e-11 { "0" } else { signed(number, digits) }
+}
+
+// This has a true minus sign, so it's for reading and not for a field.
+pub fn signed(number: F64, digits: Int = 4) -> Text { plain(number, digits).replace("-", "−") }
+
+pub fn time(seconds: F64, digits: Int = 5) -> Text {
+  if seconds < 1.0 { "{plain(seconds * 1000.0, digits)} ms" } else { "{plain(seconds, digits)} s" }
+}
+
+// Rounds up, so that a share that's over its limit never reads as 100%.
+pub fn percent(share: F64) -> Text {
+  whole = (share * 100.0 - 1e-9).ceil()
+  "{plain(if share > 1.0 { max(whole, 101.0) } else { whole })}%"
+}
+
+// The first of 1, 2, 5, 10, 20 and so on, in either direction, that isn't below this number.
+pub fn round_step(least: F64) -> F64 {
+  exponent = least.log10().floor().to_int_clamped(-90, 90)
+  steps = [1, 2, 5].map(digit => F64.from_decimal(digit, exponent))
+  steps.first_where(step => step >= least) else F64.from_decimal(10, exponent)
+}
+
+test plain {
+  0.0         => "0"
+  -0.0        => "0"
+  0.05        => "0.05"
+  0.000123456 => "0.0001235"
+  99.999      => "100"
+  1200.0      => "1200"
+  123456.7    => "123457"
+  -2.5        => "-2.5"
+}
+
+expect at_scale(-1e-14, 500.0) == "0" and at_scale(-2.5, 500.0) == "−2.5"
+expect time(0.50333333) == "503.33 ms" and time(1.955) == "1.955 s"
+expect [0.0, 0.07, 0.501, 1.0].map(percent) == ["0%", "7%", "51%", "100%"]
+expect percent(1.0 + 1e-14) == "101%"
+expect [0.013, 0.2, 3.0, 70.0].map(round_step) == [0.02, 0.2, 5.0, 100.0]

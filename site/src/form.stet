@@ -1,0 +1,136 @@
+// What the engineer has typed, and how it's read into numbers.
+import ./figures
+import ./positions { Target }
+import ./profile { Limits }
+import ./torque { Axis }
+
+// The ranges reach from a microscope's stage to a gantry, and keep every sum far from overflow.
+pub table Field     | label: Str              | unit: Str | low: F64 | high: F64 {
+  distance          | "Distance"              | "mm"      | 0.001    | 1e5
+  speed             | "Speed limit"           | "mm/s"    | 0.001    | 1e5
+  acceleration      | "Acceleration limit"    | "mm/s²"   | 0.01     | 1e7
+  jerk              | "Jerk limit"            | "mm/s³"   | 0.01     | 1e9
+  mass              | "Moving mass"           | "kg"      | 0.001    | 1e5
+  friction          | "Friction"              | "N"       | 0.0      | 1e6
+  drag              | "Viscous drag"          | "N·s/m"   | 0.0      | 1e6
+  travel_per_turn   | "Travel per turn"       | "mm"      | 0.01     | 1e4
+  counts_per_turn   | "Counts per turn"       | ""        | 1.0      | 1e8
+  rotor_inertia     | "Rotor inertia"         | "kg·cm²"  | 0.0      | 1e5
+  peak_torque       | "Peak rating"           | "N·m"     | 0.0001   | 1e5
+  continuous_torque | "Continuous rating"     | "N·m"     | 0.0001   | 1e5
+  time_constant     | "Thermal time constant" | "s"       | 0.1      | 1e5
+  rest              | "Planned rest"          | "ms"      | 0.0      | 1e10
+  period            | "Table tick"            | "ms"      | 0.001    | 1e7
+}
+
+// Times are in seconds here. The distance is as it was asked for, and the target is the nearest
+// count.
+pub data Setup {
+  distance: F64,
+  target: Target,
+  counts_per_mm: F64,
+  limits: Limits,
+  axis: Axis,
+  peak_torque: F64,
+  continuous_torque: F64,
+  time_constant: F64,
+  rest: F64,
+  period: F64,
+}
+
+// The move is planned for this distance, so the table never has to be stretched to reach its
+// target.
+pub fn Setup.travel(self) -> F64 { F64(@target) / @counts_per_mm }
+
+pub type Form { texts: Map<Field, Text> }
+
+pub fn Form.new(text_for: fn(Field) -> Text) -> Form {
+  Form { texts: Map.of(Field.all, field => (field, text_for(field))) }
+}
+
+pub fn Form.text(self, field: Field) -> Text { @texts.get(field) else "" }
+
+pub fn Form.set(edit self, field: Field, text: Str) { @texts[field] = text }
+
+pub fn Form.number(self, field: Field) -> F64? {
+  claim if result is some(number) { field.low <= number <= field.high }
+
+  number = try @text(field).trim().to_float()
+  if field == :counts_per_turn and number != number.floor() { return none }
+  if field.low <= number <= field.high { number } else { none }
+}
+
+fn Form.counts_per_mm(self) -> F64? {
+  (try @number(:counts_per_turn)) / (try @number(:travel_per_turn))
+}
+
+fn Form.nearest_count(self) -> Int? {
+  ((try @number(:distance)) * (try @counts_per_mm())).round().to_int()
+}
+
+// Says what to change in a field that can't be used.
+pub fn Form.problem(self, field: Field) -> Text? {
+  if @number(field) is none {
+    if @text(field).has(',') { return "Leave out commas, and use a point for decimals." }
+    kind = if field == :counts_per_turn { "whole number" } else { "number" }
+    return "Enter a {kind} from {figures.plain(field.low)} to {figures.plain(field.high)}."
+  }
+
+  if field == :distance and @nearest_count() == 0 {
+    return "That's under half an encoder count. One count is {figures.plain(1.0 / (try @counts_per_mm()))} mm."
+  }
+
+  none
+}
+
+// There's a setup just when no field has a problem.
+pub fn Form.setup(self) -> Setup? {
+  Setup {
+    distance: try @number(:distance),
+    target: try Target.of(try @nearest_count()),
+    counts_per_mm: try @counts_per_mm(),
+    limits: Limits {
+      speed: try @number(:speed),
+      acceleration: try @number(:acceleration),
+      jerk: try @number(:jerk),
+    },
+    axis: Axis {
+      mass: try @number(:mass),
+      friction: try @number(:friction),
+      drag: try @number(:drag),
+      travel_per_turn: try @number(:travel_per_turn),
+      rotor_inertia: try @number(:rotor_inertia),
+    },
+    peak_torque: try @number(:peak_torque),
+    continuous_torque: try @number(:continuous_torque),
+    time_constant: try @number(:time_constant),
+    rest: (try @number(:rest)) / 1000.0,
+    period: (try @number(:period)) / 1000.0,
+  }
+}
+
+// The page opens on a belt axis with a 100 W servo, whose move has all seven phases.
+table first_text(field: Field) -> Str {
+  :distance          => "400"
+  :speed             => "1200"
+  :acceleration      => "10000"
+  :jerk              => "200000"
+  :mass              => "9"
+  :friction          => "12"
+  :drag              => "5"
+  :travel_per_turn   => "40"
+  :counts_per_turn   => "4000"
+  :rotor_inertia     => "0.3"
+  :peak_torque       => "0.95"
+  :continuous_torque => "0.32"
+  :time_constant     => "60"
+  :rest              => "300"
+  :period            => "1"
+}
+
+// The first form, with some of its fields changed.
+pub fn filled(changes: [(Field, Str)]) -> Form {
+  var form = Form(field => first_text(field))
+  for (field, text) in changes { form.set(field, text) }
+  form
+}

@@ -1,0 +1,41 @@
+fn problem_with(field: Field, text: Str) -> Text? { filled([(field, text)]).problem(field) }
+
+test "each field goes to its own place in the setup" {
+  expect filled([]).setup() == Setup {
+    distance: 400.0,
+    target: 40_000,
+    counts_per_mm: 100.0,
+    limits: Limits { speed: 1200.0, acceleration: 10_000.0, jerk: 200_000.0 },
+    axis: Axis { mass: 9.0, friction: 12.0, drag: 5.0, travel_per_turn: 40.0, rotor_inertia: 0.3 },
+    peak_torque: 0.95,
+    continuous_torque: 0.32,
+    time_constant: 60.0,
+    rest: 0.3,
+    period: 0.001,
+  }
+}
+
+test "the distance goes to the nearest whole count" {
+  setup = try filled([(:distance, "12.3456")]).setup()
+  expect setup.target == 1235 and setup.travel() == 12.35
+  expect (try filled([(:distance, "0.006")]).setup()).target == 1
+}
+
+test problem_with {
+  :jerk, " 2e5 "            => none
+  :friction, "0"            => none
+  :rest, ".5"               => none
+  :speed, "0"               => "Enter a number from 0.001 to 100000."
+  :speed, ""                => "Enter a number from 0.001 to 100000."
+  :speed, "NaN"             => "Enter a number from 0.001 to 100000."
+  :speed, "1e999"           => "Enter a number from 0.001 to 100000."
+  :friction, "-1"           => "Enter a number from 0 to 1000000."
+  :mass, "1,500"            => "Leave out commas, and use a point for decimals."
+  :counts_per_turn, "100.5" => "Enter a whole number from 1 to 100000000."
+  :distance, "0.004"        => "That's under half an encoder count. One count is 0.01 mm."
+}
+
+test "there's a setup just when no field has a problem" {
+  form = filled([(each(Field.all), each("", "0", "0.004", "0.5", "7", "1e4", "1e12", "fast"))])
+  expect (form.setup() is none) == Field.all.any(field => form.problem(field) is not none)
+}
