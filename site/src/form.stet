@@ -124,7 +124,7 @@ table first_text(field: Field) -> Str {
   :peak_torque       => "0.95"
   :continuous_torque => "0.32"
   :time_constant     => "60"
-  :rest              => "300"
+  :rest              => "400"
   :period            => "1"
 }
 

@@ -10,7 +10,7 @@ test "each field goes to its own place in the setup" {
     peak_torque: 0.95,
     continuous_torque: 0.32,
     time_constant: 60.0,
-    rest: 0.3,
+    rest: 0.4,
     period: 0.001,
   }
 }

@@ -1,0 +1,51 @@
+import ./form { Field }
+
+fn report_with(changes: [(Field, Str)]) -> Report {
+  Report(form.filled(changes).setup() else panic("the form has a problem"))
+}
+
+expect [0.0, 1e-9, 0.007, 0.0071, 2.5].map(whole_milliseconds) == [0, 1, 7, 8, 2500]
+
+test "each verdict can fail while the other passes" {
+  for (peak, continuous, is_peak_fine, heat) in [
+    ("0.95", "0.32", true, HeatVerdict.stays_cool),
+    ("0.7", "0.32", false, HeatVerdict.stays_cool),
+    ("0.95", "0.2", true, HeatVerdict.needs_more_rest),
+    ("0.7", "0.02", false, HeatVerdict.overheats_in_one_move),
+  ] {
+    found = report_with([(:peak_torque, peak), (:continuous_torque, continuous)])
+    expect found.is_peak_within_rating() == is_peak_fine and found.heat_verdict() == heat
+  }
+}
+
+test "the rest that's shown passes when it's typed in, and a millisecond less fails" (mass: u8) {
+  load = (Field.mass, "{Int(mass) / 4 + 9}")
+  shown = whole_milliseconds(try report_with([(load.0, load.1)]).rest_needed)
+  expect report_with([(load.0, load.1), (:rest, "{shown}")]).heat_verdict() == :stays_cool
+  expect report_with([(load.0, load.1), (:rest, "{shown - 1}")]).heat_verdict() == :needs_more_rest
+}
+
+type Extreme = lowest | usual | highest
+
+test "any mix of the fields' extremes gives a sound report" (extremes: [Extreme; 15]) {
+  var typed = form.filled([])
+  for i, field in Field.all {
+    if extremes[i] == :lowest { typed.set(field, "{field.low}") }
+    if extremes[i] == :highest { typed.set(field, "{field.high}") }
+  }
+
+  setup = typed.setup() else {
+    expect typed.problem(:distance) is not none
+    return
+  }
+
+  found = Report(setup)
+  hottest = found.heating.hottest_ever(setup.rest)
+  expect [found.motion.duration, found.peak.torque, found.effort, hottest].all(
+    x => x.is_finite() and x > 0.0
+  )
+  expect (found.heat_verdict() == :stays_cool) == (hottest <= 1.0)
+  expect (found.heat_verdict() == :stays_cool)
+    == (found.heating.first_move_too_hot(setup.rest) is none)
+  expect (found.rest_needed else 0.0) <= Field.rest.high / 1000.0
+}
