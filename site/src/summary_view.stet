@@ -1,0 +1,104 @@
+// The four answers at the top of the page.
+import icons { Icon }
+import ./calculator
+import ./figures
+import ./report { Report }
+
+pub view Summary(answers: Report) {
+  <section class="summary" aria-label="Answers">
+    <MoveTime answers={answers}/>
+    <RestNeeded answers={answers}/>
+    <PeakVerdict answers={answers}/>
+    <HeatVerdict answers={answers}/>
+  </section>
+}
+
+view MoveTime(answers: Report) {
+  live speed = answers.profile.top_speed()
+
+  <article id="move-time">
+    <h2>"Move time"</h2>
+    <p class="figure">{figures.time(answers.motion.duration)}</p>
+    <p class="detail">
+      "Top speed {figures.plain(@speed)} mm/s, with the motor at {figures.plain(answers.setup.axis.rpm(@speed))} rpm."
+    </p>
+  </article>
+}
+
+view RestNeeded(answers: Report) {
+  <article id="rest-needed">
+    <h2>"Rest needed"</h2>
+    if answers.rest_needed is some(needed) {
+      milliseconds = report.whole_milliseconds(needed)
+      rest = F64(milliseconds) / 1000.0
+      pace = figures.plain(60.0 / (answers.motion.duration + rest), 3)
+      <p class="figure">
+        if milliseconds == 0 { "None" } else { {figures.time(rest, 12)} }
+      </p>
+      <p class="detail">
+        if milliseconds == 0 { "It can run back to back" } else { "Between repeats" }
+        ", for about {pace} moves a minute."
+      </p>
+    } else {
+      <p class="figure">"No rest helps"</p>
+      <p class="detail">"It takes a gentler move or a larger motor."</p>
+    }
+  </article>
+}
+
+view PeakVerdict(answers: Report) {
+  live rating = answers.setup.peak_torque
+  live share = answers.peak.torque / @rating
+  live passes = answers.is_peak_within_rating()
+
+  <article id="peak-verdict" class.fails={not @passes}>
+    <h2>"Peak torque"</h2>
+    <Verdict
+      passes={@passes}
+      text={if @passes { "Within rating" } else { "Over rating" }}
+      share={@share}
+    />
+    <p class="detail">
+      "{figures.plain(answers.peak.torque)} N·m is {figures.percent(@share)} of the {figures.plain(@rating)} N·m peak rating."
+    </p>
+  </article>
+}
+
+view HeatVerdict(answers: Report) {
+  live verdict = answers.heat_verdict()
+  live passes = @verdict == :stays_cool
+  live heat = answers.heating.hottest_ever(answers.setup.rest)
+
+  <article id="heat-verdict" class.fails={not @passes}>
+    <h2>"Sustained heating"</h2>
+    <Verdict
+      passes={@passes}
+      text={if @passes { "Within rating" } else { "Overheats" }}
+      share={@heat}
+    />
+    <p class="detail">
+      rest = figures.time(answers.setup.rest, 12)
+      match @verdict {
+        :stays_cool => "With {rest} of rest, it settles at {figures.percent(@heat)} of its rated heat."
+        :overheats_in_one_move => "One move from cold reaches {figures.percent(answers.heating.hottest_from(0.0))} of its rated heat."
+        :needs_more_rest => "With {rest} of rest, it heads for {figures.percent(@heat)} of its rated heat."
+      }
+    </p>
+    if @verdict == :needs_more_rest and answers.rest_needed is some(needed) {
+      <button
+        class="small"
+        on.click={calculator.enter(:rest, "{report.whole_milliseconds(needed)}")}
+      >
+        "Use the rest needed"
+      </button>
+    }
+  </article>
+}
+
+view Verdict(passes: Bool, text: Str, share: F64) {
+  <p class="figure verdict">
+    <Icon name={if passes { icons.circle_check } else { icons.triangle_alert }}/>
+    {text}
+  </p>
+  <div class="gauge" aria-hidden="true"><div style.width="{min(share, 1.0) * 100.0}%"></div></div>
+}
