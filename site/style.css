@@ -7,6 +7,18 @@
   --paper: light-dark(#f3f5f8, #0d1117);
   --pass: light-dark(#14753f, #5fd08d);
   --fail: light-dark(#c22a2a, #ff8a80);
+  --caption-width: 8rem;
+  --level-width: 3.5rem;
+}
+
+/* A phase has the same tint wherever it's shown: gray for a ramp, and a color for a limit. */
+.phase-1, .phase-3, .phase-5, .phase-7 { --phase: light-dark(#8793a6, #78869c) }
+.phase-2, .phase-6 { --phase: light-dark(#8a5ce6, #a685f5) }
+.phase-4 { --phase: light-dark(#12a3ad, #35bcc6) }
+
+[class*="phase-"] {
+  --phase-fill: color-mix(in oklab, var(--phase) 30%, var(--card));
+  --phase-wash: color-mix(in oklab, var(--phase) 8%, transparent);
 }
 
 :root, body { background: var(--paper) }
@@ -42,6 +54,22 @@ main {
 }
 
 .answers { grid-area: answers }
+.details { grid-area: details; display: grid; grid-template-columns: minmax(0, 1fr); gap: 0.75rem }
+
+.panel {
+  display: grid;
+  grid-template-columns: minmax(0, 1fr);
+  gap: 0.75rem;
+  padding: 1rem;
+  border: 1px solid var(--border);
+  border-radius: var(--radius);
+  background: var(--card);
+}
+
+.panel > header { display: flex; flex-wrap: wrap; gap: 0.5rem; align-items: center }
+.panel > header hgroup { flex: 1 1 20rem; display: grid; gap: 0.1rem }
+.panel > header h2 { margin: 0; font-size: 1.05rem }
+.panel > header p { margin: 0; color: var(--muted-foreground); font-size: 0.85rem }
 
 /* The form stays beside whichever result is being read. */
 .inputs {

@@ -1,6 +1,7 @@
 import widgets/tooltips
 import ./calculator
 import ./form_view { Inputs }
+import ./plots_view { Plots }
 import ./summary_view { Summary }
 
 view Page() {
@@ -9,6 +10,9 @@ view Page() {
     <main>
       <div class="answers" inert={calculator.is_stale}><Summary answers={calculator.answers}/></div>
       <div class="inputs"><Inputs/></div>
+      <div class="details" inert={calculator.is_stale}>
+        <section class="panel" aria-label="The move"><Plots answers={calculator.answers}/></section>
+      </div>
       if calculator.is_stale { <StaleNotice/> }
     </main>
     <tooltips.Tooltips/>

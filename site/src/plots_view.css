@@ -1,0 +1,117 @@
+.lane {
+  display: grid;
+  grid-template-columns: var(--caption-width) minmax(0, 1fr);
+  column-gap: var(--level-width);
+  padding-inline-end: 0.75rem;
+}
+
+.track { grid-column: 2; position: relative }
+
+.position { --ink: light-dark(#1f62d0, #79b0ff) }
+.speed { --ink: light-dark(#0a7b83, #4fd1d9) }
+.acceleration { --ink: light-dark(#7445cf, #b99bff) }
+.jerk { --ink: light-dark(#b0357f, #f58cc8) }
+.torque { --ink: light-dark(#b45309, #f7ae55) }
+
+.caption { align-self: center }
+.caption p { margin: 0; white-space: nowrap }
+h3 { margin: 0; color: var(--ink); font-size: 0.82rem; line-height: 1.2 }
+
+.reading {
+  font-size: 1.05rem;
+  font-weight: 600;
+  line-height: 1.35;
+  font-variant-numeric: tabular-nums;
+}
+
+.reading small { color: var(--muted-foreground); font-size: 0.75rem; font-weight: 400 }
+.legend { color: var(--muted-foreground); font-size: 0.72rem; line-height: 1.35 }
+
+.legend::before {
+  content: "";
+  display: inline-block;
+  width: 1rem;
+  margin-inline-end: 0.35rem;
+  border-top: 1.5px dashed;
+  vertical-align: middle;
+}
+
+.legend.dotted::before { border-top: 2px dotted }
+
+.drawing {
+  height: 4.2rem;
+  margin-block: 0.65rem;
+  cursor: crosshair;
+  touch-action: pan-y;
+  user-select: none;
+}
+
+.torque .drawing { height: 5.6rem; margin-block: 0.7rem }
+svg { display: block; width: 100%; height: 100%; overflow: visible }
+svg * { vector-effect: non-scaling-stroke }
+rect { fill: var(--phase-wash) }
+polyline { fill: none; stroke: var(--ink); stroke-width: 2; stroke-linejoin: round }
+polygon { fill: var(--ink); opacity: 0.12 }
+.zero { stroke: var(--muted-foreground); opacity: 0.45 }
+.guide { stroke: var(--muted-foreground); stroke-dasharray: 5 4 }
+.guide.dotted { stroke-width: 1.5; stroke-dasharray: 0.1 4; stroke-linecap: round }
+
+.level, .times span {
+  position: absolute;
+  color: var(--muted-foreground);
+  font-size: 0.7rem;
+  line-height: 1;
+  white-space: nowrap;
+}
+
+.level { right: calc(100% + 0.5rem); translate: 0 -50%; pointer-events: none }
+.times { height: 1rem }
+.times span { top: 0.25rem; translate: -50% }
+
+.playhead { position: absolute; inset-block: 0; pointer-events: none }
+
+.playhead::before {
+  content: "";
+  position: absolute;
+  inset-block: -0.7rem;
+  border-left: 1px solid var(--foreground);
+  translate: -50%;
+  opacity: 0.5;
+}
+
+.dot {
+  position: absolute;
+  width: 0.65rem;
+  height: 0.65rem;
+  border: 2px solid var(--card);
+  border-radius: 50%;
+  background: var(--ink);
+  translate: -50% -50%;
+}
+
+.numbers { display: flex; height: 1.15rem; border-radius: 4px; overflow: hidden }
+
+.numbers span {
+  background: var(--phase-fill);
+  font-size: 0.7rem;
+  font-weight: 700;
+  line-height: 1.15rem;
+  text-align: center;
+}
+
+@media (max-width: 40rem) {
+  .lane { grid-template-columns: var(--level-width) minmax(0, 1fr); column-gap: 0 }
+
+  .caption {
+    grid-column: 1 / -1;
+    display: flex;
+    flex-wrap: wrap;
+    column-gap: 0.6rem;
+    align-items: baseline;
+    margin-top: 0.5rem;
+  }
+
+  .reading { flex: 1; font-size: 0.9rem }
+  .torque .reading { flex-basis: 60% }
+  .times span:nth-child(even) { display: none }
+}

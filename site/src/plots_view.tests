@@ -1,0 +1,65 @@
+import test_tabs { BrowserTab, css, open_tab }
+
+with test_tabs
+
+// The height of a drawn curve, from 0 at the bottom to 100 at the top, at some time in the first
+// move.
+fn height_at(tab: BrowserTab, name: Str, time: F64) -> F64? {
+  x = time / 0.503333 * 100.0
+  var last = (0.0, 0.0)
+  for pair in (try tab.attribute(css("#plot-{name} polyline"), "points")).words() {
+    (across, down) = pair.cut(',')
+    point = (try across.to_float(), 100.0 - (try (try down).to_float()))
+    if point.0 > x {
+      return last.1 + (point.1 - last.1) * (x - last.0) / (point.0 - last.0)
+    }
+
+    last = point
+  }
+
+  none
+}
+
+test "each curve is drawn at its true height in the ramp, the cruise and the braking" {
+  tab = open_tab("/")
+  for (name, heights) in [
+    ("position", [0.13, 49.5, 95.24]),
+    ("speed", [5.21, 100.0, 50.0]),
+    ("acceleration", [75.0, 50.0, 0.0]),
+    ("jerk", [100.0, 50.0, 50.0]),
+    ("torque", [70.44, 56.03, 22.39]),
+  ] {
+    for i, time in [0.025, 0.25, 0.418333] {
+      expect (try height_at(tab, name, time)).is_near(heights[i], 0.05)
+    }
+  }
+}
+
+test "the plots name their limits, their extremes and their times" {
+  tab = open_tab("/")
+  expect tab.texts(css(".legend"))
+    == ["target 400", "limit 1200", "limit 10000", "limit 200000", "peak 0.95", "continuous 0.32"]
+  expect tab.texts(css("#plot-torque .level")) == ["0.7267", "−0.5357", "0"]
+  expect tab.texts(css(".times span")) == ["0 ms", "100 ms", "200 ms", "300 ms", "400 ms", "500 ms"]
+  expect tab.texts(css(".numbers span")) == ["1", "2", "3", "4", "5", "6", "7"]
+}
+
+test "a limit that isn't reached is drawn above the curve, unless it's far above" {
+  tab = open_tab("/")
+  tab.type("Distance", "100")
+  expect tab.texts(css("#plot-speed .level")) == ["780.8", "0"]
+  expect tab.attribute(css("#plot-speed .guide"), "y1") == "0"
+  tab.type("Distance", "20")
+  expect tab.count(css("#plot-speed .guide")) == 0
+  expect tab.texts(css("#plot-speed .legend")) == ["limit 1200 ↑"]
+}
+
+test "pointing at one plot reads all five at that moment" {
+  tab = open_tab("/")
+  plot = css("#plot-jerk .drawing")
+  box = tab.bounding_box(plot)
+  tab.point_at(plot, box.width / 2.0, 10.0)
+  readings = tab.texts(css(".reading"))
+  expect readings[1..] == ["1200 mm/s", "0 mm/s²", "0 mm/s³", "0.1146 N·m"]
+  expect (try readings[0].cut(' ').0.to_float()).is_near(200.0, 1.0)
+}
