@@ -1,7 +1,7 @@
 import widgets/tooltips
 import ./calculator
 import ./form_view { Inputs }
-import ./plots_view { Plots }
+import ./move_view { MovePanel }
 import ./summary_view { Summary }
 
 view Page() {
@@ -11,7 +11,7 @@ view Page() {
       <div class="answers" inert={calculator.is_stale}><Summary answers={calculator.answers}/></div>
       <div class="inputs"><Inputs/></div>
       <div class="details" inert={calculator.is_stale}>
-        <section class="panel" aria-label="The move"><Plots answers={calculator.answers}/></section>
+        <MovePanel answers={calculator.answers}/>
       </div>
       if calculator.is_stale { <StaleNotice/> }
     </main>
