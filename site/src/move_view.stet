@@ -1,4 +1,5 @@
 // The panel that says which phases the move has, and shows it.
+import ./carriage_view { PlayButton, Rail }
 import ./cases
 import ./figures
 import ./motion { Phase }
@@ -15,8 +16,10 @@ pub view MovePanel(answers: Report) {
         <h2>{cases.title(@shape)}</h2>
         <p>{cases.reason(@shape, answers.setup.limits)}</p>
       </hgroup>
+      <PlayButton duration={answers.motion.duration}/>
     </header>
     <PhaseList answers={answers}/>
+    <Rail answers={answers}/>
     <Plots answers={answers}/>
   </section>
 }

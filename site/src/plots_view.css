@@ -99,7 +99,19 @@ polygon { fill: var(--ink); opacity: 0.12 }
   text-align: center;
 }
 
+.now {
+  margin: 0;
+  line-height: 1.15rem;
+  font-weight: 600;
+  font-variant-numeric: tabular-nums;
+  white-space: nowrap;
+}
+
+/* The slider is wider than the plots by its thumb, so that the thumb stays under the playhead. */
+input { width: calc(100% + 1rem); height: 1.4rem; min-height: 0; margin: 0 -0.5rem }
+
 @media (max-width: 40rem) {
+  .now { grid-column: 1 / -1; margin-bottom: 0.3rem }
   .lane { grid-template-columns: var(--level-width) minmax(0, 1fr); column-gap: 0 }
 
   .caption {

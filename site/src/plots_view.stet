@@ -7,10 +7,28 @@ import ./report { Report }
 
 pub view Plots(answers: Report) {
   <div class="plots">
-    <div class="lane"><PhaseNumbers motion={answers.motion}/></div>
+    <div class="lane">
+      <p id="now" class="now">"t = {figures.time(playhead.time, 4)}"</p>
+      <PhaseNumbers motion={answers.motion}/>
+    </div>
     for quantity in Quantity.all { <Lane quantity={quantity} answers={answers}/> }
     <div class="lane"><TimeAxis duration={answers.motion.duration}/></div>
+    <div class="lane"><Scrubber/></div>
   </div>
+}
+
+// This is how the keyboard moves through the plots.
+view Scrubber() {
+  <input
+    class="track"
+    type="range"
+    aria-label="Time in the move"
+    aria-valuetext={figures.time(playhead.time, 4)}
+    min="0"
+    max="500"
+    value={(playhead.share * 500.0).round().to_int_clamped()}
+    on.input={playhead.move_to(F64(value) / 500.0)}
+  />
 }
 
 view PhaseNumbers(motion: Motion) {
@@ -47,7 +65,7 @@ view Lane(quantity: Quantity, answers: Report) {
     <div
       class="track drawing"
       on.pointerdown={playhead.move_to(event.x / event.width)}
-      on.pointermove={playhead.move_to(event.x / event.width)}
+      on.pointermove={playhead.hover_at(event.x / event.width)}
     >
       <Curve
         drawn={@drawn}
