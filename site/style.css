@@ -71,6 +71,9 @@ main {
 .panel > header h2 { margin: 0; font-size: 1.05rem }
 .panel > header p { margin: 0; color: var(--muted-foreground); font-size: 0.85rem }
 
+.panel table { --background: var(--card); font-variant-numeric: tabular-nums }
+.panel :is(td, th) { height: auto; padding-block: 0.35rem }
+
 /* The form stays beside whichever result is being read. */
 .inputs {
   grid-area: inputs;

@@ -3,6 +3,7 @@ import ./calculator
 import ./form_view { Inputs }
 import ./move_view { MovePanel }
 import ./summary_view { Summary }
+import ./table_view { TablePanel }
 
 view Page() {
   <div class="page">
@@ -12,6 +13,7 @@ view Page() {
       <div class="inputs"><Inputs/></div>
       <div class="details" inert={calculator.is_stale}>
         <MovePanel answers={calculator.answers}/>
+        <TablePanel answers={calculator.answers}/>
       </div>
       if calculator.is_stale { <StaleNotice/> }
     </main>

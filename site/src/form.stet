@@ -42,6 +42,8 @@ pub data Setup {
 // target.
 pub fn Setup.travel(self) -> F64 { F64(@target) / @counts_per_mm }
 
+pub fn Setup.is_rounded(self) -> Bool { (@travel() - @distance).abs() > @distance * 1e-8 }
+
 pub type Form { texts: Map<Field, Text> }
 
 pub fn Form.new(text_for: fn(Field) -> Text) -> Form {

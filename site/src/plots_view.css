@@ -108,7 +108,13 @@ polygon { fill: var(--ink); opacity: 0.12 }
 }
 
 /* The slider is wider than the plots by its thumb, so that the thumb stays under the playhead. */
-input { width: calc(100% + 1rem); height: 1.4rem; min-height: 0; margin: 0 -0.5rem }
+input {
+  max-width: none;
+  width: calc(100% + 1rem);
+  height: 1.4rem;
+  min-height: 0;
+  margin: 0 -0.5rem;
+}
 
 @media (max-width: 40rem) {
   .now { grid-column: 1 / -1; margin-bottom: 0.3rem }

@@ -21,6 +21,9 @@ view MoveTime(answers: Report) {
     <p class="figure">{figures.time(answers.motion.duration)}</p>
     <p class="detail">
       "Top speed {figures.plain(@speed)} mm/s, with the motor at {figures.plain(answers.setup.axis.rpm(@speed))} rpm."
+      if answers.setup.is_rounded() {
+        " It goes {figures.plain(answers.setup.travel(), 9)} mm, to end on a whole count."
+      }
     </p>
   </article>
 }

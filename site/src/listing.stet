@@ -1,0 +1,57 @@
+// The position table as rows to read, and as files to take into a project.
+import fields
+import ./figures
+import ./form { Setup }
+import ./positions { Positions }
+
+const counts_per_line = 10
+
+pub data Row { tick: Int, counts: Int, step: Int }
+pub Row is fields.Fields
+
+pub fn rows(table: Positions) -> List<Row> {
+  claim result.size == table.counts.size
+  claim every tick, row in result {
+    row.tick == tick and row.counts == table.counts[tick] and row.step >= 0
+  }
+
+  List.filled_by(table.counts.size, tick => Row {
+    tick,
+    counts: table.counts[tick],
+    step: table.step_to(tick),
+  })
+}
+
+pub fn Row.milliseconds(self, setup: Setup) -> Text {
+  figures.plain(F64(@tick) * setup.period * 1000.0, 12)
+}
+
+pub fn csv(table: Positions, setup: Setup) -> Text {
+  var text = "tick,time_ms,position_counts,step_counts\n"
+  for row in rows(table) {
+    text.add("{row.tick},{row.milliseconds(setup)},{row.counts},{row.step}\n")
+  }
+
+  text
+}
+
+pub fn c_header(table: Positions, setup: Setup) -> Text {
+  exact = figures.plain(_, 12)
+  limits = setup.limits
+  count_type = if table.target <= Int(i32.max_value()) { "int32_t" } else { "int64_t" }
+  lines =
+    table.counts.chunks(counts_per_line).map(line => "  " + line.map(count => "{count},").join(" "))
+  """
+    // A move of {exact(setup.travel())} mm, at {exact(setup.counts_per_mm)} counts/mm, with a position every {exact(setup.period * 1000.0)} ms.
+    // Limits: {exact(limits.speed)} mm/s, {exact(limits.acceleration)} mm/s^2, {exact(limits.jerk)} mm/s^3.
+    #pragma once
+    #include <stdint.h>
+
+    #define MOVE_LENGTH {table.counts.size}
+
+    static const {count_type} move_counts[MOVE_LENGTH] = \{
+    {lines.join("\n")}
+    };
+
+    """
+}

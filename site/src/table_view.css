@@ -1,0 +1,1 @@
+section { --code-max-height: 24rem }

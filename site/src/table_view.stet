@@ -1,0 +1,122 @@
+// The panel with the position table.
+import browser
+import icons { Icon }
+import extra/code_view
+import extra/data_table
+import widgets/tabs
+import ./calculator
+import ./figures
+import ./form { Setup }
+import ./listing
+import ./positions { Positions }
+import ./report { Report }
+
+table Layout | label: Str {
+  rows       | "Rows"
+  c_array    | "C array"
+}
+
+pub view TablePanel(answers: Report) {
+  var layout = Layout.rows
+  live setup = answers.setup
+  live sampled = positions.sample(answers.motion, @setup.target, @setup.period)
+
+  <section id="positions" class="panel">
+    <header>
+      <hgroup>
+        <h2>"Position table"</h2>
+        if @sampled is some(table) { <p>{ending(table, @setup)}</p> }
+      </hgroup>
+      if @sampled is some(table) { <Downloads table={table} setup={@setup}/> }
+    </header>
+    if @sampled is some(table) {
+      <tabs.Tabs
+        id="layouts"
+        aria-label="Show the table as"
+        items={Layout.all}
+        selected={@layout}
+        on.select={@layout = value}
+      >
+        view label(choice) { {choice.label} }
+      </tabs.Tabs>
+      <tabs.Panel id="layouts">
+        match @layout {
+          :rows => <Rows table={table} answers={answers}/>
+          :c_array => <code_view.Code
+            text={listing.c_header(table, @setup)}
+            title="move.h"
+            language="c"
+          />
+        }
+      </tabs.Panel>
+    } else {
+      <TooLong answers={answers}/>
+    }
+  </section>
+}
+
+fn ending(table: Positions, setup: Setup) -> Text {
+  target = table.target.with_noun("count", "counts")
+  "It ends on exactly {target}, at tick {table.last_tick().with_commas()}, and never steps backward."
+}
+
+view Downloads(table: Positions, setup: Setup) {
+  <button class="small" on.click={Files.download(File([listing.csv(table, setup)], "move.csv"))}>
+    <Icon name={icons.download}/>"Download CSV"
+  </button>
+  <button class="small" on.click={Files.download(File([listing.c_header(table, setup)], "move.h"))}>
+    <Icon name={icons.download}/>"Download C header"
+  </button>
+}
+
+const columns = [
+  data_table.column("tick", "Tick", sortable: false),
+  data_table.column("time", "Time (ms)", numeric: true, has_data: false),
+  data_table.column("counts", "Position (counts)", sortable: false),
+  data_table.column("step", "Step (counts)", sortable: false),
+  data_table.column("phase", "Phase", has_data: false),
+]
+
+view Rows(table: Positions, answers: Report) {
+  var query = data_table.Query { page_size: 10 }
+  live rows = data_table.table(
+    listing.rows(table),
+    row => "{row.tick}",
+    columns,
+    @query,
+    on.query: @query = value,
+  )
+
+  <data_table.Table table={@rows} label="Positions" cards={false}>
+    view cell(row, field) {
+      match field {
+        "time" => "{row.milliseconds(answers.setup)}"
+        "phase" => "{phase_name(row, table, answers)}"
+        else => "{@rows.cell_text(row, field)}"
+      }
+    }
+  </data_table.Table>
+  <data_table.Footer table={@rows} label="Pages of positions"/>
+}
+
+fn phase_name(row: listing.Row, table: Positions, answers: Report) -> Text {
+  segment = answers.motion.segment_at(F64(row.tick) * answers.setup.period)
+  if row.tick < table.last_tick() and segment is some(current) {
+    return "{current.phase.number()} {current.phase.label}"
+  }
+
+  "Arrived"
+}
+
+view TooLong(answers: Report) {
+  live ticks = positions.ticks_needed(answers.motion, answers.setup.period)
+  live longer =
+    figures.plain(figures.round_step(answers.motion.duration * 1000.0 / F64(positions.max_ticks)))
+
+  <div class="empty">
+    <p>
+      "This move takes {@ticks.with_commas()} ticks, and a table can have {positions.max_ticks.with_commas()}."
+    </p>
+    <button on.click={calculator.enter(:period, @longer)}>"Use a tick of {@longer} ms"</button>
+  </div>
+}

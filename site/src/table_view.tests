@@ -1,0 +1,94 @@
+import test_tabs { BrowserTab, css, open_tab, role }
+
+with test_tabs
+
+// Four ramps of 40 ms each, whose rows are easy to work out by hand.
+fn open_short_move() -> BrowserTab {
+  tab = open_tab("/")
+  tab.type("Distance", "12.8")
+  tab.type("Jerk limit", "100000")
+  tab.type("Table tick", "25")
+  tab
+}
+
+fn column(tab: BrowserTab, number: Int) -> List<Text> {
+  tab.texts(css("#positions tbody td:nth-child({number})"))
+}
+
+test "the table lists each tick, and ends on the target" {
+  tab = open_short_move()
+  expect column(tab, 1) == ["0", "1", "2", "3", "4", "5", "6", "7"]
+  expect column(tab, 2) == ["0", "25", "50", "75", "100", "125", "150", "175"]
+  expect column(tab, 3) == ["0", "26", "205", "560", "947", "1209", "1278", "1280"]
+  expect column(tab, 4) == ["0", "26", "179", "355", "387", "262", "69", "2"]
+  expect column(tab, 5)[1..]
+    == ["1 Ramp up", "3 Ease off", "3 Ease off", "5 Ramp brake", "7 Settle", "7 Settle", "Arrived"]
+  expect tab.texts(css("#positions hgroup p"))
+    == ["It ends on exactly 1,280 counts, at tick 7, and never steps backward."]
+}
+
+test "the downloads have the same rows" {
+  tab = open_short_move()
+  tab.click("Download CSV")
+  tab.click("Download C header")
+  expect tab.downloads().map(file => file.name) == ["move.csv", "move.h"]
+  expect tab.downloads()[0].text() == """
+    tick,time_ms,position_counts,step_counts
+    0,0,0,0
+    1,25,26,26
+    2,50,205,179
+    3,75,560,355
+    4,100,947,387
+    5,125,1209,262
+    6,150,1278,69
+    7,175,1280,2
+
+    """
+  expect tab.downloads()[1].text() == """
+    // A move of 12.8 mm, at 100 counts/mm, with a position every 25 ms.
+    // Limits: 1200 mm/s, 10000 mm/s^2, 100000 mm/s^3.
+    #pragma once
+    #include <stdint.h>
+
+    #define MOVE_LENGTH 8
+
+    static const int32_t move_counts[MOVE_LENGTH] = \{
+      0, 26, 205, 560, 947, 1209, 1278, 1280,
+    };
+
+    """
+}
+
+test "the C array widens when the target won't fit in 32 bits" {
+  tab = open_short_move()
+  tab.click(role(:tab, "C array"))
+  expect tab.has_text(css("#positions"), "static const int32_t")
+  tab.type("Counts per turn", "8388608")
+  tab.type("Distance", "10240")
+  expect tab.has_text(css("#positions"), "static const int64_t")
+}
+
+test "a distance between two counts is rounded, and the page says so" {
+  tab = open_short_move()
+  tab.type("Distance", "12.804")
+  expect column(tab, 3).last() == "1280"
+  expect tab.has_text(css("#move-time"), "It goes 12.8 mm, to end on a whole count.")
+}
+
+test "a table that gets shorter while its last page is open still shows its end" {
+  tab = open_tab("/")
+  tab.click("Page 51")
+  expect column(tab, 1).last() == "504" and column(tab, 3).last() == "40000"
+  tab.type("Distance slider", "40")
+  expect column(tab, 1).last() == "257" and column(tab, 3).last() == "10000"
+}
+
+test "a table that would be too long is refused, with a tick that fits" {
+  tab = open_tab("/")
+  tab.type("Table tick", "0.001")
+  expect tab.is_visible("This move takes 503,334 ticks, and a table can have 50,000.")
+  expect not tab.is_visible("Download CSV")
+  tab.click("Use a tick of 0.02 ms")
+  expect tab.has_text(css("#positions"), "40,000 counts, at tick 25,167,")
+    and tab.is_visible("Download CSV")
+}
