@@ -7,6 +7,7 @@
   --paper: light-dark(#f3f5f8, #0d1117);
   --pass: light-dark(#14753f, #5fd08d);
   --fail: light-dark(#c22a2a, #ff8a80);
+  --font-math: "STIX Two Text", Cambria, "Times New Roman", serif;
   --caption-width: 8rem;
   --level-width: 3.5rem;
 }
@@ -71,7 +72,14 @@ main {
 .panel > header h2 { margin: 0; font-size: 1.05rem }
 .panel > header p { margin: 0; color: var(--muted-foreground); font-size: 0.85rem }
 
-.panel table { --background: var(--card); font-variant-numeric: tabular-nums }
+.panel > div > h3 { margin: 0.25rem 0 0.15rem; font-size: 0.92rem }
+
+/* A key says what the letters or the lines near it stand for. */
+.key { max-width: none; margin: 0 0 0.6rem; color: var(--muted-foreground); font-size: 0.85rem }
+.key var { color: var(--foreground); font-family: var(--font-math); font-size: 1.15em }
+
+.panel > * { --background: var(--card) }
+.panel table { font-variant-numeric: tabular-nums }
 .panel :is(td, th) { height: auto; padding-block: 0.35rem }
 
 /* The form stays beside whichever result is being read. */

@@ -1,5 +1,6 @@
 import widgets/tooltips
 import ./calculator
+import ./equations_view { EquationsPanel }
 import ./form_view { Inputs }
 import ./move_view { MovePanel }
 import ./summary_view { Summary }
@@ -13,6 +14,7 @@ view Page() {
       <div class="inputs"><Inputs/></div>
       <div class="details" inert={calculator.is_stale}>
         <MovePanel answers={calculator.answers}/>
+        <EquationsPanel answers={calculator.answers}/>
         <TablePanel answers={calculator.answers}/>
       </div>
       if calculator.is_stale { <StaleNotice/> }

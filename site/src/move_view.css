@@ -9,7 +9,7 @@
 
 li {
   display: flex;
-  flex-wrap: wrap;
+  flex-direction: column;
   column-gap: 0.4rem;
   justify-content: space-between;
   margin: 0;
@@ -26,6 +26,8 @@ li.dropped { border: 1px dashed var(--border); background: none; color: var(--mu
 .dropped .name { text-decoration: line-through }
 .length { font-variant-numeric: tabular-nums }
 
-@media (max-width: 88rem) {
-  li { flex-direction: column }
+/* A wide screen has room for each phase's name and time on one line. */
+@media (min-width: 88rem) {
+  .phases { display: flex }
+  li { flex: auto; flex-direction: row }
 }

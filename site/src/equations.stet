@@ -1,0 +1,73 @@
+// The equations that the page shows for a move, written as a textbook would have them.
+import ./formula { Equation, Formula, named }
+import ./report { Report }
+
+pub fn timing(answers: Report) -> List<Equation> {
+  (found, limits) = (answers.profile, answers.setup.limits)
+  distance = named("D", "", answers.setup.travel())
+  speed = named("V", "", limits.speed)
+  acceleration = named("A", "", limits.acceleration)
+  jerk = named("J", "", limits.jerk)
+  ramp = named("t", "j", found.ramp)
+  hold = named("t", "a", found.hold)
+  cruise = named("t", "v", found.cruise)
+
+  each_ramp = Equation("Each ramp", ramp, _, "s")
+  each_hold = Equation("Steady acceleration", hold, _, "s")
+  the_cruise = Equation("Cruise", cruise, _, "s")
+  total = Equation("Move time", named("T", "", found.duration()), _, "s")
+  top_speed = Equation("Top speed", named("v", "max", found.top_speed()), _, "mm/s")
+  top_acceleration = Equation(
+    "Top acceleration",
+    named("a", "max", found.top_acceleration()),
+    jerk.times(ramp),
+    "mm/s²",
+  )
+
+  match found.shape() {
+    :full => [
+      each_ramp(acceleration.over(jerk)),
+      each_hold(speed.over(acceleration).minus(ramp)),
+      the_cruise(distance.over(speed).minus(ramp.scaled(2.0)).minus(hold)),
+      total(ramp.scaled(4.0).plus(hold.scaled(2.0)).plus(cruise)),
+    ]
+    :no_cruise => {
+      root = Formula.square_root(Formula.square(ramp).plus(distance.scaled(4.0).over(acceleration)))
+      [
+        each_ramp(acceleration.over(jerk)),
+        each_hold(root.minus(ramp.scaled(3.0)).over(:constant(2.0))),
+        top_speed(acceleration.times(ramp.plus(hold))),
+        total(ramp.scaled(4.0).plus(hold.scaled(2.0))),
+      ]
+    }
+    :no_hold => [
+      each_ramp(:square_root(speed.over(jerk))),
+      top_acceleration,
+      the_cruise(distance.over(speed).minus(ramp.scaled(2.0))),
+      total(ramp.scaled(4.0).plus(cruise)),
+    ]
+    :ramps_only => [
+      each_ramp(:cube_root(distance.over(jerk.scaled(2.0)))),
+      top_acceleration,
+      top_speed(jerk.times(:square(ramp))),
+      total(ramp.scaled(4.0)),
+    ]
+  }
+}
+
+// These are in meters and not millimeters, so that they give newton meters.
+pub fn torque(answers: Report) -> List<Equation> {
+  (axis, peak) = (answers.setup.axis, answers.peak)
+  radius = named("r", "", axis.radius())
+  mass = named("M", "", axis.effective_mass())
+  travel = named("L", "", axis.travel_per_turn / 1000.0)
+  rotor = named("I", "", axis.rotor_inertia * 1e-4).over(:square(radius))
+  inertia = mass.times(named("a", "", peak.state.acceleration / 1000.0))
+  drag = named("b", "", axis.drag).times(named("v", "", peak.state.speed / 1000.0))
+  force = inertia.plus(named("F", "", axis.friction)).plus(drag)
+  [
+    Equation("Lever arm", radius, travel.over(named("π", "", 3.141592653589793).scaled(2.0)), "m"),
+    Equation("Mass with the rotor", mass, named("m", "", axis.mass).plus(rotor), "kg"),
+    Equation("Peak torque", named("τ", "", peak.torque), radius.times(force), "N·m"),
+  ]
+}

@@ -1,0 +1,16 @@
+import ./form
+import ./helpers { AnyAxis, AnyMove }
+
+test "every equation gives the value that's shown beside it" (move: AnyMove, load: AnyAxis) {
+  setup = form.Setup {
+    ..try form.filled([(:distance, "{move.length()}")]).setup(),
+    limits: move.limits(),
+    axis: load.axis(),
+  }
+
+  answers = Report(setup)
+  for equation in timing(answers) + torque(answers) {
+    shown = equation.subject.value()
+    expect equation.formula.value().is_near(shown, shown.abs() * 1e-9 + 1e-12)
+  }
+}

@@ -1,0 +1,39 @@
+// The panel with the equations for the move's case.
+import ./cases
+import ./equations
+import ./figures
+import ./formula_view { Equations }
+import ./report { Report }
+
+pub view EquationsPanel(answers: Report) {
+  <section id="equations" class="panel">
+    <header>
+      <hgroup>
+        <h2>"Equations for this case"</h2>
+        <p>"{cases.title(answers.profile.shape())}, worked through with your numbers."</p>
+      </hgroup>
+    </header>
+    <div id="timing">
+      <h3>"Timing"</h3>
+      <p class="key">
+        <var>"D"</var>
+        " is the distance, and "
+        <var>"V"</var> ", "
+        <var>"A"</var>
+        " and "
+        <var>"J"</var>
+        " are the limits on speed, acceleration and jerk, in millimeters and seconds."
+      </p>
+      <Equations equations={equations.timing(answers)}/>
+    </div>
+    <div id="torque">
+      <h3>"Torque"</h3>
+      <p class="key">
+        <var>"L"</var> " is the travel per turn, " <var>"m"</var> " the moving mass, "
+        <var>"I"</var> " the rotor's inertia, " <var>"F"</var> " the friction and " <var>"b"</var>
+        " the drag, in SI units. The peak comes at {figures.time(answers.peak.time)}."
+      </p>
+      <Equations equations={equations.torque(answers)}/>
+    </div>
+  </section>
+}
