@@ -76,7 +76,13 @@ main {
 
 /* A key says what the letters or the lines near it stand for. */
 .key { max-width: none; margin: 0 0 0.6rem; color: var(--muted-foreground); font-size: 0.85rem }
-.key var { color: var(--foreground); font-family: var(--font-math); font-size: 1.15em }
+
+.key var {
+  color: var(--foreground);
+  font-family: var(--font-math);
+  font-size: 1.15em;
+  white-space: nowrap;
+}
 
 .panel > * { --background: var(--card) }
 .panel table { font-variant-numeric: tabular-nums }

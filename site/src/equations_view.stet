@@ -3,6 +3,7 @@ import ./cases
 import ./equations
 import ./figures
 import ./formula_view { Equations }
+import ./pieces_view { Pieces }
 import ./report { Report }
 
 pub view EquationsPanel(answers: Report) {
@@ -26,6 +27,7 @@ pub view EquationsPanel(answers: Report) {
       </p>
       <Equations equations={equations.timing(answers)}/>
     </div>
+    <Pieces answers={answers}/>
     <div id="torque">
       <h3>"Torque"</h3>
       <p class="key">

@@ -14,6 +14,8 @@ pub table Phase   | label: Str   | jerk_sign: F64 {
 // A phase keeps its number from 1 to 7 when others are dropped.
 pub fn Phase.number(self) -> Int { Int(self) + 1 }
 
+pub fn Phase.title(self) -> Text { "{@number()} {@label}" }
+
 pub fn Phase.duration_in(self, profile: Profile) -> F64 {
   match self {
     :cruise => profile.cruise

@@ -101,9 +101,7 @@ view Rows(table: Positions, answers: Report) {
 
 fn phase_name(row: listing.Row, table: Positions, answers: Report) -> Text {
   segment = answers.motion.segment_at(F64(row.tick) * answers.setup.period)
-  if row.tick < table.last_tick() and segment is some(current) {
-    return "{current.phase.number()} {current.phase.label}"
-  }
+  if row.tick < table.last_tick() and segment is some(current) { return current.phase.title() }
 
   "Arrived"
 }
