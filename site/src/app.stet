@@ -2,6 +2,7 @@ import widgets/tooltips
 import ./calculator
 import ./equations_view { EquationsPanel }
 import ./form_view { Inputs }
+import ./heating_view { HeatingPanel }
 import ./move_view { MovePanel }
 import ./summary_view { Summary }
 import ./table_view { TablePanel }
@@ -15,6 +16,7 @@ view Page() {
       <div class="details" inert={calculator.is_stale}>
         <MovePanel answers={calculator.answers}/>
         <EquationsPanel answers={calculator.answers}/>
+        <HeatingPanel answers={calculator.answers}/>
         <TablePanel answers={calculator.answers}/>
       </div>
       if calculator.is_stale { <StaleNotice/> }

@@ -1,5 +1,6 @@
 // The equations that the page shows for a move, written as a textbook would have them.
 import ./formula { Equation, Formula, named }
+import ./heating
 import ./report { Report }
 
 pub fn timing(answers: Report) -> List<Equation> {
@@ -70,4 +71,33 @@ pub fn torque(answers: Report) -> List<Equation> {
     Equation("Mass with the rotor", mass, named("m", "", axis.mass).plus(rotor), "kg"),
     Equation("Peak torque", named("τ", "", peak.torque), radius.times(force), "N·m"),
   ]
+}
+
+// A rest is only worked out if one is needed, since the formulas would otherwise give less than
+// zero.
+pub fn heat(answers: Report) -> List<Equation> {
+  setup = answers.setup
+  effort = named("E", "", answers.effort)
+  duration = named("T", "", answers.motion.duration)
+  rms = Formula.square_root(effort.over(duration.plus(named("t", "p", setup.rest))))
+  var shown: List<Equation> = [
+    Equation("RMS torque", named("τ", "rms", answers.rms_torque()), rms, "N·m"),
+  ]
+
+  by_rms = heating.rest_by_rms(answers.effort, answers.motion.duration, setup.continuous_torque)
+  if by_rms > 0.0 {
+    rule = effort.over(:square(named("τ", "c", setup.continuous_torque))).minus(duration)
+    shown.push(Equation("Rest by the RMS rule", named("t", "rms", by_rms), rule, "s"))
+  }
+
+  if answers.rest_needed is some(rest)
+      and rest > 0.0
+      and answers.heating.warmest_safe_start() is some(start) {
+    lag = named("t", "w", setup.time_constant)
+    added = named("q", "", answers.heating.added).over(named("h", "", start))
+    cooling = lag.times(:logarithm(Formula.decay(duration.over(lag)).plus(added)))
+    shown.push(Equation("Rest needed", named("t", "r", rest), cooling, "s"))
+  }
+
+  shown
 }

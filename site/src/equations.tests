@@ -9,7 +9,7 @@ test "every equation gives the value that's shown beside it" (move: AnyMove, loa
   }
 
   answers = Report(setup)
-  for equation in timing(answers) + torque(answers) {
+  for equation in timing(answers) + torque(answers) + heat(answers) {
     shown = equation.subject.value()
     expect equation.formula.value().is_near(shown, shown.abs() * 1e-9 + 1e-12)
   }

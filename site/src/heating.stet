@@ -9,7 +9,12 @@ const steps_per_phase = 200
 // One moment of a move: the heat that the move has added, and the share of older heat that's left.
 data Sample { added: F64, kept: F64 }
 
-pub type Heating { samples: List<Sample>, added: F64, duration: F64, time_constant: F64 }
+pub type Heating {
+  samples: List<Sample>,
+  pub readonly added: F64,
+  duration: F64,
+  time_constant: F64,
+}
 
 pub fn Heating.new(
   motion: Motion,
@@ -40,7 +45,7 @@ pub fn Heating.hottest_from(self, start: F64) -> F64 {
 }
 
 // The most heat that a move can begin with. It's none if the move overheats even a cold motor.
-fn Heating.warmest_safe_start(self) -> F64? {
+pub fn Heating.warmest_safe_start(self) -> F64? {
   var warmest = 1.0
   for sample in @samples {
     if sample.added >= 1.0 { return none }

@@ -1,0 +1,44 @@
+import test_tabs { css, open_tab }
+import ./page_helpers { equations_in }
+
+with test_tabs
+
+test "the rest is worked out by the RMS rule and by the winding's heat" {
+  tab = open_tab("/")
+  expect tab.texts(css("#heating hgroup p"))
+    == ["With the planned rest, the motor never overheats, however often it repeats the move."]
+  expect equations_in(tab, "#heating")[..2] == [
+    "τrms = √(E/(T + tp)) = √(0.0847698/(0.503333 + 0.4)) = 0.306335 N·m",
+    "trms = E/τc² − T = 0.0847698/0.32² − 0.503333 = 0.324497 s",
+  ]
+  expect equations_in(tab, "#heating")[2]
+    .starts_with("tr = twln (exp (− T/tw) + q/h) = 60 × ln (exp (− 0.503333/60) + ")
+  expect tab.texts(css("#heating dd b"))[2] == "0.326767 s"
+}
+
+test "with too little rest, the plot crosses the rating at the move that's named" {
+  tab = open_tab("/")
+  tab.type("Planned rest", "100")
+  expect tab.texts(css("#heating hgroup p"))
+    == ["From cold, the motor overheats in move 130, which starts after 77.8 s."]
+  expect tab.texts(css("#heating .level")) == ["100%", "0", "138%"]
+  expect tab.texts(css("#heating .move")) == ["0", "100", "200", "300", "400"]
+
+  // The plot spans 498 moves, and its top is 151% of the rating.
+  rated = try (try tab.attribute(css("#heating line"), "y1")).to_float()
+  points = (try tab.attribute(css("#heating polyline"), "points")).words().list()
+  crossing = try points.first_where(point => (point.cut(',').1?.to_float() else 100.0) < rated)
+  expect rated.is_near(33.89, 0.01)
+  expect 130.0 <= (try crossing.cut(',').0.to_float()) * 4.98 <= 137.0
+  expect (try tab.attribute(css("#heating .crossing"), "style")).contains("left: 26.1")
+}
+
+test "no rest is worked out if none is needed, or if none would do" {
+  tab = open_tab("/")
+  tab.type("Distance", "20")
+  expect tab.texts(css("#heating dt")) == ["RMS torque"]
+  tab.type("Continuous rating", "0.01")
+  expect tab.texts(css("#heating hgroup p"))
+    == ["Even a cold motor overheats during the first move."]
+  expect tab.texts(css("#heating dt")) == ["RMS torque", "Rest by the RMS rule"]
+}
