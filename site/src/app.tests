@@ -33,6 +33,17 @@ test "too much peak torque fails that verdict alone" {
   expect tab.texts(css(".fails h2")) == ["Peak torque"]
 }
 
+test "one click lowers the acceleration to what the motor can manage" {
+  tab = open_tab("/")
+  tab.type("Peak rating", "0.7")
+  tab.click("Use 9550 mm/s²")
+  expect tab.value("Acceleration limit") == "9550" and tab.count(css(".fails")) == 0
+
+  // Friction alone takes 0.076 N·m.
+  tab.type("Peak rating", "0.07")
+  expect tab.is_visible("No lower acceleration limit would be enough.")
+}
+
 test "too little rest fails the heating alone, and one click mends it" {
   tab = open_tab("/")
   tab.type("Planned rest", "100")

@@ -1,5 +1,6 @@
 // The four answers at the top of the page.
 import icons { Icon }
+import ./advice
 import ./calculator
 import ./figures
 import ./report { Report }
@@ -64,6 +65,15 @@ view PeakVerdict(answers: Report) {
     <p class="detail">
       "{figures.plain(answers.peak.torque)} N·m is {figures.percent(@share)} of the {figures.plain(@rating)} N·m peak rating."
     </p>
+    if not @passes {
+      if advice.gentler_acceleration(answers.setup) is some(gentler) {
+        <button class="small" on.click={calculator.enter(:acceleration, figures.plain(gentler))}>
+          "Use {figures.plain(gentler)} mm/s²"
+        </button>
+      } else {
+        <p class="detail">"No lower acceleration limit would be enough."</p>
+      }
+    }
   </article>
 }
 
