@@ -26,28 +26,6 @@
 
 .page { max-width: 94rem; margin-inline: auto; padding: 0 1.25rem 2rem }
 
-.masthead {
-  display: flex;
-  flex-wrap: wrap;
-  gap: 0.5rem 0.75rem;
-  align-items: center;
-  padding-block: 0.85rem;
-}
-
-.masthead > svg { flex: none; width: 2.4rem; height: 2.4rem }
-.masthead > svg rect { fill: var(--primary) }
-
-.masthead > svg path {
-  fill: none;
-  stroke: var(--primary-foreground);
-  stroke-width: 2.6;
-  stroke-linecap: round;
-}
-
-.masthead hgroup { flex: 1 1 14rem; display: grid; gap: 0 }
-.masthead h1 { margin: 0; font-size: 1.2rem }
-.masthead p { margin: 0; color: var(--muted-foreground); font-size: 0.85rem }
-
 main {
   display: grid;
   grid-template: "inputs answers" auto "inputs details" 1fr / 19.5rem minmax(0, 1fr);
@@ -84,7 +62,8 @@ main {
   white-space: nowrap;
 }
 
-.panel > * { --background: var(--card) }
+.panel tr { --row-background: var(--card) }
+.panel th { background: var(--card) }
 .panel table { font-variant-numeric: tabular-nums }
 .panel :is(td, th) { height: auto; padding-block: 0.35rem }
 

@@ -1,8 +1,10 @@
+import widgets/toasts
 import widgets/tooltips
 import ./calculator
 import ./equations_view { EquationsPanel }
 import ./form_view { Inputs }
 import ./heating_view { HeatingPanel }
+import ./masthead_view { Masthead }
 import ./move_view { MovePanel }
 import ./summary_view { Summary }
 import ./table_view { TablePanel }
@@ -21,21 +23,9 @@ view Page() {
       </div>
       if calculator.is_stale { <StaleNotice/> }
     </main>
+    <toasts.ToastList/>
     <tooltips.Tooltips/>
   </div>
-}
-
-view Masthead() {
-  <header class="masthead">
-    <svg viewBox="0 0 32 32" aria-hidden="true">
-      <rect width="32" height="32" rx="7"/>
-      <path d="M5 24C18 24 14 8 27 8"/>
-    </svg>
-    <hgroup>
-      <h1>"Shortest Smooth Move"</h1>
-      <p>"The quickest move within your limits, and whether the motor can keep it up."</p>
-    </hgroup>
-  </header>
 }
 
 view StaleNotice() {

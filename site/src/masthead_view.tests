@@ -1,0 +1,60 @@
+import test_tabs { BrowserTab, css, open_tab }
+
+with test_tabs
+
+fn pick(tab: BrowserTab, example: Example) {
+  tab.click("Examples")
+  tab.click("{example.title} {example.lesson}")
+}
+
+test "each example shows what the menu says that it does" {
+  tab = open_tab("/")
+  for (example, phases, failing) in [
+    (Example.pick_and_place, 6, "Sustained heating"),
+    (Example.liquid_handler, 5, ""),
+    (Example.focus_stage, 4, ""),
+    (Example.gantry, 7, "Peak torque"),
+    (Example.belt, 7, ""),
+  ] {
+    pick(tab, example)
+    expect tab.count(css(".phases li:not(.dropped)")) == phases
+    expect tab.texts(css(".fails h2")).join(", ") == failing
+  }
+}
+
+test "Undo brings back what an example replaced" {
+  tab = open_tab("/")
+  tab.type("Distance", "100")
+  pick(tab, :gantry)
+  expect tab.value("Distance") == "1800"
+  tab.click("Undo")
+  expect tab.value("Distance") == "100" and tab.value("Moving mass") == "9"
+  expect tab.texts(css("#move-time .figure")) == ["256.16 ms"]
+}
+
+test "a reload keeps the last usable numbers" {
+  tab = open_tab("/")
+  tab.type("Distance", "1e2")
+  tab.paste("Friction", "oops")
+  tab.reload()
+  expect tab.value("Distance") == "100" and tab.value("Friction") == "12"
+  expect tab.texts(css("#move-time .figure")) == ["256.16 ms"]
+}
+
+test "a copied link gives someone else the same page" {
+  tab = open_tab("/")
+  pick(tab, :focus_stage)
+  tab.click("Copy link")
+  query = try (try tab.copied()).cut('?').1
+  other = open_tab("/?{query}", browser: "another")
+  expect other.value("Jerk limit") == "50000"
+  expect other.texts(css(".summary, .details")) == tab.texts(css(".summary, .details"))
+}
+
+test "a damaged link says which field is wrong, and can't be passed on" {
+  tab = open_tab("/?distance=100&speed=fast&colour=red")
+  expect tab.value("Distance") == "100" and tab.is_disabled("Copy link")
+  expect tab.texts(css(".stale")) == ["These answers are out of date. Check: Speed limit."]
+  tab.type("Speed limit", "1200")
+  expect tab.texts(css("#move-time .figure")) == ["256.16 ms"]
+}
