@@ -55,6 +55,7 @@ main {
 /* A key says what the letters or the lines near it stand for. */
 .key { max-width: none; margin: 0 0 0.6rem; color: var(--muted-foreground); font-size: 0.85rem }
 
+.key sub { font-style: normal; line-height: 0 }
 .key var {
   color: var(--foreground);
   font-family: var(--font-math);
@@ -66,6 +67,9 @@ main {
 .panel th { background: var(--card) }
 .panel table { font-variant-numeric: tabular-nums }
 .panel :is(td, th) { height: auto; padding-block: 0.35rem }
+
+.assumptions { padding: 0.5rem 1rem; color: var(--muted-foreground); font-size: 0.85rem }
+.assumptions h2 { margin: 0 0 0.3rem; font-size: 0.92rem }
 
 /* The form stays beside whichever result is being read. */
 .inputs {

@@ -20,6 +20,7 @@ view Page() {
         <EquationsPanel answers={calculator.answers}/>
         <HeatingPanel answers={calculator.answers}/>
         <TablePanel answers={calculator.answers}/>
+        <Assumptions/>
       </div>
       if calculator.is_stale { <StaleNotice/> }
     </main>
@@ -32,4 +33,24 @@ view StaleNotice() {
   live names = calculator.unusable_fields.map(field => field.label).join(", ")
 
   <p class="stale" role="alert">"These answers are out of date. Check: {@names}."</p>
+}
+
+view Assumptions() {
+  <section class="assumptions">
+    <h2>"What this assumes"</h2>
+    <ul>
+      <li>
+        "The rail is level, the drive is rigid, and the motor gives no torque while it rests."
+      </li>
+      <li>
+        "The peak rating holds at the move's top speed. Check that against the motor's torque curve."
+      </li>
+      <li>
+        "Heat comes only from the square of the torque, as in a servo, and the winding cools with one time constant."
+      </li>
+      <li>
+        "The limits hold for the exact curve. Each row of the table is its nearest count, so a step can be a count more or less."
+      </li>
+    </ul>
+  </section>
 }

@@ -1,6 +1,7 @@
 // The figures in the page tests come from a separate program that integrates the move in tiny
 // steps.
-import test_tabs { css, open_tab, role }
+import test_tabs { css, open_tab }
+import ./form { Field }
 
 with test_tabs
 
@@ -22,7 +23,7 @@ test "a short move is slower than the speed limit, and needs no rest" {
   expect tab.texts(css("#move-time p"))
     == ["147.36 ms", "Top speed 271.4 mm/s, with the motor at 407.2 rpm."]
   expect tab.texts(css("#rest-needed p"))
-    == ["None", "It can run back to back, for about 407 moves a minute."]
+    == ["None", "It stays cool back to back, for about 407 moves a minute."]
 }
 
 test "too much peak torque fails that verdict alone" {
@@ -87,4 +88,27 @@ test "a slider and its field follow each other" {
   expect tab.value("Distance") == "100" and tab.texts(css("#move-time .figure")) == ["256.16 ms"]
   tab.type("Distance", "1000")
   expect tab.value("Distance slider") == "60"
+}
+
+test "the page draws every field at each end of its range" {
+  set_time_limit(120s)
+  field = each(Field.all)
+  tab = open_tab("/?{field.name}={each(field.low, field.high).without_exponent()}")
+  expect tab.count(css(".panel")) == 4
+    and tab.count(css("polyline")) == 6
+    and tab.count(css(".summary article")) == 4
+  expect not tab.screen().contains("NaN") and not tab.screen().contains("inf")
+}
+
+test "the page fits a phone, a tablet and a laptop" {
+  tab = open_tab("/?distance=100&jerk=123456789&rest=10&peak_torque=0.5")
+  for width in [360, 768, 1024, 1440] {
+    tab.resize(width, 800)
+    expect not tab.overflows_horizontally(css("html"))
+  }
+}
+
+test "random use breaks nothing" {
+  set_time_limit(120s)
+  open_tab("/").run_random_steps(150)
 }

@@ -73,9 +73,10 @@ view Pulley(x: F64, travel: F64) {
 // The arrow on the carriage is the motor's push, as a share of its peak.
 view Push(share: F64) {
   live tip = (share * 24.0).round_to(1)
-  live barb = -6.0 * share.sign()
+  live head = min(6.0, @tip.abs())
+  live barb = -@head * share.sign()
 
   if @tip.abs() >= 1.0 {
-    <path class="push" d="M{-@tip} 24H{@tip}m{@barb} -6L{@tip} 24l{@barb} 6"/>
+    <path class="push" d="M{-@tip} 24H{@tip}m{@barb} {-@head}L{@tip} 24l{@barb} {@head}"/>
   }
 }

@@ -76,6 +76,7 @@ view Entry(field: Field) {
         id="field-{field.name}"
         inputmode="decimal"
         autocomplete="off"
+        aria-description={hint(field)}
         aria-invalid={@problem is not none}
         aria-describedby="unit-{field.name} problem-{field.name}"
         value={calculator.typed.text(field)}

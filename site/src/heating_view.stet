@@ -18,12 +18,16 @@ pub view HeatingPanel(answers: Report) {
     <div>
       <h3>"Working out the rest"</h3>
       <p class="key">
+        "The usual RMS rule only limits the average heat. "
+        "The rest needed limits the hottest moment, so it's never shorter."
+      </p>
+      <p class="key">
         <var>"E"</var> " is " <var>"∫τ²dt"</var> " over the move, "
-        <var>"t"<sub>"p"</sub></var> " the planned rest and " <var>"τ"<sub>"c"</sub></var>
-        " the continuous rating. The usual RMS rule only limits the average heat. The rest needed limits the hottest moment, so it's never shorter. There "
-        <var>"t"<sub>"w"</sub></var> " is the winding's time constant, " <var>"q"</var>
-        " the heat that one move adds and " <var>"h"</var>
-        " the most that a move can start with, as shares of the rated heat."
+        <var>"t"<sub>"p"</sub></var> " the planned rest, "
+        <var>"τ"<sub>"c"</sub></var> " the continuous rating and "
+        <var>"t"<sub>"w"</sub></var> " the thermal time constant. As shares of the rated heat, "
+        <var>"q"</var> " is what one move adds, and "
+        <var>"h"</var> " is the most that it can start with."
       </p>
       <Equations equations={equations.heat(answers)}/>
     </div>
@@ -32,12 +36,10 @@ pub view HeatingPanel(answers: Report) {
 
 fn outlook(answers: Report) -> Text {
   rest = answers.setup.rest
-  first = answers.heating.first_move_too_hot(rest) else 1
-  match answers.heat_verdict() {
-    :stays_cool =>
-      "With the planned rest, the motor never overheats, however often it repeats the move."
-    :overheats_in_one_move => "Even a cold motor overheats during the first move."
-    :needs_more_rest => {
+  match answers.heating.first_move_too_hot(rest) {
+    none => "With the planned rest, the motor never overheats, however often it repeats the move."
+    some(1) => "Even a cold motor overheats during the first move."
+    some(first) => {
       elapsed = figures.time(F64(first - 1) * (answers.motion.duration + rest), 3)
       "From cold, the motor overheats in move {first.with_commas()}, which starts after {elapsed}."
     }

@@ -7,6 +7,7 @@ import ./examples { Example }
 import ./link
 
 table Section | label: Str {
+  move        | "Plots"
   equations   | "Equations"
   heating     | "Heating"
   positions   | "Table"
@@ -22,7 +23,7 @@ pub view Masthead() {
       <h1>"Shortest Smooth Move"</h1>
       <p>"The quickest move within your limits, and whether the motor can keep it up."</p>
     </hgroup>
-    <nav class="wide-only" aria-label="Further down">
+    <nav aria-label="Further down">
       for section in Section.all {
         <button class="ghost small" on.click={Window.scroll_to(section.name)}>
           {section.label}

@@ -1,6 +1,6 @@
 .phases {
-  display: grid;
-  grid-template-columns: repeat(auto-fit, minmax(4.9rem, 1fr));
+  display: flex;
+  flex-wrap: wrap;
   gap: 0.3rem;
   margin: 0;
   padding: 0;
@@ -9,6 +9,7 @@
 
 li {
   display: flex;
+  flex: 1;
   flex-direction: column;
   column-gap: 0.4rem;
   justify-content: space-between;
@@ -28,6 +29,5 @@ li.dropped { border: 1px dashed var(--border); background: none; color: var(--mu
 
 /* A wide screen has room for each phase's name and time on one line. */
 @media (min-width: 88rem) {
-  .phases { display: flex }
   li { flex: auto; flex-direction: row }
 }

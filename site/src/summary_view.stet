@@ -40,7 +40,7 @@ view RestNeeded(answers: Report) {
         if milliseconds == 0 { "None" } else { {figures.time(rest, 12)} }
       </p>
       <p class="detail">
-        if milliseconds == 0 { "It can run back to back" } else { "Between repeats" }
+        if milliseconds == 0 { "It stays cool back to back" } else { "Between repeats" }
         ", for about {pace} moves a minute."
       </p>
     } else {

@@ -1,1 +1,2 @@
 section { --code-max-height: 24rem }
+.pages { margin-top: 0.6rem }

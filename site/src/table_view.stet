@@ -96,7 +96,7 @@ view Rows(table: Positions, answers: Report) {
       }
     }
   </data_table.Table>
-  <data_table.Footer table={@rows} label="Pages of positions"/>
+  <data_table.Footer table={@rows} label="Pages of positions" class="pages"/>
 }
 
 fn phase_name(row: listing.Row, table: Positions, answers: Report) -> Text {
