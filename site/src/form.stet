@@ -54,10 +54,17 @@ pub fn Form.text(self, field: Field) -> Text { @texts.get(field) else "" }
 
 pub fn Form.set(edit self, field: Field, text: Str) { @texts[field] = text }
 
+// Some phones' keypads have a comma in place of the point. But 1,500 could be meant either way.
+fn read_number(text: Str) -> F64? {
+  (whole, some(rest)) = text.cut(',') else return text.to_float()
+  if rest.size >= 3 and rest.bytes[..3].all(c => c.is_digit()) and whole != "0" { return none }
+  "{whole}.{rest}".to_float()
+}
+
 pub fn Form.number(self, field: Field) -> F64? {
   claim if result is some(number) { field.low <= number <= field.high }
 
-  number = try @text(field).trim().to_float()
+  number = try read_number(@text(field).trim())
   if field == :counts_per_turn and number != number.floor() { return none }
   if field.low <= number <= field.high { number } else { none }
 }
@@ -73,7 +80,10 @@ fn Form.nearest_count(self) -> Int? {
 // Says what to change in a field that can't be used.
 pub fn Form.problem(self, field: Field) -> Text? {
   if @number(field) is none {
-    if @text(field).has(',') { return "Leave out commas, and use a point for decimals." }
+    if @text(field).has(',') and read_number(@text(field).trim()) is none {
+      return "Leave out commas, and use a point for decimals."
+    }
+
     kind = if field == :counts_per_turn { "whole number" } else { "number" }
     return "Enter a {kind} from {figures.plain(field.low)} to {figures.plain(field.high)}."
   }

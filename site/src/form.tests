@@ -21,6 +21,11 @@ test "the distance goes to the nearest whole count" {
   expect (try filled([(:distance, "0.006")]).setup()).target == 1
 }
 
+test "a comma is read as a point, unless it could be marking thousands" {
+  expect read_number("1,5") == 1.5 and read_number("0,125") == 0.125
+  expect read_number(each("1,500", "1,000,000", "1,2.5")) is none
+}
+
 test problem_with {
   :jerk, " 2e5 "            => none
   :friction, "0"            => none
