@@ -92,3 +92,13 @@ test "a table that would be too long is refused, with a tick that fits" {
   expect tab.has_text(css("#positions"), "40,000 counts, at tick 25,167,")
     and tab.is_visible("Download CSV")
 }
+
+test "the longest table can be changed, read to its end and downloaded" {
+  set_time_limit(120s)
+  tab = open_tab("/?distance=398&period=0.01")
+  tab.type("Distance", "396")
+  tab.click("Page 5,001")
+  expect column(tab, 1) == ["50000"] and column(tab, 3) == ["39600"]
+  tab.click("Download CSV")
+  expect tab.downloads()[0].text().ends_with("49999,499.99,39600,0\n50000,500,39600,0\n")
+}
