@@ -17,6 +17,12 @@ test "the first screen answers for the belt axis" {
     == ["Within rating", "With 400 ms of rest, it settles at 92% of its rated heat."]
 }
 
+test "each gauge is filled to its share of the rating" {
+  tab = open_tab("/")
+  expect (try tab.attribute(css("#peak-verdict .gauge div"), "style")).contains("width: 76.4")
+  expect (try tab.attribute(css("#heat-verdict .gauge div"), "style")).contains("width: 91.9")
+}
+
 test "a short move is slower than the speed limit, and needs no rest" {
   tab = open_tab("/")
   tab.type("Distance", "20")
@@ -70,7 +76,7 @@ test "a mistake is explained, and the answers are marked as stale until it's men
   tab.type("Distance", "20")
   expect tab.texts(css(".note")) == ["Enter a number from 0.01 to 1000000000."]
   expect tab.texts(css(".stale")) == ["These answers are out of date. Check: Jerk limit."]
-  expect tab.count(css(".answers[inert]")) == 1
+  expect tab.count(css(".answers[inert], .details[inert]")) == 2
   tab.type("Jerk limit", "2e5")
   expect tab.count(css(".stale, .note, [inert]")) == 0
   expect tab.texts(css("#move-time .figure")) == ["147.36 ms"]

@@ -47,3 +47,11 @@ test "a move that's changed while it plays still ends on its target" {
   wait(2s)
   expect tab.texts(css("#plot-position .reading")) == ["20 mm"]
 }
+
+test "the arrow on the carriage points forward for the push, and back for the braking" {
+  tab = open_tab("/")
+  tab.type("Time in the move", "50")
+  expect (try tab.attribute(css(".push"), "d")).starts_with("M-23.3 24H23.3")
+  tab.type("Time in the move", "450")
+  expect (try tab.attribute(css(".push"), "d")).starts_with("M17.7 24H-17.7")
+}

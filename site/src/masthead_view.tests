@@ -58,3 +58,11 @@ test "a damaged link says which field is wrong, and can't be passed on" {
   tab.type("Speed limit", "1200")
   expect tab.texts(css("#move-time .figure")) == ["256.16 ms"]
 }
+
+test "the links at the top bring their panels into view" {
+  tab = open_tab("/")
+  tab.resize(1280, 700)
+  section = each(Section.all)
+  tab.click(section.label)
+  expect tab.bounding_box(css("#{section.name}")).y.abs() < 100.0
+}

@@ -63,3 +63,17 @@ test "pointing at one plot reads all five at that moment" {
   expect readings[1..] == ["1200 mm/s", "0 mm/s²", "0 mm/s³", "0.1146 N·m"]
   expect (try readings[0].cut(' ').0.to_float()).is_near(200.0, 1.0)
 }
+
+fn number_in(tab: BrowserTab, selector: Str, attribute: Str) -> F64? {
+  (try tab.attribute(css(selector), attribute)).to_float()
+}
+
+test "the cruise's band and the playhead's dot are where they belong" {
+  tab = open_tab("/")
+  expect (try number_in(tab, "#plot-speed rect.phase-4", "x")).is_near(33.77, 0.01)
+  expect (try number_in(tab, "#plot-speed rect.phase-4", "width")).is_near(32.45, 0.01)
+
+  // A quarter of the way through, the speed is 1005 mm/s, which is 16% below the plot's top.
+  expect (try tab.attribute(css("#plot-speed .playhead"), "style")).contains("left: 25%")
+  expect (try tab.attribute(css("#plot-speed .dot"), "style")).contains("top: 16.2")
+}
