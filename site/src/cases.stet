@@ -11,12 +11,16 @@ pub table title(shape: Shape) -> Str {
 
 pub fn reason(shape: Shape, limits: Limits) -> Text {
   cruise = "{figures.plain(distance_to_cruise(limits))} mm"
+  hold = "{figures.plain(distance_to_hold(limits))} mm"
+  speed = "{figures.plain(speed_of_two_ramps(limits))} mm/s"
   match shape {
     :full =>
       "There's room to stay at both limits. At {cruise} or less, the cruise would be dropped."
     :no_cruise => "It has to brake as soon as it has sped up. A cruise needs more than {cruise}."
-    :no_hold => "The speed limit leaves no time for it. That needs a speed limit above {figures.plain(speed_of_two_ramps(limits))} mm/s."
-    :ramps_only if limits.speed > speed_of_two_ramps(limits) => "It's too short to stay at either limit. Steady acceleration needs more than {figures.plain(distance_to_hold(limits))} mm."
+    :no_hold => "The speed limit leaves no time for it. That needs a speed limit above {speed}."
+    :ramps_only if limits.speed > speed_of_two_ramps(limits) => {
+      "It's too short to stay at either limit. Steady acceleration needs more than {hold}."
+    }
     :ramps_only => "It's too short to stay at either limit. A cruise needs more than {cruise}."
   }
 }

@@ -25,7 +25,7 @@ pub view TablePanel(answers: Report) {
     <header>
       <hgroup>
         <h2>"Position table"</h2>
-        if @sampled is some(table) { <p>{ending(table, @setup)}</p> }
+        if @sampled is some(table) { <p>{ending(table)}</p> }
       </hgroup>
       if @sampled is some(table) { <Downloads table={table} setup={@setup}/> }
     </header>
@@ -55,7 +55,7 @@ pub view TablePanel(answers: Report) {
   </section>
 }
 
-fn ending(table: Positions, setup: Setup) -> Text {
+fn ending(table: Positions) -> Text {
   target = table.target.with_noun("count", "counts")
   "It ends on exactly {target}, at tick {table.last_tick().with_commas()}, and never steps backward."
 }
