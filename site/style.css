@@ -28,7 +28,7 @@
 
 main {
   display: grid;
-  grid-template: "inputs answers" auto "inputs details" 1fr / 19.5rem minmax(0, 1fr);
+  grid-template: "inputs answers" auto "inputs details" 1fr / 20.25rem minmax(0, 1fr);
   gap: 0.75rem 1.25rem;
 }
 

@@ -66,7 +66,8 @@ view Pulley(x: F64, travel: F64) {
     transform="translate({x} 38) rotate({(travel / 15.0).to_degrees().round_to(1)})"
   >
     <circle r="13"/>
-    <path d="M-8 0H8M0 -8V8"/>
+    <circle r="2"/>
+    <path d="M2 0H12"/>
   </g>
 }
 

@@ -18,7 +18,7 @@ legend {
   text-transform: uppercase;
 }
 
-.entry { display: grid; grid-template-columns: 1fr 9.25rem; gap: 0.5rem; align-items: center }
+.entry { display: grid; grid-template-columns: 1fr 10rem; gap: 0.5rem; align-items: center }
 .entry label { font-size: 0.85rem; font-weight: 400; cursor: help }
 
 .entry .input {

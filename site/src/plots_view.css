@@ -93,6 +93,7 @@ polygon { fill: var(--ink); opacity: 0.12 }
 
 .numbers span {
   background: var(--phase-fill);
+  box-shadow: inset -1px 0 var(--card);
   font-size: 0.7rem;
   font-weight: 700;
   line-height: 1.15rem;
