@@ -2,6 +2,7 @@
 //
 // The move has up to seven phases, but it's symmetric, so three times describe it: each of the four
 // ramps of acceleration, each of the two holds at the top acceleration, and the cruise between.
+part proofs/profile
 
 // Every distance and limit that the form accepts is well inside this range.
 pub type Magnitude = F64 where 1e-9 <= it <= 1e9
@@ -39,45 +40,104 @@ pub fn quickest(distance: Magnitude, limits: Limits) -> Profile {
   claim result.ramp > 0.0 and result.hold >= 0.0 and result.cruise >= 0.0
 
   // The move arrives, and it only stays at an acceleration or a speed because that is the limit.
-  tested claim (result.distance() - distance).abs() <= distance * 1e-12
-  tested claim result.hold == 0.0
-    or result.top_acceleration() >= limits.acceleration * (1.0 - 1e-12)
-  tested claim result.cruise == 0.0 or result.top_speed() >= limits.speed * (1.0 - 1e-12)
+  claim (result.distance() - distance).abs() <= distance * 1e-12
+  claim result.hold == 0.0 or result.top_acceleration() >= limits.acceleration * (1.0 - 1e-12)
+  claim result.cruise == 0.0 or result.top_speed() >= limits.speed * (1.0 - 1e-12)
 
   ramp = longest_ramp(distance, limits)
-  hold = longest_hold(distance, limits, ramp)
-  speed = limits.jerk * ramp * (ramp + hold)
-  cruise = time_left(distance / speed, 2.0 * ramp + hold)
+  hold = longest_hold(distance, limits.speed, limits.jerk * ramp, ramp)
+  cruise = longest_cruise(distance, limits.jerk * ramp * (ramp + hold), 2.0 * ramp + hold)
   Profile { jerk: limits.jerk, ramp, hold, cruise }
 }
 
+// A ramp ends at the first of the acceleration limit, the speed limit and the distance.
 fn longest_ramp(distance: Magnitude, limits: Limits) -> F64 {
-  claim 1e-19 <= result <= 1e10
-  claim limits.jerk * result <= limits.acceleration * (1.0 + 1e-14)
+  claim 1e-19 <= result <= 1e7 and 1e-10 <= limits.jerk * result
+  claim limits.jerk * result <= limits.acceleration * (1.0 + 1e-12)
   claim limits.jerk * result * result <= limits.speed * (1.0 + 1e-14)
+  claim limits.jerk * result * result * (2.0 * result) <= distance * (1.0 + 1e-14)
+  claim limits.jerk * result >= limits.acceleration * (1.0 - 1e-12)
+    or limits.jerk * result * result >= limits.speed * (1.0 - 1e-14)
+    or limits.jerk * result * result * (2.0 * result) >= distance * (1.0 - 1e-14)
 
   by_acceleration = limits.acceleration / limits.jerk
   by_speed = (limits.speed / limits.jerk).sqrt()
-  by_distance = (distance / (2.0 * limits.jerk)).cbrt()
-
-  // The prover can't follow `cbrt`, and this is all that it needs to know about the answer.
-  if not (by_distance >= 1e-7) { panic("the cube root is too small") }
-  min(by_acceleration, min(by_speed, by_distance))
+  by_distance = ramp_to_cover(distance, limits.jerk)
+  prove limits.jerk * by_acceleration >= limits.acceleration * (1.0 - 1e-12)
+  prove limits.jerk * by_speed * by_speed >= limits.speed * (1.0 - 1e-14)
+  prove limits.jerk * by_speed >= 1e-10
+  ramp = min(by_acceleration, min(by_speed, by_distance))
+  proof longer_ramps_go_further(limits.jerk, ramp, by_distance)
+  ramp
 }
 
-fn longest_hold(distance: Magnitude, limits: Limits, ramp: F64) -> F64 {
-  require 1e-19 <= ramp <= 1e10
-  require limits.jerk * ramp * ramp <= limits.speed * (1.0 + 1e-14)
-  claim 0.0 <= result <= 1e38
-  claim limits.jerk * ramp * (ramp + result) <= limits.speed * (1.0 + 1e-13)
+// The ramp with which four ramps alone cover the distance.
+fn ramp_to_cover(distance: Magnitude, jerk: Magnitude) -> F64 {
+  claim 1e-7 <= result <= 1e7 and 1e-10 <= jerk * result
+  claim distance * (1.0 - 1e-14)
+    <= jerk * result * result * (2.0 * result)
+    <= distance * (1.0 + 1e-14)
 
-  acceleration = limits.jerk * ramp
-  by_speed = limits.speed / acceleration
-  by_distance = ((ramp * ramp + 4.0 * distance / acceleration).sqrt() - ramp) / 2.0
-  time_left(min(by_speed, by_distance), ramp)
+  // The prover can't follow `cbrt`, so its answer is checked on every call.
+  ramp = (distance / (2.0 * jerk)).cbrt()
+  covered = jerk * ramp * ramp * (2.0 * ramp)
+  if not (1e-7 <= ramp <= 1e7 and distance * (1.0 - 1e-14) <= covered <= distance * (1.0 + 1e-14)) {
+    panic("the cube root is wrong")
+  }
+
+  ramp
+}
+
+// A hold ends at the first of the speed limit and the distance, and is dropped if the ramps alone
+// reach either.
+fn longest_hold(distance: Magnitude, speed_limit: Magnitude, acceleration: F64, ramp: F64) -> F64 {
+  require 1e-10 <= acceleration <= 2e9 and 1e-19 <= ramp <= 1e7
+  require acceleration * ramp <= speed_limit * (1.0 + 1e-14)
+  require acceleration * ramp * (2.0 * ramp) <= distance * (1.0 + 1e-14)
+  spec speed = acceleration * (ramp + result)
+  spec covered = speed * (2.0 * ramp + result)
+  claim 0.0 <= result <= 1e19
+  claim speed <= speed_limit * (1.0 + 1e-12)
+  claim covered <= distance * (1.0 + 1e-13)
+  claim speed >= speed_limit * (1.0 - 1e-12) or covered >= distance * (1.0 - 2e-13)
+  claim result == 0.0 or acceleration * ramp < speed_limit * (1.0 - 1e-14)
+  claim result == 0.0 or acceleration * ramp * (2.0 * ramp) < distance * (1.0 - 1e-14)
+
+  by_speed = speed_limit / acceleration
+  by_distance = push_to_cover(distance, acceleration, ramp)
+  push = min(by_speed, by_distance)
+  hold = time_left(push, ramp, sliver: 1e-13)
+  prove acceleration * push * (ramp + push) <= acceleration * by_distance * (ramp + by_distance)
+  proof hold_covers(acceleration, ramp, push)
+  proof hold_reaches(speed_limit, acceleration, ramp, push)
+  hold
+}
+
+// How long a ramp and a hold take together, in a move that covers the distance with no cruise.
+fn push_to_cover(distance: Magnitude, acceleration: F64, ramp: F64) -> F64 {
+  require 1e-10 <= acceleration <= 2e9 and 1e-19 <= ramp <= 1e7
+  require acceleration * ramp * (2.0 * ramp) <= distance * (1.0 + 1e-14)
+  claim 1e-20 <= result <= 1e19
+  claim distance * (1.0 - 1e-14)
+    <= acceleration * result * (ramp + result)
+    <= distance * (1.0 + 1e-14)
+
+  ((ramp * ramp + 4.0 * distance / acceleration).sqrt() - ramp) / 2.0
+}
+
+fn longest_cruise(distance: Magnitude, speed: F64, used: F64) -> F64 {
+  require 1e-30 <= speed <= 2e9 and 1e-19 <= used <= 2e19
+  require speed * used <= distance * (1.0 + 1e-13)
+  claim result >= 0.0
+  claim (speed * (used + result) - distance).abs() <= distance * 1e-12
+  claim result == 0.0 or speed * used < distance * (1.0 - 2e-13)
+
+  // A hold that was dropped as a sliver leaves a larger share of the distance, which mustn't come
+  // back as a cruise.
+  time_left(distance / speed, used, sliver: 3e-13)
 }
 
 // A phase with no room can still come out a rounding error long, and must be dropped all the same.
-fn time_left(available: F64, used: F64) -> F64 {
-  if available > used * (1.0 + 1e-13) { available - used } else { 0.0 }
+fn time_left(available: F64, used: F64, sliver: F64) -> F64 {
+  if available > used * (1.0 + sliver) { available - used } else { 0.0 }
 }

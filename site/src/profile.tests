@@ -1,4 +1,4 @@
-import ./helpers { AnyMove, is_close, round_limits }
+import ./helpers { AnyMove, is_close, round_limits, spread }
 
 fn has_times(found: Profile, ramp: F64, hold: F64, cruise: F64) -> Bool {
   is_close(found.ramp, ramp) and is_close(found.hold, hold) and is_close(found.cruise, cruise)
@@ -36,11 +36,20 @@ test "a phase with exactly no room is dropped, and isn't left as a sliver" {
   expect quickest(25.001, round_limits).shape() == :no_cruise
 }
 
+test "a hold that's dropped as a sliver doesn't come back as a cruise" {
+  expect quickest(25.000000000003, round_limits).shape() == :ramps_only
+}
+
 test "the move arrives at every extreme of the distance and the limits" {
   sizes = [1e-9, 1e-3, 1.0, 1e9]
   distance = each(sizes)
   limits = Limits { speed: each(sizes), acceleration: each(sizes), jerk: each(sizes) }
   expect is_close(quickest(distance, limits).distance(), distance, within: 1e-12)
+}
+
+test "the cube root passes its check at any distance and jerk" (distance: u8, jerk: u8) {
+  (length, limit) = (spread(distance, 1.1e-9, 0.9e9), spread(jerk, 1.1e-9, 0.9e9))
+  expect is_close(ramp_to_cover(length, limit), (length / limit / 2.0).pow(1.0 / 3.0))
 }
 
 // A slow model, which tries top speeds and top accelerations on a grid of 2% steps.
