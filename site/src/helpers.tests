@@ -1,3 +1,5 @@
+import random
+import ./form { Field, Form, Setup }
 import ./profile { Limits, Profile }
 import ./torque { Axis }
 
@@ -43,4 +45,54 @@ pub fn AnyAxis.axis(self) -> Axis {
     friction: F64(@friction),
     drag: F64(@drag) * 10.0,
   }
+}
+
+// A usable form, from anywhere in the fields' ranges. A fifth of its numbers are at an end of
+// theirs.
+pub fn any_form(seed: u32) -> Form {
+  var rng = random.new(seed), typed = form.filled([])
+  loop {
+    for field in Field.all {
+      least = max(field.low, 0.001)
+      number = match rng.below(10) {
+        0 => field.low
+        1 => field.high
+        else => least * (field.high / least).pow(rng.float())
+      }
+
+      typed.set(field, "{if field == :counts_per_turn { number.round() } else { number }}")
+    }
+
+    if typed.setup() is not none { return typed }
+  }
+}
+
+pub fn any_setup(seed: u32) -> Setup { any_form(seed).setup() else panic("the form has a problem") }
+
+// A slow model of the curve, from the textbook's four cases. It shares no code with the planner,
+// and mirrors the first half of the move where that integrates all the way.
+pub data PlainMove { distance: F64, jerk: F64, ramp: F64, push: F64, duration: F64 }
+
+pub fn PlainMove.new(setup: Setup) -> PlainMove {
+  (speed, acceleration, jerk) = (setup.limits.speed, setup.limits.acceleration, setup.limits.jerk)
+  distance = F64(setup.target) / setup.counts_per_mm
+  var ramp = min(acceleration / jerk, (speed / jerk).sqrt())
+  var push = speed / (jerk * ramp) + ramp
+  if speed * push <= distance {
+    return PlainMove { distance, jerk, ramp, push, duration: push + distance / speed }
+  }
+
+  ramp = min(acceleration / jerk, (distance / jerk / 2.0).cbrt())
+  push = ramp / 2.0 + (ramp * ramp / 4.0 + distance / (jerk * ramp)).sqrt()
+  PlainMove { distance, jerk, ramp, push, duration: 2.0 * push }
+}
+
+pub fn PlainMove.position(self, time: F64) -> F64 {
+  if time >= @duration { return @distance }
+  if time > @duration / 2.0 { return @distance - @position(@duration - time) }
+  cruising = @jerk * @ramp * (@push - @ramp) * (time - @push / 2.0)
+  if time <= @ramp { return @jerk * time.powi(3) / 6.0 }
+  if time >= @push { return cruising }
+  if time >= @push - @ramp { return cruising + @jerk * (@push - time).powi(3) / 6.0 }
+  @jerk * @ramp * (time * (time - @ramp) / 2.0 + @ramp * @ramp / 6.0)
 }

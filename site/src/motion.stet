@@ -1,14 +1,18 @@
 // Lays a profile out as phases in time, and says where the carriage is at any moment.
 import ./profile { Profile }
 
-pub table Phase   | label: Str   | jerk_sign: F64 {
-  push_ramp_up    | "Ramp up"    | 1.0
-  push_hold       | "Accelerate" | 0.0
-  push_ramp_down  | "Ease off"   | -1.0
-  cruise          | "Cruise"     | 0.0
-  brake_ramp_up   | "Ramp brake" | -1.0
-  brake_hold      | "Brake"      | 0.0
-  brake_ramp_down | "Settle"     | 1.0
+part proofs/cubic
+part proofs/phases
+
+// The sign of the acceleration is the one that the phase starts with.
+pub table Phase   | label: Str   | jerk_sign: F64 | acceleration_sign: F64 {
+  push_ramp_up    | "Ramp up"    | 1.0            | 0.0
+  push_hold       | "Accelerate" | 0.0            | 1.0
+  push_ramp_down  | "Ease off"   | -1.0           | 1.0
+  cruise          | "Cruise"     | 0.0            | 0.0
+  brake_ramp_up   | "Ramp brake" | -1.0           | 0.0
+  brake_hold      | "Brake"      | 0.0            | -1.0
+  brake_ramp_down | "Settle"     | 1.0            | -1.0
 }
 
 // A phase keeps its number from 1 to 7 when others are dropped.
@@ -36,29 +40,94 @@ pub fn State.after(self, time: F64) -> State {
   }
 }
 
+fn Phase.entry(self, profile: Profile, position: F64, speed: F64) -> State {
+  State {
+    position,
+    speed,
+    acceleration: @acceleration_sign * profile.top_acceleration(),
+    jerk: @jerk_sign * profile.jerk,
+  }
+}
+
+pub spec fn is_near(found: F64, ideal: F64, slack: F64) -> Bool {
+  ideal - slack <= found <= ideal + slack
+}
+
+// It isn't going backward, and is within the profile's top speed, acceleration and jerk.
+pub spec fn State.keeps_to(self, profile: Profile) -> Bool {
+  -profile.top_speed() * 1e-12 <= @speed <= profile.top_speed() * (1.0 + 1e-12)
+    and is_near(@acceleration, 0.0, profile.top_acceleration() * (1.0 + 1e-12))
+    and is_near(@jerk, 0.0, profile.jerk)
+}
+
 pub data Segment { key phase: Phase, start: F64, duration: F64, entry: State }
 
 pub fn Segment.end(self) -> F64 { @start + @duration }
 
+pub fn Segment.exit(self) -> State { @entry.after(@duration) }
+
 // The segments are the phases that weren't dropped, in order.
 pub type Motion {
+  pub readonly profile: Profile,
   pub readonly segments: List<Segment>,
   pub readonly duration: F64,
   pub readonly distance: F64,
 }
+  claim identical(@duration, @profile.duration()) and identical(@distance, @profile.distance())
+  claim 1 <= @segments.size <= 7 and every segment in @segments { segment.follows(@profile) }
+  claim is_unbroken(@segments, @profile)
+  claim @segments[@segments.size - 1].arrives(@profile)
+
+// The first segment starts from rest, and each other takes over where the one before leaves off.
+spec fn is_unbroken(segments: [Segment], profile: Profile) -> Bool {
+  segments[0].starts_at(0.0, State {}, profile) and every i in 1..segments.size {
+    segments[i].starts_at(segments[i - 1].end(), segments[i - 1].exit(), profile)
+  }
+}
+
+spec fn Segment.starts_at(self, time: F64, state: State, profile: Profile) -> Bool {
+  identical((@start, @entry.position, @entry.speed), (time, state.position, state.speed))
+    and is_near(state.acceleration, @entry.acceleration, profile.top_acceleration() * 1e-12)
+}
+
+// The curve itself comes to rest on the distance, and on time, so it doesn't jump when it's over.
+spec fn Segment.arrives(self, profile: Profile) -> Bool {
+  is_near(@end(), profile.duration(), profile.duration() * 2e-14)
+    and is_near(@exit().position, profile.distance(), profile.distance() * 4e-12)
+    and is_near(@exit().speed, 0.0, profile.top_speed() * 1e-12)
+    and is_near(@exit().acceleration, 0.0, profile.top_acceleration() * 1e-12)
+}
 
 pub fn Motion.new(profile: Profile) -> Motion {
+  claim identical(result.profile, profile)
+  claim result.segments.map(segment => segment.phase)
+    == Phase.all.filter(phase => phase.duration_in(profile) > 0.0)
+
   var segments = List<Segment>(), start = 0.0, state = State {}
-  for phase in Phase.all {
+  for done, phase in Phase.all {
+    invariant is_on_course(profile, done, start, state.position, state.speed)
+    invariant is_ready_after(profile, done, state)
+    invariant is_laid_out(profile, done, segments, start, state)
+    invariant segments.map(segment => segment.phase)
+      == Phase.all[..done].filter(kept => kept.duration_in(profile) > 0.0)
+
+    prove Int(phase) == done
+    proof phase_hands_over(profile, phase, state)
     duration = phase.duration_in(profile)
-    if duration == 0.0 { continue }
-    entry = State { ..state, jerk: phase.jerk_sign * profile.jerk }
+    if duration == 0.0 {
+      proof dropped_stays_on_course(profile, phase, start, state.position, state.speed)
+      continue
+    }
+
+    proof phase_stays_on_course(profile, phase, start, state.position, state.speed)
+    entry = phase.entry(profile, state.position, state.speed)
     segments.push(Segment { phase, start, duration, entry })
     start += duration
     state = entry.after(duration)
   }
 
-  Motion { segments, duration: profile.duration(), distance: profile.distance() }
+  proof course_arrives(profile, start, state)
+  Motion { profile, segments, duration: profile.duration(), distance: profile.distance() }
 }
 
 // There is no segment before the move starts, or once it's over.
@@ -68,7 +137,14 @@ pub fn Motion.segment_at(self, time: F64) -> Segment? {
 }
 
 pub fn Motion.state_at(self, time: F64) -> State {
+  claim result.keeps_to(@profile)
+
   segment = @segment_at(time)
     else return State { position: if time < 0.0 { 0.0 } else { @distance } }
-  segment.entry.after(time - segment.start)
+
+  // The last segment can end a rounding error before the move does.
+  elapsed = min(time - segment.start, segment.duration)
+  proof segment_is_in_range(@profile, segment)
+  proof segment_keeps_to_limits(@profile, segment, elapsed)
+  segment.entry.after(elapsed)
 }

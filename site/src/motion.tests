@@ -1,4 +1,4 @@
-import ./helpers { AnyMove, is_close, round_limits }
+import ./helpers { AnyMove, PlainMove, any_setup, is_close, round_limits }
 import ./profile { Limits }
 
 fn phase_numbers(distance: F64, limits: Limits) -> List<Int> {
@@ -48,4 +48,16 @@ test "the last phase comes to rest on the target" (move: AnyMove) {
   arrival = last.entry.after(last.duration)
   expect is_close(arrival.position, move.length()) and is_close(last.end(), motion.duration)
   expect arrival.speed.abs() <= move.limits().speed * 1e-12 and arrival.acceleration == 0.0
+}
+
+test "any form's curve is the textbook's, at the ends of each phase and between them" (seed: u32) {
+  setup = any_setup(seed)
+  (motion, plain) = (Motion(profile.quickest(setup.travel(), setup.limits)), PlainMove(setup))
+  expect is_close(motion.duration, plain.duration, within: 1e-14)
+  for segment in motion.segments {
+    for share in [0.0, 0.3, 0.8, 1.0] {
+      time = segment.start + share * segment.duration
+      expect motion.state_at(time).position.is_near(plain.position(time), plain.distance * 1e-14)
+    }
+  }
 }

@@ -9,7 +9,17 @@ pub type Magnitude = F64 where 1e-9 <= it <= 1e9
 
 pub data Limits { speed: Magnitude, acceleration: Magnitude, jerk: Magnitude }
 
-pub data Profile { jerk: F64, ramp: F64, hold: F64, cruise: F64 }
+pub type Profile {
+  pub readonly jerk: Magnitude,
+  pub readonly ramp: F64,
+  pub readonly hold: F64,
+  pub readonly cruise: F64,
+}
+  // No phase runs backward in time, and nothing that's worked out from a profile can overflow.
+  claim 1e-19 <= @ramp <= 1e7 and 0.0 <= @hold <= 1e19 and 0.0 <= @cruise <= 1e20
+  claim 1e-10 <= @jerk * @ramp <= 2e9
+  claim 1e-29 <= @jerk * @ramp * (@ramp + @hold) <= 2e9
+  claim 1e-10 <= @jerk * @ramp * (@ramp + @hold) * (2.0 * @ramp + @hold + @cruise) <= 2e9
 
 // Which of the phases that can be dropped a move still has.
 pub type Shape = full | no_cruise | no_hold | ramps_only
@@ -33,11 +43,10 @@ pub fn Profile.shape(self) -> Shape {
 
 // Each phase in turn lasts until a limit is reached or the distance runs out.
 pub fn quickest(distance: Magnitude, limits: Limits) -> Profile {
-  // No limit is broken by more than rounding, and no phase runs backward in time.
+  // No limit is broken by more than rounding.
   claim result.jerk == limits.jerk
   claim result.top_acceleration() <= limits.acceleration * (1.0 + 1e-12)
   claim result.top_speed() <= limits.speed * (1.0 + 1e-12)
-  claim result.ramp > 0.0 and result.hold >= 0.0 and result.cruise >= 0.0
 
   // The move arrives, and it only stays at an acceleration or a speed because that is the limit.
   claim (result.distance() - distance).abs() <= distance * 1e-12
@@ -129,6 +138,8 @@ fn longest_cruise(distance: Magnitude, speed: F64, used: F64) -> F64 {
   require 1e-30 <= speed <= 2e9 and 1e-19 <= used <= 2e19
   require speed * used <= distance * (1.0 + 1e-13)
   claim result >= 0.0
+  claim result == 0.0 or speed < 1e-10 or result <= 1e20
+  claim 1e-10 <= speed * (used + result) <= 2e9
   claim (speed * (used + result) - distance).abs() <= distance * 1e-12
   claim result == 0.0 or speed * used < distance * (1.0 - 2e-13)
 
