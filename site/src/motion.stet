@@ -3,6 +3,7 @@ import ./profile { Profile }
 
 part proofs/cubic
 part proofs/phases
+part proofs/travel
 
 // The sign of the acceleration is the one that the phase starts with.
 pub table Phase   | label: Str   | jerk_sign: F64 | acceleration_sign: F64 {
@@ -147,4 +148,45 @@ pub fn Motion.state_at(self, time: F64) -> State {
   proof segment_is_in_range(@profile, segment)
   proof segment_keeps_to_limits(@profile, segment, elapsed)
   segment.entry.after(elapsed)
+}
+
+// Between any two moments, the carriage doesn't go backward, or further than its top speed allows.
+pub proof fn never_jumps(motion: Motion, from: F64, to: F64) {
+  require 0.0 <= from <= to <= 1e30
+
+  spec (early, late) = (motion.state_at(from).position, motion.state_at(to).position)
+  spec rounding = motion.profile.distance() * 2e-11
+  claim -rounding <= late - early <= motion.profile.top_speed() * (to - from) + rounding
+
+  time_precedes(motion, from, to)
+  lag_limits_travel(early, late, from, to, motion.profile)
+}
+
+pub proof fn starts_at_zero(motion: Motion) {
+  claim motion.state_at(0.0).position == 0.0
+
+  spec first = motion.segments[0]
+  if motion.index_at(0.0) > 0 { only_the_first_starts_at_zero(motion, motion.index_at(0.0)) }
+  segment_is_in_range(motion.profile, first)
+  prove first.follows(motion.profile)
+  phase_is_gentle(motion.profile, first.phase, 0.0)
+  no_time_no_travel(first.entry, min(0.0 - first.start, first.duration))
+}
+
+// It never passes either stop, and it has all but arrived by the time that the move is all but
+// over.
+pub proof fn stays_between_stops(motion: Motion, time: F64) {
+  require 0.0 <= time <= 1e30
+
+  spec (position, distance) = (motion.state_at(time).position, motion.distance)
+  claim -distance * 2.1e-11 <= position <= distance * (1.0 + 2.1e-11)
+  claim if time >= motion.duration * (1.0 - 2e-12) { position >= distance * (1.0 - 2.8e-11) }
+
+  starts_at_zero(motion)
+  never_jumps(motion, 0.0, time)
+  exact_is_in_range(motion.profile, 0)
+  if time < motion.duration {
+    never_jumps(motion, time, motion.duration)
+    ends_bound_position(motion.profile, motion.state_at(0.0).position, position, time)
+  }
 }

@@ -1,4 +1,4 @@
-import ./helpers { AnyMove, round_limits }
+import ./helpers { AnyMove, PlainMove, any_setup, round_limits }
 import ./profile
 
 fn move_of(distance: F64) -> Motion { Motion(profile.quickest(distance, round_limits)) }
@@ -37,5 +37,32 @@ test "every row is within half a count of the true position" (
   for tick, count in positions.counts {
     exact = motion.state_at(F64(tick) * period).position / move.length() * F64(target)
     expect (F64(count) - exact).abs() <= 0.501
+  }
+}
+
+test "any form's table follows the textbook's curve, and no step outruns the speed limit" (
+  seed: u32,
+  ticks: u8,
+) {
+  setup = any_setup(seed)
+  (motion, plain) = (Motion(profile.quickest(setup.travel(), setup.limits)), PlainMove(setup))
+
+  // The form's own tick often makes too long a table, or one of only two rows.
+  period = if ticks == 0 {
+    max(setup.period, plain.duration / 2000.0)
+  } else {
+    plain.duration / (F64(ticks) - 0.3)
+  }
+
+  positions = try sample(motion, setup.target, period)
+  expect F64(positions.last_tick() - 1) * period < plain.duration
+  expect F64(positions.last_tick()) * period >= plain.duration * (1.0 - 2e-12)
+
+  rounding = F64(setup.target) * 2e-15
+  for tick, count in positions.counts {
+    exact = plain.position(F64(tick) * period) * setup.counts_per_mm
+    expect F64(count).is_near(exact, 0.5 + rounding)
+    expect F64(positions.step_to(tick))
+      <= setup.limits.speed * period * setup.counts_per_mm + 1.0 + rounding
   }
 }

@@ -474,7 +474,8 @@ spec fn is_laid_out(
 spec fn Segment.follows(self, profile: Profile) -> Bool {
   opaque
 
-  identical(@duration, @phase.duration_in(profile))
+  @duration > 0.0
+    and identical(@duration, @phase.duration_in(profile))
     and identical(@entry, @phase.entry(profile, @entry.position, @entry.speed))
     and is_on_course(profile, Int(@phase), @start, @entry.position, @entry.speed)
 }
@@ -490,7 +491,7 @@ proof fn segment_keeps_to_limits(profile: Profile, segment: Segment, time: F64) 
 
 proof fn segment_is_in_range(profile: Profile, segment: Segment) {
   require segment.follows(profile)
-  claim 0.0 <= segment.start <= 1e21 and 0.0 <= segment.duration <= 1e20
+  claim 0.0 <= segment.start <= 1e21 and 0.0 < segment.duration <= 1e20
 }
 
 proof fn course_arrives(profile: Profile, time: F64, state: State) {
