@@ -1,4 +1,4 @@
-import ./helpers { AnyAxis, AnyMove, is_close, round_axis, round_limits }
+import ./helpers { AnyAxis, AnyMove, any_setup, is_close, round_axis, round_limits }
 import ./profile
 
 fn long_move() -> Motion { Motion(profile.quickest(300.0, round_limits)) }
@@ -40,4 +40,20 @@ test "the peak and the effort agree with dense samples" (move: AnyMove, load: An
   peak = axis.peak(motion).torque
   expect largest <= peak * (1.0 + 1e-12) and is_close(largest, peak, within: 2e-3)
   expect is_close(axis.effort(motion), effort, within: 1e-5)
+}
+
+// The peak's claims take `Axis.torque` on trust. This works it out at the shaft instead, where that
+// turns the rotor into a mass on the rail.
+test "any form's torque turns the rotor, and pushes the carriage against its friction" (seed: u32) {
+  setup = any_setup(seed)
+  (motion, axis) = (Motion(profile.quickest(setup.travel(), setup.limits)), setup.axis)
+  radians_per_mm = 2.0 * 3.141592653589793 / axis.travel_per_turn
+  peak = axis.peak(motion)
+  for state in motion.segments.map(segment => segment.exit()) + [peak.state] {
+    rotor = axis.rotor_inertia / 10_000.0 * state.acceleration * radians_per_mm
+    force = (axis.mass * state.acceleration + axis.drag * state.speed) / 1000.0 + axis.friction
+    expect axis.torque(state).is_near(rotor + force / radians_per_mm / 1000.0, peak.torque * 1e-12)
+  }
+
+  expect motion.state_at(peak.time).position.is_near(peak.state.position, motion.distance * 1e-12)
 }

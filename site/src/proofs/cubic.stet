@@ -17,7 +17,7 @@ spec fn expanded(v: F64, a: F64, j: F64, t: F64) -> F64 {
 }
 
 // No term of the speed is over `top`, so its rounding is a small share of that.
-spec fn is_slow(a: F64, j: F64, t: F64, top: F64) -> Bool {
+pub spec fn is_slow(a: F64, j: F64, t: F64, top: F64) -> Bool {
   0.0 <= t <= 1e20
     and (j == 0.0 or t <= 1e7)
     and -1e9 <= j <= 1e9

@@ -125,6 +125,8 @@ proof fn phase_is_gentle(profile: Profile, phase: Phase, time: F64) {
 
   spec entry = phase.entry(profile, 0.0, 0.0)
   claim is_near(entry.jerk, 0.0, profile.jerk) by { cases phase }
+  claim entry.jerk == 0.0 or 1e-9 <= entry.jerk.abs() <= 1e9 by { cases phase }
+  claim entry.acceleration.abs() <= profile.top_acceleration() by { cases phase }
   claim is_near(
     entry.after(time).acceleration,
     0.0,
@@ -499,4 +501,22 @@ proof fn course_arrives(profile: Profile, time: F64, state: State) {
   claim is_near(time, profile.duration(), profile.duration() * 2e-14)
   claim is_near(state.position, profile.distance(), profile.distance() * 4e-12)
   claim is_near(state.speed, 0.0, profile.top_speed() * 1e-12)
+}
+
+proof fn easing_has_both_tops(profile: Profile, easing: Segment) {
+  require easing.follows(profile) and easing.phase == :push_ramp_down
+  claim easing.has_both_tops(profile)
+
+  phase_stays_on_course(
+    profile, easing.phase, easing.start, easing.entry.position, easing.entry.speed,
+  )
+  phase_hands_over(profile, easing.phase, easing.entry)
+  course_is_in_range(profile, 3, easing.end(), easing.exit().position, easing.exit().speed)
+  easing_is_at_tops(profile, easing.exit().speed)
+}
+
+proof fn easing_is_at_tops(profile: Profile, speed: F64) {
+  require is_near(speed, profile.top_speed(), profile.top_speed() * 1.5e-13)
+  claim speed >= profile.top_speed() * (1.0 - 1e-12)
+  claim 1.0 * profile.top_acceleration() + 0.0 * (-1.0 * profile.jerk) >= profile.top_acceleration()
 }

@@ -340,7 +340,15 @@ proof fn only_the_first_starts_at_zero(motion: Motion, index: Int) {
 
   spec previous = motion.segments[index - 1]
   segment_is_in_range(motion.profile, previous)
-  prove previous.start + previous.duration >= 0.0 + previous.duration
+  prove motion.segments[index].starts_at(previous.end(), previous.exit(), motion.profile)
+  sum_is_positive(previous.start, previous.duration)
+}
+
+proof fn sum_is_positive(start: F64, length: F64) {
+  require 0.0 <= start <= 1e21 and 0.0 < length <= 1e20
+  claim start + length > 0.0
+
+  prove start + length >= 0.0 + length
 }
 
 proof fn ends_bound_position(profile: Profile, start: F64, position: F64, time: F64) {
