@@ -6,8 +6,13 @@ import ./form_view { Inputs }
 import ./heating_view { HeatingPanel }
 import ./masthead_view { Masthead }
 import ./move_view { MovePanel }
+import ./positions
+import ./report
 import ./summary_view { Summary }
 import ./table_view { TablePanel }
+
+// No table reaches the page or a file but the one that a report vouches for.
+claim never uses positions.Positions.new except [report.Report.positions]
 
 view Page() {
   <div class="page">

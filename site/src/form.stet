@@ -1,5 +1,6 @@
 // What the engineer has typed, and how it's read into numbers.
 import ./figures
+import ./motion { is_near }
 import ./positions { Target }
 import ./profile { Limits }
 import ./torque { Axis }
@@ -23,6 +24,9 @@ pub table Field     | label: Str              | unit: Str | low: F64 | high: F64
   period            | "Table tick"            | "ms"      | 0.001    | 1e7
 }
 
+// A torque that the motor is rated for, in newton meters.
+pub type Rating = F64 where 0.0 < it <= 1e21
+
 // Times are in seconds here. The distance is as it was asked for, and the target is the nearest
 // count.
 pub data Setup {
@@ -31,12 +35,12 @@ pub data Setup {
   counts_per_mm: F64,
   limits: Limits,
   axis: Axis,
-  peak_torque: F64,
-  continuous_torque: F64,
+  peak_torque: Rating,
+  continuous_torque: Rating,
   time_constant: F64,
   rest: F64,
   period: F64,
-}
+} where 1e-5 <= counts_per_mm <= 2e10 and 1e-7 <= period <= 1e5
 
 // The move is planned for this distance, so the table never has to be stretched to reach its
 // target.
@@ -70,11 +74,26 @@ pub fn Form.number(self, field: Field) -> F64? {
 }
 
 fn Form.counts_per_mm(self) -> F64? {
+  claim if result is some(counts) { 1e-5 <= counts <= 2e10 }
+
   (try @number(:counts_per_turn)) / (try @number(:travel_per_turn))
 }
 
 fn Form.nearest_count(self) -> Int? {
-  ((try @number(:distance)) * (try @counts_per_mm())).round().to_int()
+  claim (result is none) == (@number(:distance) is none or @counts_per_mm() is none)
+
+  count_nearest_to(try @number(:distance), try @counts_per_mm())
+}
+
+fn count_nearest_to(distance: F64, counts_per_mm: F64) -> Int {
+  require 0.001 <= distance <= 1e5 and 1e-5 <= counts_per_mm <= 2e10
+  claim 0 <= result <= 4_000_000_000_000_000 and is_nearest(result, distance, counts_per_mm)
+
+  (distance * counts_per_mm).round().to_int_clamped()
+}
+
+spec fn is_nearest(count: Int, distance: F64, counts_per_mm: F64) -> Bool {
+  is_near(F64(count), distance * counts_per_mm, 0.5 + F64(count) * 1e-15 + 1e-15)
 }
 
 // Says what to change in a field that can't be used.
@@ -95,8 +114,37 @@ pub fn Form.problem(self, field: Field) -> Text? {
   none
 }
 
+// Each number in the setup is the one in its own field.
+spec fn Form.spells(self, setup: Setup) -> Bool {
+  (limits, axis) = (setup.limits, setup.axis)
+  @number(:distance) == setup.distance
+    and @number(:speed) == limits.speed
+    and @number(:acceleration) == limits.acceleration
+    and @number(:jerk) == limits.jerk
+    and @number(:mass) == axis.mass
+    and @number(:friction) == axis.friction
+    and @number(:drag) == axis.drag
+    and @number(:travel_per_turn) == axis.travel_per_turn
+    and @number(:rotor_inertia) == axis.rotor_inertia
+    and @number(:peak_torque) == setup.peak_torque
+    and @number(:continuous_torque) == setup.continuous_torque
+    and @number(:time_constant) == setup.time_constant
+    and @number(:counts_per_turn) is some(counts)
+    and counts / axis.travel_per_turn == setup.counts_per_mm
+    and @number(:rest) is some(rest)
+    and rest / 1000.0 == setup.rest
+    and @number(:period) is some(period)
+    and period / 1000.0 == setup.period
+}
+
 // There's a setup just when no field has a problem.
 pub fn Form.setup(self) -> Setup? {
+  claim (result is none) == any field in Field.all { @problem(field) is not none }
+  claim if result is some(setup) { @spells(setup) }
+  claim if result is some(setup) {
+    is_nearest(setup.target, setup.distance, setup.counts_per_mm)
+  }
+
   Setup {
     distance: try @number(:distance),
     target: try Target.of(try @nearest_count()),

@@ -41,17 +41,22 @@ pub fn Profile.shape(self) -> Shape {
   }
 }
 
+pub spec fn Profile.is_plan_for(self, distance: F64, limits: Limits) -> Bool {
+  // No limit is broken by more than rounding, and the move arrives.
+  is_allowed = @jerk == limits.jerk
+    and @top_acceleration() <= limits.acceleration * (1.0 + 1e-12)
+    and @top_speed() <= limits.speed * (1.0 + 1e-12)
+    and (@distance() - distance).abs() <= distance * 1e-12
+
+  // It only stays at an acceleration or a speed because that is the limit.
+  is_allowed
+    and (@hold == 0.0 or @top_acceleration() >= limits.acceleration * (1.0 - 1e-12))
+    and (@cruise == 0.0 or @top_speed() >= limits.speed * (1.0 - 1e-12))
+}
+
 // Each phase in turn lasts until a limit is reached or the distance runs out.
 pub fn quickest(distance: Magnitude, limits: Limits) -> Profile {
-  // No limit is broken by more than rounding.
-  claim result.jerk == limits.jerk
-  claim result.top_acceleration() <= limits.acceleration * (1.0 + 1e-12)
-  claim result.top_speed() <= limits.speed * (1.0 + 1e-12)
-
-  // The move arrives, and it only stays at an acceleration or a speed because that is the limit.
-  claim (result.distance() - distance).abs() <= distance * 1e-12
-  claim result.hold == 0.0 or result.top_acceleration() >= limits.acceleration * (1.0 - 1e-12)
-  claim result.cruise == 0.0 or result.top_speed() >= limits.speed * (1.0 - 1e-12)
+  claim result.is_plan_for(distance, limits)
 
   ramp = longest_ramp(distance, limits)
   hold = longest_hold(distance, limits.speed, limits.jerk * ramp, ramp)

@@ -1,21 +1,36 @@
 // Everything that the page says about one setup, and the two verdicts.
-import ./form { Setup }
+import ./form { Rating, Setup }
 import ./heating { Heating }
-import ./motion { Motion }
-import ./profile { Profile }
-import ./torque { Peak }
+import ./motion { Motion, State, is_near }
+import ./positions { Positions }
+import ./profile { Limits, Profile }
+import ./torque { Axis, Peak, passes_through }
 
-pub data Report {
-  setup: Setup,
-  profile: Profile,
-  motion: Motion,
-  peak: Peak,
-  effort: F64,
-  heating: Heating,
-  rest_needed: F64?,
+part proofs/report
+
+// Other files can't put a report together, so its parts are always about the same setup.
+pub type Report {
+  pub readonly setup: Setup,
+  pub readonly profile: Profile,
+  pub readonly motion: Motion,
+  pub readonly peak: Peak,
+  pub readonly effort: F64,
+  pub readonly heating: Heating,
+  pub readonly rest_needed: F64?,
 }
+  claim @profile.is_plan_for(@setup.travel(), @setup.limits)
+    and identical(@motion.profile, @profile)
+  claim identical(@motion, Motion(profile.quickest(@setup.travel(), @setup.limits)))
+  claim identical(@peak, @setup.axis.peak(@motion))
+  claim identical(
+    @heating,
+    Heating(@motion, @setup.axis, @setup.continuous_torque, @setup.time_constant),
+  )
+  claim identical(@rest_needed, @heating.rest_needed())
 
 pub fn Report.new(setup: Setup) -> Report {
+  claim identical(result.setup, setup)
+
   quickest = profile.quickest(setup.travel(), setup.limits)
   move = Motion(quickest)
   winding = Heating(move, setup.axis, setup.continuous_torque, setup.time_constant)
@@ -30,7 +45,42 @@ pub fn Report.new(setup: Setup) -> Report {
   }
 }
 
-pub fn Report.is_peak_within_rating(self) -> Bool { @peak.torque <= @setup.peak_torque }
+// At no moment does the carriage go backward, or break a limit that was typed.
+pub proof fn keeps_to_limits(report: Report, time: F64) {
+  spec (state, limits) = (report.motion.state_at(time), report.setup.limits)
+  claim -limits.speed * 3e-12 <= state.speed <= limits.speed * (1.0 + 3e-12)
+  claim state.acceleration.abs() <= limits.acceleration * (1.0 + 3e-12)
+  claim state.jerk.abs() <= limits.jerk
+
+  tops_are_within_limits(state, report.profile, limits)
+}
+
+// The table that the page shows and downloads. It's none if it would be too long.
+pub fn Report.positions(self) -> Positions? {
+  spec target = @setup.target
+  spec period = @setup.period
+  spec counts_a_tick = @setup.limits.speed * period * @setup.counts_per_mm
+  claim (result is none) == (positions.ticks_needed(@motion, period) > positions.max_ticks)
+  claim if result is some(table) { table.target == target and table.follows(@motion, period) }
+  claim if result is some(table) {
+    table.steps_at_most(counts_a_tick + 1.0 + F64(target) * 1e-9)
+  }
+
+  table = try positions.sample(@motion, @setup.target, @setup.period)
+  proof steps_are_within_limit(self, table)
+  table
+}
+
+pub fn Report.is_peak_within_rating(self) -> Bool {
+  // A motor that passes is never asked for more than its rating, and one that fails really is.
+  claim if result { @setup.axis.needs_at_most(@motion, @setup.peak_torque) }
+  claim result
+    or (@setup.axis.torque(@peak.state) > @setup.peak_torque
+      and any segment in @motion.segments { passes_through(segment, @peak.state) })
+
+  proof rating_has_room(@setup.axis, @motion, @peak.torque, @setup.peak_torque)
+  @peak.torque <= @setup.peak_torque
+}
 
 pub type HeatVerdict = stays_cool | needs_more_rest | overheats_in_one_move
 
@@ -42,6 +92,27 @@ pub fn Report.heat_verdict(self) -> HeatVerdict {
     none => :overheats_in_one_move
     some(rest) if @setup.rest >= rest => :stays_cool
     some(_) => :needs_more_rest
+  }
+}
+
+// The verdicts are separate: neither changes with the numbers that belong to the other.
+pub proof fn peak_verdict_ignores_heat(
+  setup: Setup,
+  rest: F64,
+  continuous_torque: Rating,
+  time_constant: F64,
+) {
+  spec changed = Setup { ..setup, rest, continuous_torque, time_constant }
+  claim if Report(setup) returns before and Report(changed) returns after {
+    after.is_peak_within_rating() == before.is_peak_within_rating()
+  }
+}
+
+pub proof fn heat_verdict_ignores_peak(setup: Setup, peak_torque: Rating) {
+  spec changed = Setup { ..setup, peak_torque }
+  claim if Report(setup) returns before and Report(changed) returns after {
+    after.heat_verdict() == before.heat_verdict()
+      and identical(after.rest_needed, before.rest_needed)
   }
 }
 

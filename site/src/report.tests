@@ -1,4 +1,5 @@
 import ./form { Field }
+import ./helpers { PlainMove, any_setup }
 
 fn report_with(changes: [(Field, Str)]) -> Report {
   Report(form.filled(changes).setup() else panic("the form has a problem"))
@@ -48,4 +49,11 @@ test "any mix of the fields' extremes gives a sound report" (extremes: [Extreme;
   expect (found.heat_verdict() == :stays_cool)
     == (found.heating.first_move_too_hot(setup.rest) is none)
   expect (found.rest_needed else 0.0) <= Field.rest.high / 1000.0
+}
+
+// A panic would leave the claims true and the page blank, and so would refusing every table.
+test "any form gets a report, and a table unless that would be too long" (seed: u32) {
+  setup = any_setup(seed)
+  ticks = PlainMove(setup).duration / setup.period
+  expect (Report(setup).positions() is none) == (ticks > 50_000.000001)
 }

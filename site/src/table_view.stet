@@ -19,7 +19,7 @@ table Layout | label: Str {
 pub view TablePanel(answers: Report) {
   var layout = Layout.rows
   live setup = answers.setup
-  live sampled = positions.sample(answers.motion, @setup.target, @setup.period)
+  live sampled = answers.positions()
 
   <section id="positions" class="panel">
     <header>

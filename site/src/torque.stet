@@ -78,7 +78,7 @@ pub fn Axis.peak(self, motion: Motion) -> Peak {
   peak
 }
 
-spec fn passes_through(segment: Segment, state: State) -> Bool {
+pub spec fn passes_through(segment: Segment, state: State) -> Bool {
   any elapsed: F64 {
     0.0 <= elapsed <= segment.duration and identical(segment.entry.after(elapsed), state)
   }
