@@ -24,10 +24,9 @@ pub fn Heating.new(
 ) -> Heating {
   var samples = [Sample { added: 0.0, kept: 1.0 }].list(), added = 0.0
   for segment in motion.segments {
-    step = segment.duration / F64(steps_per_phase)
-    settling = -(-step / time_constant).expm1()
     for i in 0..steps_per_phase {
-      (from, to) = (F64(i) * step, F64(i + 1) * step)
+      (from, to) = (share_after(i) * segment.duration, share_after(i + 1) * segment.duration)
+      settling = -(-(to - from) / time_constant).expm1()
       load = axis.mean_square(segment, from, to) / continuous_torque.powi(2)
       added += (load - added) * settling
       samples.push(Sample { added, kept: (-(segment.start + to) / time_constant).exp() })
@@ -35,6 +34,13 @@ pub fn Heating.new(
   }
 
   Heating { samples, added, duration: motion.duration, time_constant }
+}
+
+// The steps are shortest at a phase's ends, where the load turns sharply. A winding that's quick to
+// warm follows it there, and even steps would pass over its hottest moment.
+fn share_after(steps: Int) -> F64 {
+  even = F64(steps) / F64(steps_per_phase)
+  even * even * (3.0 - 2.0 * even)
 }
 
 // The hottest moment of a move that begins with this much heat.

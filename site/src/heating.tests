@@ -1,4 +1,5 @@
-import ./helpers { AnyAxis, AnyMove, is_close, round_axis, round_limits, spread }
+import ./form { Setup }
+import ./helpers { AnyAxis, AnyMove, any_setup, is_close, round_axis, round_limits, spread }
 import ./profile
 
 const long_move = Motion(profile.quickest(300.0, round_limits))
@@ -84,4 +85,60 @@ test "the rest needed is enough, has nothing to spare, and is never under the RM
   expect heating.hottest_ever(rest) <= 1.0 + 1e-9
   expect rest == 0.0 or heating.hottest_ever(rest) >= 1.0 - 1e-9
   expect rest >= rest_by_rms(axis.effort(motion), motion.duration, continuous) * (1.0 - 1e-9)
+}
+
+// Another slow model, for any move. It gives the hottest moment and the heat at the end, and takes
+// the load at the middle of each of many even steps.
+fn simulate_move(motion: Motion, setup: Setup, start: F64, steps: Int) -> (F64, F64) {
+  var heat = start, hottest = start
+  for segment in motion.segments {
+    step = segment.duration / F64(steps)
+    settling = -(-step / setup.time_constant).expm1()
+    for i in 0..steps {
+      torque = setup.axis.torque(segment.entry.after((F64(i) + 0.5) * step))
+      heat += ((torque / setup.continuous_torque).powi(2) - heat) * settling
+      hottest = max(hottest, heat)
+    }
+  }
+
+  (hottest, heat)
+}
+
+test "a sharp peak of heat isn't missed when the ramps far outlast the time constant" {
+  setup = try form.filled([
+    (:distance, each("30", "1000", "100000")),
+    (:jerk, "0.01"),
+    (:friction, "0"),
+    (:drag, "0"),
+    (:time_constant, "0.1"),
+  ]).setup()
+  motion = Motion(profile.quickest(setup.travel(), setup.limits))
+  heating = Heating(motion, setup.axis, setup.continuous_torque, setup.time_constant)
+  expect is_close(
+    heating.hottest_from(0.0),
+    simulate_move(motion, setup, 0.0, 20_000).0,
+    within: 1e-4,
+  )
+}
+
+test "in any form, the rest needed just keeps a simulated motor within its rating" (
+  seed: u32,
+  rating: u8,
+) {
+  set_time_limit(120s)
+  drawn = any_setup(seed)
+  motion = Motion(profile.quickest(drawn.travel(), drawn.limits))
+
+  // Most ratings are either far too small or need no rest, so this one is chosen to be close.
+  one_move = Heating(motion, drawn.axis, 1.0, drawn.time_constant).hottest_from(0.0).sqrt()
+  setup = Setup { ..drawn, continuous_torque: one_move * spread(rating, 1.001, 3.0) }
+  heating = Heating(motion, setup.axis, setup.continuous_torque, setup.time_constant)
+  rest = try heating.rest_needed()
+
+  // Each move adds the same heat, and the sum of what's left of all the earlier ones is geometric.
+  added = simulate_move(motion, setup, 0.0, 10_000).1
+  cycle = (motion.duration + rest) / setup.time_constant
+  start = added * (-rest / setup.time_constant).exp() / -(-cycle).expm1()
+  hottest = simulate_move(motion, setup, start, 10_000).0
+  expect hottest <= 1.0 + 2e-4 and (rest == 0.0 or hottest >= 1.0 - 2e-4)
 }
