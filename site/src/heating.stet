@@ -4,10 +4,18 @@
 import ./motion { Motion }
 import ./torque { Axis }
 
+part proofs/heating
+
 const steps_per_phase = 200
 
 // One moment of a move: the heat that the move has added, and the share of older heat that's left.
-data Sample { added: F64, kept: F64 }
+// The prover can't follow `exp`, so their ranges are checked as they're made.
+data Sample { added: F64, kept: F64 } where 0.0 <= added <= 1e50 and 0.0 <= kept <= 1.0
+
+// In seconds. No rest that's needed comes to 40 time constants, and the form takes one this long.
+pub type Rest = F64 where 0.0 <= it <= 1e7
+
+spec fn Sample.heat(self, start: F64) -> F64 { @added + start * @kept }
 
 pub type Heating {
   samples: List<Sample>,
@@ -15,6 +23,7 @@ pub type Heating {
   duration: F64,
   time_constant: F64,
 }
+  claim @samples.first() == Sample { added: 0.0, kept: 1.0 }
 
 pub fn Heating.new(
   motion: Motion,
@@ -45,29 +54,74 @@ fn share_after(steps: Int) -> F64 {
 
 // The hottest moment of a move that begins with this much heat.
 pub fn Heating.hottest_from(self, start: F64) -> F64 {
+  require 0.0 <= start <= 1e55
+  claim every sample in @samples { sample.heat(start) <= result }
+  claim result == 0.0 or any sample in @samples { sample.heat(start) == result }
+
   var hottest = 0.0
-  for sample in @samples { hottest = max(hottest, sample.added + start * sample.kept) }
+  for done, sample in @samples {
+    invariant 0.0 <= hottest <= 1e56
+      and every earlier in @samples[..done] { earlier.heat(start) <= hottest }
+    invariant hottest == 0.0 or any earlier in @samples[..done] { earlier.heat(start) == hottest }
+
+    hottest = max(hottest, sample.added + start * sample.kept)
+  }
+
   hottest
 }
 
 // The most heat that a move can begin with. It's none if the move overheats even a cold motor.
 pub fn Heating.warmest_safe_start(self) -> F64? {
+  claim (result is none) == any sample in @samples { sample.added >= 1.0 }
+  claim if result is some(start) { just_allow(@samples, start) }
+
   var warmest = 1.0
-  for sample in @samples {
+  for done, sample in @samples {
+    invariant just_allow(@samples[..done], warmest)
+    invariant every earlier in @samples[..done] { earlier.added < 1.0 }
+
     if sample.added >= 1.0 { return none }
-    if sample.kept > 0.0 { warmest = min(warmest, (1.0 - sample.added) / sample.kept) }
+    if sample.added + warmest * sample.kept > 1.0 {
+      spec before = warmest
+      warmest = min(warmest, (1.0 - sample.added) / sample.kept)
+      proof start_is_lowered(sample, before)
+      prove every earlier in @samples[..done] { earlier.heat(warmest) <= earlier.heat(before) } by {
+        warmer_start_is_hotter(earlier, warmest, before)
+      }
+    }
   }
 
   warmest
 }
 
+// From this start, no moment is too hot, and either one is at the rating or the start itself is.
+spec fn just_allow(samples: [Sample], start: F64) -> Bool {
+  0.0 <= start <= 1.0
+    and (every sample in samples { sample.heat(start) <= 1.0 + 1e-14 })
+    and (start == 1.0 or any sample in samples { sample.heat(start) >= 1.0 - 1e-14 })
+}
+
 // The shortest rest with which the move can be repeated forever, or none if no rest is enough.
-pub fn Heating.rest_needed(self) -> F64? {
+pub fn Heating.rest_needed(self) -> Rest? {
+  claim (result is none) == (@hottest_from(0.0) >= 1.0)
+
+  // With that rest, no repeat is too hot, and there's nothing to spare.
+  claim if result is some(rest) { @hottest_ever(rest) <= 1.0 + 1e-9 }
+  claim if result is some(rest) { rest == 0.0 or @hottest_ever(rest) >= 1.0 - 1e-9 }
+
+  proof cold_start_adds_nothing(self)
   start = try @warmest_safe_start()
 
   // The rest has to bring the heat at the end of the move back down to what it began with.
   growth = (-@duration / @time_constant).expm1() + @added / start
-  if growth > 0.0 { @time_constant * growth.log1p() } else { 0.0 }
+  rest = if growth > 0.0 { @time_constant * growth.log1p() } else { 0.0 }
+
+  // The prover can't follow the logarithm, so its answer is checked on every call.
+  settled = @settled_start(rest)
+  least = if rest == 0.0 { 0.0 } else { start * (1.0 - 1e-10) }
+  if not (least <= settled <= start * (1.0 + 1e-10)) { panic("the rest is wrong") }
+  proof close_start_is_as_hot(self, start, settled)
+  rest
 }
 
 // The heat that each move begins with, once it has stopped rising from one move to the next.

@@ -1,6 +1,6 @@
 // Everything that the page says about one setup, and the two verdicts.
-import ./form { Rating, Setup }
-import ./heating { Heating }
+import ./form { Field, Rating, Setup }
+import ./heating { Heating, Rest }
 import ./motion { Motion, State, is_near }
 import ./positions { Positions }
 import ./profile { Limits, Profile }
@@ -16,7 +16,7 @@ pub type Report {
   pub readonly peak: Peak,
   pub readonly effort: F64,
   pub readonly heating: Heating,
-  pub readonly rest_needed: F64?,
+  pub readonly rest_needed: Rest?,
 }
   claim @profile.is_plan_for(@setup.travel(), @setup.limits)
     and identical(@motion.profile, @profile)
@@ -27,6 +27,7 @@ pub type Report {
     Heating(@motion, @setup.axis, @setup.continuous_torque, @setup.time_constant),
   )
   claim identical(@rest_needed, @heating.rest_needed())
+  claim (@rest_needed is none) == (@heating.hottest_from(0.0) >= 1.0)
 
 pub fn Report.new(setup: Setup) -> Report {
   claim identical(result.setup, setup)
@@ -88,6 +89,13 @@ pub fn Report.heat_verdict(self) -> HeatVerdict {
   // A motor passes just when some rest is enough for it, and it's given that much.
   claim (result == :stays_cool) == (@rest_needed is some(needed) and @setup.rest >= needed)
 
+  // It's only told that no rest helps if one move from cold reaches its rating.
+  claim (result == :overheats_in_one_move) == (@heating.hottest_from(0.0) >= 1.0)
+
+  // The rest needed is proved to be enough, but that a longer one is never hotter rests on `exp`.
+  tested claim result != :stays_cool or @heating.hottest_ever(@setup.rest) <= 1.0 + 1e-9
+  tested claim result == :stays_cool or @heating.hottest_ever(@setup.rest) >= 1.0 - 1e-9
+
   match @rest_needed {
     none => :overheats_in_one_move
     some(rest) if @setup.rest >= rest => :stays_cool
@@ -121,7 +129,22 @@ pub fn Report.rms_torque(self) -> F64 {
 }
 
 // A rest is shown in whole milliseconds. It's rounded up, so that it's safe to copy.
-pub fn whole_milliseconds(seconds: F64) -> Int {
+pub fn whole_milliseconds(seconds: Rest) -> Int {
+  claim F64(result - 1) / 1000.0 < seconds <= F64(result) / 1000.0
+  claim Field.rest.low <= F64(result) <= Field.rest.high
+
   nearest = (seconds * 1000.0).round().to_int_clamped(0, 1_000_000_000_000)
   if F64(nearest) / 1000.0 >= seconds { nearest } else { nearest + 1 }
+}
+
+// So the rest that's shown passes when it's typed in, and a millisecond less doesn't.
+pub proof fn shown_rest_passes(setup: Setup, milliseconds: Int) {
+  spec changed = Setup { ..setup, rest: F64(milliseconds) / 1000.0 }
+  claim if Report(setup) returns before
+      and before.rest_needed is some(needed)
+      and Report(changed) returns after {
+    (milliseconds != whole_milliseconds(needed) or after.heat_verdict() == :stays_cool)
+      and (milliseconds != whole_milliseconds(needed) - 1
+        or after.heat_verdict() == :needs_more_rest)
+  }
 }

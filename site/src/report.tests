@@ -1,5 +1,4 @@
-import ./form { Field }
-import ./helpers { PlainMove, any_setup }
+import ./helpers { PlainMove, any_setup, spread }
 
 fn report_with(changes: [(Field, Str)]) -> Report {
   Report(form.filled(changes).setup() else panic("the form has a problem"))
@@ -56,4 +55,17 @@ test "any form gets a report, and a table unless that would be too long" (seed: 
   setup = any_setup(seed)
   ticks = PlainMove(setup).duration / setup.period
   expect (Report(setup).positions() is none) == (ticks > 50_000.000001)
+}
+
+test "in any form, the verdict on heating turns at the rest that's shown" (seed: u32, rating: u8) {
+  drawn = any_setup(seed)
+
+  // Most ratings are either far too small or need no rest, so this one is chosen to be close.
+  one_move = drawn.continuous_torque * Report(drawn).heating.hottest_from(0.0).sqrt()
+  setup = Setup { ..drawn, continuous_torque: one_move * spread(rating, 1.0 + 1e-12, 3.0) }
+  shown = whole_milliseconds(try Report(setup).rest_needed)
+  for milliseconds in [0, max(shown - 1, 0), shown, shown + 1, shown * 2, 10_000_000_000] {
+    found = Report(Setup { ..setup, rest: F64(milliseconds) / 1000.0 })
+    expect (found.heat_verdict() == :stays_cool) == (milliseconds >= shown)
+  }
 }
