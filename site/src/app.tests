@@ -82,6 +82,18 @@ test "a mistake is explained, and the answers are marked as stale until it's men
   expect tab.texts(css("#move-time .figure")) == ["147.36 ms"]
 }
 
+test "stale answers are the last usable ones, and a distance under half a count is stale too" {
+  tab = open_tab("/")
+  tab.type("Distance", "20")
+  tab.type("Counts per turn", "")
+  expect tab.texts(css("#move-time .figure")) == ["147.36 ms"]
+  tab.type("Distance", "10")
+  tab.type("Counts per turn", "1")
+  expect tab.texts(css(".stale")) == ["These answers are out of date. Check: Distance."]
+  expect tab.count(css(".answers[inert], .details[inert]")) == 2
+  expect tab.address().contains("distance=20&") and tab.is_disabled("Copy link")
+}
+
 test "ratings that look swapped get a warning" {
   tab = open_tab("/")
   tab.type("Continuous rating", "2")

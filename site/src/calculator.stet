@@ -1,26 +1,21 @@
 // The page's state: what's been typed, and the report on it.
 import router
-import ./form { Field, Form, Setup }
+import ./form { Field, Form }
 import ./link
 import ./report { Report }
+import ./worksheet { Worksheet }
 
-pub var typed = link.read(name => router.query(name))
+var sheet = Worksheet(link.read(name => router.query(name)))
 
-// While a field is half typed, the page keeps the last answers in place and marks them as stale.
-var setup: Setup =
-  @typed.setup() else form.filled([]).setup() else panic("the first form has a problem")
-
+pub live typed = @sheet.typed
+live setup = @sheet.setup
 pub live answers = Report(@setup)
-pub live unusable_fields = Field.all.filter(field => @typed.problem(field) is not none)
+pub live unusable_fields = @sheet.unusable_fields()
 pub live is_stale = not @unusable_fields.is_empty()
 
 pub fn load(take next: Form) {
-  if next.setup() is some(usable) {
-    @setup = usable
-    router.replace(link.address(next))
-  }
-
-  @typed = next
+  @sheet.load(next)
+  if not @is_stale { router.replace(link.address(@typed)) }
 }
 
 pub fn enter(field: Field, text: Str) {
