@@ -2,6 +2,7 @@
 import ./form { Setup }
 import ./motion { Motion }
 import ./profile { Limits }
+import ./report { Report }
 
 // The choices are the numbers with three significant digits, from 0.01 up to 10,000,000.
 const choices = 9 * 900
@@ -13,11 +14,28 @@ fn is_gentle_enough(setup: Setup, acceleration: F64) -> Bool {
   acceleration < setup.limits.acceleration and setup.axis.peak(move).torque <= setup.peak_torque
 }
 
+spec fn passes_with(setup: Setup, acceleration: F64) -> Bool {
+  1e-9 <= acceleration <= 1e9
+    and if Report(Setup {
+      ..setup,
+      limits: Limits { ..setup.limits, acceleration },
+    }) returns answers {
+      answers.is_peak_within_rating()
+    }
+}
+
 // The highest acceleration limit that the motor can manage. It's none if even a crawl is too much.
 pub fn gentler_acceleration(setup: Setup) -> F64? {
+  // It's lower than the limit that was typed, and the peak verdict passes with it.
+  claim if result is some(acceleration) {
+    acceleration < setup.limits.acceleration and passes_with(setup, acceleration)
+  }
+
   if not is_gentle_enough(setup, choice(0)) { return none }
   var enough = 0, too_much = choices
   while too_much - enough > 1 {
+    invariant is_gentle_enough(setup, choice(enough))
+
     middle = (enough + too_much) / 2
     if is_gentle_enough(setup, choice(middle)) { enough = middle } else { too_much = middle }
   }

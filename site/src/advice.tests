@@ -1,6 +1,5 @@
 import ./figures
-import ./helpers { AnyAxis, AnyMove }
-import ./report { Report }
+import ./helpers { AnyAxis, AnyMove, any_setup }
 
 test "the advice passes once it's typed in, and 1% more wouldn't" (move: AnyMove, load: AnyAxis) {
   usual = Setup { ..try form.filled([]).setup(), limits: move.limits(), axis: load.axis() }
@@ -11,4 +10,22 @@ test "the advice passes once it's typed in, and 1% more wouldn't" (move: AnyMove
     tried = Setup { ..setup, limits: Limits { ..setup.limits, acceleration } }
     expect Report(tried).is_peak_within_rating() == passes
   }
+}
+
+test "each choice is read back exactly from the text that its button types in" {
+  for index in 0..choices {
+    typed = form.filled([(:acceleration, figures.plain(choice(index)))])
+    expect typed.number(:acceleration) == choice(index)
+  }
+}
+
+test "in any form, advice is given unless the lowest acceleration limit fails too" (
+  seed: u32,
+  share: u8,
+) {
+  drawn = any_setup(seed)
+  setup = Setup { ..drawn, peak_torque: Report(drawn).peak.torque * (F64(share) + 0.5) / 256.0 }
+  lowest = Limits { ..setup.limits, acceleration: form.Field.acceleration.low }
+  expect (gentler_acceleration(setup) is not none)
+    == Report(Setup { ..setup, limits: lowest }).is_peak_within_rating()
 }

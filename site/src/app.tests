@@ -1,7 +1,10 @@
 // The figures in the page tests come from a separate program that integrates the move in tiny
 // steps.
 import test_tabs { css, open_tab }
+import ./figures
 import ./form { Field }
+import ./helpers { any_form }
+import ./link
 
 with test_tabs
 
@@ -116,6 +119,19 @@ test "the page draws every field at each end of its range" {
     and tab.count(css("polyline")) == 6
     and tab.count(css(".summary article")) == 4
   expect not tab.screen().contains("NaN") and not tab.screen().contains("inf")
+}
+
+// These run the page's own JavaScript, whose `cbrt` and `log` have to pass the same checks.
+test "the page gives a report's answers for forms from anywhere in the fields' ranges" {
+  set_time_limit(120s)
+  typed = any_form(u32(each(0..24)))
+  answers = report.Report(try typed.setup())
+  tab = open_tab("/{link.address(typed)}")
+  expect tab.count(css(".panel")) == 4 and tab.count(css("polyline")) == 6
+  expect tab.texts(css("#move-time .figure")) == [figures.time(answers.motion.duration)]
+  expect tab.count(css("#peak-verdict.fails")) == Int(not answers.is_peak_within_rating())
+  expect tab.count(css("#heat-verdict.fails")) == Int(answers.heat_verdict() != :stays_cool)
+  expect ["NaN", "inf", "Inf", "e+"].all(word => not tab.screen().contains(word))
 }
 
 test "the page fits a phone, a tablet and a laptop" {

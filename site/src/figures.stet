@@ -52,3 +52,11 @@ expect time(0.50333333) == "503.33 ms" and time(1.955) == "1.955 s"
 expect [0.0, 0.07, 0.501, 1.0].map(percent) == ["0%", "7%", "51%", "100%"]
 expect percent(1.0 + 1e-14) == "101%"
 expect [0.013, 0.2, 3.0, 70.0].map(round_step) == [0.02, 0.2, 5.0, 100.0]
+
+test "a rest of whole milliseconds is written in full" (milliseconds: u32) {
+  (whole, rest) = (Int(milliseconds) / 1000, Int(milliseconds) % 1000)
+  (number, unit) = time(F64(milliseconds) / 1000.0, 12).cut(' ')
+  expect unit == if whole == 0 { "ms" } else { "s" }
+  expect number.to_float()
+    == (if whole == 0 { "{rest}" } else { "{whole}.{rest.zero_pad(3)}" }).to_float()
+}

@@ -15,6 +15,11 @@ pub fn rows(table: Positions) -> List<Row> {
     row.tick == tick and row.counts == table.counts[tick] and row.step >= 0
   }
 
+  // Firmware that adds up the steps gets to the same places.
+  claim every tick, row in result {
+    row.counts == row.step + if tick == 0 { 0 } else { result[tick - 1].counts }
+  }
+
   List.filled_by(table.counts.size, tick => Row {
     tick,
     counts: table.counts[tick],

@@ -93,6 +93,17 @@ test "a table that would be too long is refused, with a tick that fits" {
     and tab.is_visible("Download CSV")
 }
 
+test "the tick that's offered fits, from the shortest move that needs one to the longest" {
+  for (link, offer, ending) in [
+    ("distance=4&jerk=1e9&period=0.001&acceleration=6000", "0.002", "400 counts, at tick 25,823,"),
+    ("distance=100000&speed=0.001", "5000000", "10,000,000 counts, at tick 20,001,"),
+  ] {
+    tab = open_tab("/?{link}")
+    tab.click("Use a tick of {offer} ms")
+    expect tab.has_text(css("#positions"), ending)
+  }
+}
+
 test "the longest table can be changed, read to its end and downloaded" {
   set_time_limit(120s)
   tab = open_tab("/?distance=398&period=0.01")
