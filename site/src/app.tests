@@ -24,6 +24,8 @@ test "each gauge is filled to its share of the rating" {
   tab = open_tab("/")
   expect (try tab.attribute(css("#peak-verdict .gauge div"), "style")).contains("width: 76.4")
   expect (try tab.attribute(css("#heat-verdict .gauge div"), "style")).contains("width: 91.9")
+  tab.type("Peak rating", "0.5")
+  expect (try tab.attribute(css("#peak-verdict .gauge div"), "style")).contains("width: 100%")
 }
 
 test "a short move is slower than the speed limit, and needs no rest" {
@@ -41,6 +43,15 @@ test "too much peak torque fails that verdict alone" {
   expect tab.texts(css("#peak-verdict p"))
     == ["Over rating", "0.7267 N·m is 104% of the 0.7 N·m peak rating."]
   expect tab.texts(css(".fails h2")) == ["Peak torque"]
+}
+
+test "the peak verdict turns at the peak itself, which is 0.726715 N·m" {
+  tab = open_tab("/?peak_torque=0.72671")
+  expect tab.texts(css("#peak-verdict p"))
+    == ["Over rating", "0.7267 N·m is 101% of the 0.7267 N·m peak rating."]
+  tab.type("Peak rating", "0.72672")
+  expect tab.texts(css("#peak-verdict p"))
+    == ["Within rating", "0.7267 N·m is 100% of the 0.7267 N·m peak rating."]
 }
 
 test "one click lowers the acceleration to what the motor can manage" {
@@ -62,6 +73,15 @@ test "too little rest fails the heating alone, and one click mends it" {
   expect tab.texts(css(".fails h2")) == ["Sustained heating"]
   tab.click("Use the rest needed")
   expect tab.value("Planned rest") == "327" and tab.count(css(".fails")) == 0
+}
+
+test "a long rest is shown and offered to the millisecond, and is rounded up" {
+  // It needs 191.97842 s.
+  tab = open_tab("/?continuous_torque=0.022&time_constant=1000&rest=191978")
+  expect tab.texts(css("#rest-needed .figure")) == ["191.979 s"]
+  expect tab.texts(css(".fails h2")) == ["Sustained heating"]
+  tab.click("Use the rest needed")
+  expect tab.value("Planned rest") == "191979" and tab.count(css(".fails")) == 0
 }
 
 test "no rest is offered for a move that overheats a cold motor" {

@@ -55,3 +55,11 @@ test "the arrow on the carriage points forward for the push, and back for the br
   tab.type("Time in the move", "450")
   expect (try tab.attribute(css(".push"), "d")).starts_with("M17.7 24H-17.7")
 }
+
+test "the marks on the rail are where the carriage is at equal steps of time" {
+  tab = open_tab("/")
+  expect tab.count(css(".strobe")) == 31
+  for x in ["135", "143.39", "530", "916.61", "925"] {
+    expect tab.count(css(".strobe[x1=\"{x}\"]")) == 1
+  }
+}

@@ -37,7 +37,9 @@ test "no rest is worked out if none is needed, or if none would do" {
   tab = open_tab("/")
   tab.type("Distance", "20")
   expect tab.texts(css("#heating dt")) == ["RMS torque"]
+  expect tab.count(css("#heating figure.fails")) == 0
   tab.type("Continuous rating", "0.01")
+  expect tab.count(css("#heating figure.fails")) == 1
   expect tab.texts(css("#heating hgroup p"))
     == ["Even a cold motor overheats during the first move."]
   expect tab.texts(css("#heating dt")) == ["RMS torque", "Rest by the RMS rule"]

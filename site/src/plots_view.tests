@@ -77,3 +77,20 @@ test "the cruise's band and the playhead's dot are where they belong" {
   expect (try tab.attribute(css("#plot-speed .playhead"), "style")).contains("left: 25%")
   expect (try tab.attribute(css("#plot-speed .dot"), "style")).contains("top: 16.2")
 }
+
+fn style_of(tab: BrowserTab, selector: Str, text: Str) -> Text {
+  tab.attribute(css(selector, text: text), "style") else ""
+}
+
+test "each label is beside what it names, and a limit is marked in both directions" {
+  tab = open_tab("/")
+  expect style_of(tab, ".times span", "400 ms").contains("left: 79.47")
+  expect style_of(tab, ".numbers span", "4").contains("width: 32.45")
+
+  // The torque's plot runs from 0.95 down to −0.95.
+  expect style_of(tab, "#plot-torque .level", "0.7267").contains("top: 11.75")
+  expect style_of(tab, "#plot-torque .level", "−0.5357").contains("top: 78.19")
+  expect tab.count(css("#plot-torque .guide")) == 4
+  expect tab.count(css(`#plot-acceleration .guide[y1="0"]`)) == 1
+  expect tab.count(css(`#plot-acceleration .guide[y1="100"]`)) == 1
+}

@@ -73,6 +73,16 @@ test "a distance between two counts is rounded, and the page says so" {
   tab.type("Distance", "12.804")
   expect column(tab, 3).last() == "1280"
   expect tab.has_text(css("#move-time"), "It goes 12.8 mm, to end on a whole count.")
+  expect tab.texts(css("#plot-position .legend")) == ["target 12.8"]
+  tab.click("Download C header")
+  expect tab.downloads()[0].text().starts_with("// A move of 12.8 mm,")
+}
+
+test "a move that ends on a tick, but for rounding, has arrived at that tick" {
+  // Its phases add up to 0.9600000000000001 s.
+  tab = open_tab("/?distance=948&period=120")
+  expect column(tab, 2).last() == "960" and column(tab, 3).last() == "94800"
+  expect column(tab, 5).last() == "Arrived"
 }
 
 test "a table that gets shorter while its last page is open still shows its end" {
