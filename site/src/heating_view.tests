@@ -31,6 +31,7 @@ test "with too little rest, the plot crosses the rating at the move that's named
   expect rated.is_near(33.89, 0.01)
   expect 130.0 <= (try crossing.cut(',').0.to_float()) * 4.98 <= 137.0
   expect (try tab.attribute(css("#heating .crossing"), "style")).contains("left: 26.1")
+  expect (try tab.attribute(css("#heating .move", text: "300"), "style")).contains("left: 60.2")
 }
 
 test "no rest is worked out if none is needed, or if none would do" {
