@@ -78,7 +78,6 @@ pub fn Heating.warmest_safe_start(self) -> F64? {
   var warmest = 1.0
   for done, sample in @samples {
     invariant just_allow(@samples[..done], warmest)
-    invariant every earlier in @samples[..done] { earlier.added < 1.0 }
 
     if sample.added >= 1.0 { return none }
     if sample.added + warmest * sample.kept > 1.0 {

@@ -190,43 +190,3 @@ pub proof fn stays_between_stops(motion: Motion, time: F64) {
     ends_bound_position(motion.profile, motion.state_at(0.0).position, position, time)
   }
 }
-
-// It begins at the top acceleration, and ends at the top speed.
-pub spec fn Segment.has_both_tops(self, profile: Profile) -> Bool {
-  @entry.after(0.0).acceleration >= profile.top_acceleration()
-    and @exit().speed >= profile.top_speed() * (1.0 - 1e-12)
-    and @exit().acceleration >= -profile.top_acceleration() * 1e-12
-}
-
-pub proof fn reaches_its_tops(motion: Motion) {
-  claim any segment in motion.segments { segment.has_both_tops(motion.profile) }
-
-  prove Phase.all.filter(phase => phase.duration_in(motion.profile) > 0.0).has(:push_ramp_down)
-  prove motion.segments.map(segment => segment.phase).has(:push_ramp_down)
-
-  if motion.segments.first_where(segment => segment.phase == :push_ramp_down) is some(easing) {
-    easing_has_both_tops(motion.profile, easing)
-  }
-}
-
-pub proof fn segment_is_gentle(motion: Motion, index: Int, elapsed: F64) {
-  require 0 <= index < motion.segments.size
-
-  spec (profile, segment, entry) =
-    (motion.profile, motion.segments[index], motion.segments[index].entry)
-
-  require elapsed == 0.0 or 0.0 <= elapsed <= segment.duration
-
-  claim 0.0 <= segment.start <= 1e21 and 0.0 < segment.duration <= 1e20
-  claim entry.after(elapsed).keeps_to(profile)
-  claim entry.speed.abs() <= 2.0 * profile.top_speed()
-    and entry.acceleration.abs() <= profile.top_acceleration()
-  claim entry.jerk == 0.0 or 1e-9 <= entry.jerk.abs() <= 1e9
-  claim is_slow(entry.acceleration, entry.jerk, elapsed, 2.0 * profile.top_speed())
-
-  segment_is_in_range(profile, segment)
-  segment_keeps_to_limits(profile, segment, elapsed)
-  course_is_in_range(profile, Int(segment.phase), segment.start, entry.position, entry.speed)
-  mean_speed_is_within(profile, segment.phase, entry.speed, 0.0, 0.0)
-  phase_is_gentle(profile, segment.phase, elapsed)
-}

@@ -35,6 +35,9 @@ pub fn Axis.torque(self, state: State) -> F64 {
 }
 
 pub fn Axis.torque_at(self, motion: Motion, time: F64) -> F64 {
+  // The peak's claims rest on this, so it mustn't leave out any moment of the move.
+  claim if 0.0 <= time < motion.duration { identical(result, @torque(motion.state_at(time))) }
+
   if motion.segment_at(time) is none { 0.0 } else { @torque(motion.state_at(time)) }
 }
 
@@ -56,6 +59,8 @@ pub fn Axis.peak(self, motion: Motion) -> Peak {
   var peak = Peak { time: 0.0, state: State {}, torque: 0.0 }
   for done, segment in motion.segments {
     invariant is_found(self, motion, peak)
+
+    // The peak so far is at least the torque at each earlier segment's ends and turning point.
     invariant every earlier in motion.segments[..done] {
       tops_candidates(self, earlier, peak.torque)
     }

@@ -47,11 +47,7 @@ proof fn rise_is_finite(a: F64, j: F64, from: F64, to: F64, top: F64) {
 
 proof fn speed_rises(a: F64, j: F64, t: F64, top: F64) {
   require is_slow(a, j, t, top)
-  claim is_near(t * (a + t * j / 2.0), rise(a, j, t, t), top * 4e-15) by {
-    cases j == 0.0
-    cases a >= 0.0
-    cases j >= 0.0
-  }
+  claim is_near(t * (a + t * j / 2.0), rise(a, j, t, t), top * 4e-15) by { cases a >= 0.0 }
 }
 
 // A ramp back to no acceleration changes the speed the most at its end.
@@ -78,6 +74,8 @@ proof fn cubic_travels(state: State, from: F64, to: F64, top: F64, far: F64) {
 
   slow_is_short(v, a, j, from, top, far)
   slow_is_short(v, a, j, to, top, far)
+
+  // Both distances are multiplied out, and then their difference is factored.
   multiplies_out(v, a, j, from, far)
   multiplies_out(v, a, j, to, far)
   difference_factors(v, a, j, from, to, far)
@@ -97,8 +95,6 @@ proof fn slow_is_short(v: F64, a: F64, j: F64, t: F64, top: F64, far: F64) {
   claim is_short(v, a, j, t, far) and expanded(v, a, j, t).abs() <= 2.0 * far
 
   term_is_short(v, t, top, far)
-  term_is_short(a * t, t, top, far)
-  term_is_short(j * t * t, t, top, far)
   sum_is_short(v * t, a * t * t, j * t * t * t, far)
 }
 
@@ -106,7 +102,6 @@ proof fn term_is_short(speed: F64, t: F64, top: F64, far: F64) {
   require 1e-29 <= top <= 4e9 and -top <= speed <= top and 0.0 <= t <= 1e20 and top * t <= far
   claim -far <= speed * t <= far
 
-  prove speed * t <= top * t
   prove -top * t <= speed * t
   prove -top * t == -(top * t)
 }

@@ -34,7 +34,6 @@ proof fn close_start_is_as_hot(heating: Heating, start: F64, close: F64) {
     close_heat(sample, start, close)
   }
 
-  close_heat(heating.samples[0], start, close)
   if heating.samples.first_where(sample => sample.heat(start) >= 1.0 - 1e-14) is some(hottest) {
     close_heat(hottest, start, close)
   }

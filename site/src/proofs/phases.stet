@@ -244,7 +244,7 @@ proof fn covers_within(mean: F64, span: F64, top: F64, distance: F64) {
     and 0.0 <= span <= 1e20
     and top * span <= distance * 1.01
   require -top * 2e-13 <= mean <= top * (1.0 + 2e-13)
-  claim -distance * 3e-13 <= span * mean <= top * span + distance * 3e-13 by { cases mean >= 0.0 }
+  claim -distance * 3e-13 <= span * mean <= top * span + distance * 3e-13
   claim (span * mean).abs() <= 3.0 * distance
 }
 
@@ -519,4 +519,41 @@ proof fn easing_is_at_tops(profile: Profile, speed: F64) {
   require is_near(speed, profile.top_speed(), profile.top_speed() * 1.5e-13)
   claim speed >= profile.top_speed() * (1.0 - 1e-12)
   claim 1.0 * profile.top_acceleration() + 0.0 * (-1.0 * profile.jerk) >= profile.top_acceleration()
+}
+
+// It begins at the top acceleration, and ends at the top speed.
+pub spec fn Segment.has_both_tops(self, profile: Profile) -> Bool {
+  @entry.after(0.0).acceleration >= profile.top_acceleration()
+    and @exit().speed >= profile.top_speed() * (1.0 - 1e-12)
+    and @exit().acceleration >= -profile.top_acceleration() * 1e-12
+}
+
+// These two are for the proofs about torque.
+pub proof fn reaches_its_tops(motion: Motion) {
+  claim any segment in motion.segments { segment.has_both_tops(motion.profile) }
+
+  if motion.segments.first_where(segment => segment.phase == :push_ramp_down) is some(easing) {
+    easing_has_both_tops(motion.profile, easing)
+  }
+}
+
+pub proof fn segment_is_gentle(motion: Motion, index: Int, elapsed: F64) {
+  require 0 <= index < motion.segments.size
+
+  spec (profile, segment, entry) =
+    (motion.profile, motion.segments[index], motion.segments[index].entry)
+
+  require elapsed == 0.0 or 0.0 <= elapsed <= segment.duration
+
+  claim 0.0 <= segment.start <= 1e21 and 0.0 < segment.duration <= 1e20
+  claim entry.after(elapsed).keeps_to(profile)
+  claim entry.speed.abs() <= 2.0 * profile.top_speed()
+    and entry.acceleration.abs() <= profile.top_acceleration()
+  claim entry.jerk == 0.0 or 1e-9 <= entry.jerk.abs() <= 1e9
+  claim is_slow(entry.acceleration, entry.jerk, elapsed, 2.0 * profile.top_speed())
+
+  segment_keeps_to_limits(profile, segment, elapsed)
+  course_is_in_range(profile, Int(segment.phase), segment.start, entry.position, entry.speed)
+  mean_speed_is_within(profile, segment.phase, entry.speed, 0.0, 0.0)
+  phase_is_gentle(profile, segment.phase, elapsed)
 }

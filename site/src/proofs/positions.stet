@@ -75,7 +75,6 @@ proof fn row_is_not_ahead(table: Positions, motion: Motion, period: F64, tick: I
   decreases tick
 
   count_is_in_range(motion, target, period, tick)
-  count_is_in_range(motion, target, period, later)
   counts_rise(motion, target, period, tick, later)
   rounds_within(table.counts[tick], exact_count(motion, target, period, tick), limit, target)
   if tick > 0 { row_is_not_ahead(table, motion, period, tick - 1, later) }
@@ -114,7 +113,7 @@ proof fn count_is_in_range(motion: Motion, target: Target, period: F64, tick: In
 
 proof fn share_is_in_range(position: F64, distance: F64, target: Target) {
   require 1e-10 <= distance <= 2e9 and -distance * 2.1e-11 <= position <= distance * (1.0 + 2.1e-11)
-  claim is_in_range(position / distance * F64(target), target) by { cases position >= 0.0 }
+  claim is_in_range(position / distance * F64(target), target)
   claim if position >= distance * (1.0 - 2.8e-11) {
     position / distance * F64(target) >= F64(target) * (1.0 - 3e-11)
   }
@@ -126,7 +125,6 @@ proof fn counts_rise(motion: Motion, target: Target, period: F64, tick: Int, lat
     <= exact_count(motion, target, period, later) + F64(target) * 3e-11
 
   spec (from, to) = (F64(tick) * period, F64(later) * period)
-  prove 0.0 <= from <= to <= 1e30
   never_jumps(motion, from, to)
   stays_between_stops(motion, from)
   stays_between_stops(motion, to)
@@ -201,8 +199,6 @@ proof fn tick_takes_a_period(tick: Int, period: F64) {
 
   spec (from, to) = (F64(tick - 1) * period, F64(tick) * period)
   claim 0.0 <= from <= to <= 1e30 and 0.0 <= to - from <= period * (1.0 + 3e-11)
-
-  prove F64(tick - 1) == F64(tick) - 1.0
 }
 
 proof fn shares_step(early: F64, late: F64, reach: F64, distance: F64, target: F64) {
@@ -253,5 +249,5 @@ proof fn step_has_room(step: F64, reach: F64, ideal: F64, target: F64) {
     and 0.0 <= reach <= 1e57
     and 0.0 <= ideal <= 1e57
   require reach <= ideal * (1.0 + 4e-11) and step <= reach + 1.0 + target * 1.2e-10
-  claim step <= ideal + 1.0 + target * 2e-10 by { cases ideal <= target }
+  claim step <= ideal + 1.0 + target * 2e-10
 }

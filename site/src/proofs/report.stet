@@ -60,19 +60,15 @@ proof fn reach_scales(found: F64, allowed: F64, target: F64, distance: F64, per_
   require 1e-10 <= distance <= 2e9 and 1e-5 <= per_mm <= 2e10
   require 1.0 <= target <= distance * per_mm * (1.0 + 1.2e-12)
   claim 0.0 <= found / distance * target <= allowed * per_mm * (1.0 + 3e-12)
-
-  prove found / distance * target <= found * per_mm * (1.0 + 1.3e-12)
 }
 
 proof fn step_is_within_limit(step: Int, reach: F64, allowed: F64, target: positions.Target) {
   require 0 <= step <= target and 0.0 <= allowed <= 1e25 and 0.0 <= reach <= allowed * (1.0 + 3e-12)
   require F64(step) <= reach + 1.0 + F64(target) * 2e-10
-  claim F64(step) <= allowed + 1.0 + F64(target) * 1e-9 by { cases allowed <= F64(target) }
+  claim F64(step) <= allowed + 1.0 + F64(target) * 1e-9
 }
 
 proof fn rating_has_room(axis: Axis, motion: Motion, peak: F64, rating: Rating) {
   require 0.0 < peak <= 1e21 and axis.needs_at_most(motion, peak)
   claim if peak <= rating { axis.needs_at_most(motion, rating) }
-
-  prove if peak <= rating { peak * (1.0 + 1e-10) <= rating * (1.0 + 1e-10) }
 }

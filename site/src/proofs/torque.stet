@@ -78,9 +78,6 @@ proof fn load_is_in_range(axis: Axis, profile: Profile) {
 proof fn sum_is_above_its_parts(a: F64, b: F64, c: F64) {
   require 0.0 <= a <= 1e30 and 0.0 <= b <= 1e30 and 0.0 <= c <= 1e30
   claim a <= a + b + c and b <= a + b + c and c <= a + b + c
-
-  prove a <= a + b and b <= a + b
-  prove a + b <= a + b + c
 }
 
 proof fn segment_is_reached(axis: Axis, motion: Motion, index: Int, time: F64) {
@@ -120,8 +117,6 @@ proof fn acceleration_changes(a: F64, j: F64, from: F64, to: F64, top: F64) {
   require 0.0 <= from <= to <= 1e20 and -1e9 <= j <= 1e9 and 1e-10 <= top <= 2e9
   require a.abs() <= 2.0 * top and (a + to * j).abs() <= 2.0 * top
   claim is_near(a + to * j, a + from * j + (to - from) * j, top * 2e-14) by { cases j >= 0.0 }
-
-  prove (to * j).abs() <= 5.0 * top
 }
 
 proof fn term_is_small(factor: F64, value: F64, top: F64, scale: F64) {
@@ -130,7 +125,7 @@ proof fn term_is_small(factor: F64, value: F64, top: F64, scale: F64) {
     and 1e-14 <= scale <= 1e23
     and factor * top <= scale
   require value.abs() <= 5.0 * top
-  claim (factor * value).abs() <= 6.0 * scale by { cases value >= 0.0 }
+  claim (factor * value).abs() <= 6.0 * scale
 }
 
 proof fn slope_splits(m: F64, b: F64, j: F64, mean: F64, span: F64, scale: F64) {
@@ -239,13 +234,9 @@ proof fn slope_grows(load: Load, entry: State, time: F64, end: F64) {
   spec (before, after) = (load.slope(entry, 0.0, time), load.slope(entry, time, end))
   claim (time - 0.0) * before <= load.scale * 1e-13 or (end - time) * after >= -load.scale * 1e-13
 
-  prove 0.0 + time <= time + end
-  prove entry.jerk * (0.0 + time) <= entry.jerk * (time + end)
   prove entry.acceleration + entry.jerk * (0.0 + time) / 2.0
     <= entry.acceleration + entry.jerk * (time + end) / 2.0
   prove before <= after
-  prove end - time >= 0.0
-  if before <= 0.0 { prove (time - 0.0) * before <= 0.0 } else { prove (end - time) * after >= 0.0 }
 }
 
 // Otherwise the slope falls, and passes zero at the turning point.
@@ -259,10 +250,6 @@ proof fn turns(m: F64, b: F64, a: F64, j: F64) {
   spec turn = (b * a - m * -j) / (b * -j)
   claim 0.0 <= turn <= 1e48 and a >= 0.0 and b >= 1e-22
   claim is_near(b * -j * turn + m * -j, b * a, b * a * 2e-15)
-
-  prove a >= 0.0
-  prove b >= 1e-22
-  prove b * a - m * -j >= 0.0
 }
 
 proof fn rises_before_turn(load: Load, entry: State, time: F64, until: F64, turn: F64) {
@@ -277,7 +264,6 @@ proof fn rises_before_turn(load: Load, entry: State, time: F64, until: F64, turn
   claim (until - time) * load.slope(entry, time, until) >= -load.scale * 1e-13
 
   prove load.slope(entry, time, until) >= -(b * a * 1e-14)
-  prove 0.0 <= until - time <= until
   slack_is_small(load, a, until - time, until, load.slope(entry, time, until))
 }
 
@@ -292,7 +278,6 @@ proof fn falls_after_turn(load: Load, entry: State, turn: F64, time: F64) {
 
   prove load.slope(entry, turn, time) <= b * a * 1e-14
   prove 0.0 <= time - turn <= time
-  slack_is_small(load, a, time - turn, time, load.slope(entry, turn, time))
 }
 
 proof fn slack_is_small(load: Load, a: F64, span: F64, time: F64, slope: F64) {
@@ -303,8 +288,6 @@ proof fn slack_is_small(load: Load, a: F64, span: F64, time: F64, slope: F64) {
   claim if slope <= slack { span * slope <= load.scale * 1e-13 }
   claim if slope >= -slack { span * slope >= -load.scale * 1e-13 }
 
-  prove a * span <= 2.0 * load.top_speed
-  term_is_small(load.b, a * span, load.top_speed, load.scale)
   prove span * slack <= load.scale * 7e-14
   prove span * -slack == -(span * slack)
   if slope <= slack { prove span * slope <= span * slack }
@@ -366,7 +349,6 @@ proof fn candidate_is_highest(axis: Axis, motion: Motion, index: Int, time: F64)
   load_is_in_range(axis, motion.profile)
   segment_is_gentle(motion, index, end)
   turning_point_is_inside(axis, motion, index)
-  segment_is_reached(axis, motion, index, 0.0)
   segment_is_reached(axis, motion, index, time)
   segment_is_reached(axis, motion, index, turn)
   segment_is_reached(axis, motion, index, end)
@@ -396,9 +378,7 @@ proof fn force_is_under(force: F64, torque: F64, radius: F64) {
     and 0.0 <= torque <= 1e21
     and 1e-6 <= radius <= 2.0
     and not (force * radius > torque)
-  claim force <= most_force(torque, radius) and 0.0 <= most_force(torque, radius) <= 2e27 by {
-    cases force >= 0.0
-  }
+  claim force <= most_force(torque, radius) and 0.0 <= most_force(torque, radius) <= 2e27
 }
 
 proof fn candidates_are_under(axis: Axis, motion: Motion, index: Int, torque: F64) {
@@ -460,10 +440,6 @@ proof fn lows_need(load: Load, most: F64) {
   }) <= most
 
   claim load.is_met_by(most)
-
-  prove load.m * top_acceleration / 1000.0 + load.f <= most + load.scale * 2e-15
-  prove load.b * top_speed / 1000.0 <= most + load.scale * 3e-15
-  prove load.scale <= most * 2100.0
 }
 
 proof fn force_is_at_least(load: Load, state: State, acceleration: F64, speed: F64) {
@@ -498,10 +474,7 @@ proof fn torque_is_within(force: F64, candidate: F64, scale: F64, torque: F64, r
     and 1e-14 <= scale <= most * 2100.0
   require -1e20 <= candidate <= most and -most * (1.0 + 2e-11) <= force <= candidate + scale * 1e-15
 
-  claim (force * radius).abs() <= torque * (1.0 + 1e-10) by { cases force >= 0.0 }
-
-  prove force <= most + scale * 1e-15
-  prove force <= most * (1.0 + 2e-11)
+  claim (force * radius).abs() <= torque * (1.0 + 1e-10)
 }
 
 proof fn segment_is_within(axis: Axis, motion: Motion, index: Int, time: F64, torque: F64) {

@@ -26,19 +26,10 @@ spec fn is_at_most(low: F64, high: F64, distance: F64, parts: Int) -> Bool {
     and low <= high + distance * (F64(parts) * 1e-12 - 1e-13)
 }
 
-proof fn at_most_chains(a: F64, b: F64, c: F64, distance: F64, first: Int, second: Int) {
-  require 1 <= first <= 20 and 1 <= second <= 20
-  require is_at_most(a, b, distance, first) and is_at_most(b, c, distance, second)
-  claim is_at_most(a, c, distance, first + second)
-}
-
 proof fn chains(a: Progress, b: Progress, c: Progress, distance: F64, first: Int, second: Int) {
   require 1 <= first <= 20 and 1 <= second <= 20
   require precedes(a, b, distance, first) and precedes(b, c, distance, second)
   claim precedes(a, c, distance, first + second)
-
-  at_most_chains(a.position, b.position, c.position, distance, first, second)
-  at_most_chains(a.lag, b.lag, c.lag, distance, first, second)
 }
 
 proof fn within_segment(profile: Profile, segment: Segment, from: F64, to: F64) {
@@ -145,7 +136,6 @@ proof fn across_segments(motion: Motion, first: Int, from: F64, last: Int, to: F
     within_segment(profile, segments[first], from, to)
   } else {
     spec previous = segments[last - 1]
-    segment_is_in_range(profile, previous)
     across_segments(motion, first, from, last - 1, previous.duration)
     across_join(profile, previous, segments[last], to)
     chains(
@@ -182,7 +172,7 @@ proof fn place_is_near(motion: Motion, time: F64) {
   spec (found, placed) = (motion.progress(time), segment.progress(profile, elapsed))
   claim 0 <= index < motion.segments.size and 0.0 <= elapsed <= segment.duration
   claim precedes(found, placed, profile.distance(), 5)
-    and precedes(placed, found, profile.distance(), 5)
+  claim precedes(placed, found, profile.distance(), 5)
 
   spec (duration, distance) = (profile.duration(), profile.distance())
   spec position = segment.entry.after(elapsed).position
@@ -203,13 +193,7 @@ proof fn place_is_near(motion: Motion, time: F64) {
     duration,
     distance,
   )
-  near_precedes(
-    position,
-    found.position,
-    profile.top_speed() * (segment.start + elapsed),
-    profile.top_speed() * min(time, duration),
-    distance,
-  )
+  near_precedes(profile, segment.start + elapsed, position, min(time, duration), found.position)
 }
 
 proof fn clock_is_near(start: F64, length: F64, time: F64, duration: F64) {
@@ -228,7 +212,22 @@ proof fn pacers_are_near(top: F64, found: F64, time: F64, duration: F64, distanc
   claim 0.0 <= top * time <= 3.0 * distance and 0.0 <= top * found <= 3.0 * distance
 }
 
-proof fn near_precedes(position: F64, other: F64, pacer: F64, other_pacer: F64, distance: F64) {
+proof fn near_precedes(profile: Profile, time: F64, position: F64, other_time: F64, other: F64) {
+  spec (pacer, other_pacer) = (profile.top_speed() * time, profile.top_speed() * other_time)
+  spec (one, two) = (progress(profile, time, position), progress(profile, other_time, other))
+  spec distance = profile.distance()
+
+  require position.abs() <= 5.0 * (3.0 * distance) and is_near(pacer, other_pacer, distance * 1e-13)
+  require 0.0 <= pacer <= 3.0 * distance and 0.0 <= other_pacer <= 3.0 * distance
+  require identical(position, other)
+    or (is_near(position, distance, distance * 4e-12) and identical(other, distance))
+
+  claim precedes(one, two, distance, 5) and precedes(two, one, distance, 5)
+
+  near_is_at_most(position, other, pacer, other_pacer, distance)
+}
+
+proof fn near_is_at_most(position: F64, other: F64, pacer: F64, other_pacer: F64, distance: F64) {
   require 1e-10 <= distance <= 2e9 and position.abs() <= 5.0 * (3.0 * distance)
   require identical(position, other)
     or (is_near(position, distance, distance * 4e-12) and identical(other, distance))
@@ -263,7 +262,6 @@ proof fn time_precedes(motion: Motion, from: F64, to: F64) {
     distance,
     last - first + 11,
   )
-  at_most_loosens(motion.progress(from).lag, motion.progress(to).lag, distance, last - first + 11)
 }
 
 proof fn at_most_loosens(low: F64, high: F64, distance: F64, parts: Int) {
@@ -303,7 +301,6 @@ proof fn lag_limits_travel(early: F64, late: F64, from: F64, to: F64, profile: P
 
   claim -(distance * 2e-11) <= late - early <= top * (to - from) + distance * 2e-11
 
-  exact_is_in_range(profile, 0)
   pacer_is_capped(top, from, to, duration, distance)
   travel_is_within(
     early,
@@ -320,8 +317,6 @@ proof fn pacer_is_capped(top: F64, from: F64, to: F64, duration: F64, distance: 
   spec (start, gain, end) = (top * min(from, duration), top * (to - from), top * min(to, duration))
   claim 0.0 <= start <= 3.0 * distance and 0.0 <= end <= 3.0 * distance and 0.0 <= gain <= 1e40
   claim end <= start + gain + distance * 1e-14
-
-  prove to - from >= 0.0
 }
 
 proof fn travel_is_within(early: F64, late: F64, pacer: Leg, distance: F64) {
@@ -329,9 +324,7 @@ proof fn travel_is_within(early: F64, late: F64, pacer: Leg, distance: F64) {
   require 0.0 <= pacer.gain <= 1e40 and pacer.end <= pacer.start + pacer.gain + distance * 1e-14
   require is_at_most(early, late, distance, 17)
     and is_at_most(pacer.start - early, pacer.end - late, distance, 17)
-  claim -(distance * 2e-11) <= late - early <= pacer.gain + distance * 2e-11 by {
-    cases pacer.gain <= 50.0 * distance
-  }
+  claim -(distance * 2e-11) <= late - early <= pacer.gain + distance * 2e-11
 }
 
 proof fn only_the_first_starts_at_zero(motion: Motion, index: Int) {
@@ -340,15 +333,12 @@ proof fn only_the_first_starts_at_zero(motion: Motion, index: Int) {
 
   spec previous = motion.segments[index - 1]
   segment_is_in_range(motion.profile, previous)
-  prove motion.segments[index].starts_at(previous.end(), previous.exit(), motion.profile)
   sum_is_positive(previous.start, previous.duration)
 }
 
 proof fn sum_is_positive(start: F64, length: F64) {
   require 0.0 <= start <= 1e21 and 0.0 < length <= 1e20
   claim start + length > 0.0
-
-  prove start + length >= 0.0 + length
 }
 
 proof fn ends_bound_position(profile: Profile, start: F64, position: F64, time: F64) {
