@@ -19,13 +19,54 @@ The numbers are kept in the address, so a reload keeps them and a link shares th
 
 ## The rules that it keeps
 
-**The position table ends exactly on the target, in whole counts, and never moves backward.** It's proved that every table starts at 0, ends on its target, never steps back and never overshoots, and that the rows handed to the page and the CSV are that table's. It's only tested that the target is the count nearest to the distance, that each row is the count nearest to the true curve, and that the page and the files print them correctly.
+The proofs are about the floating-point numbers that the page really uses, so most leave a little room for rounding, which is given below. They're about calls that return. The prover can't follow `cbrt`, `exp` or `log`, so three things are **checked on every call** instead, and would stop the page rather than show a wrong answer: the cube root for a short move, the range of each step of heat, and the logarithm for the rest. The ranges in a type's `where` are checked in the same way wherever they aren't proved. That no form trips them is only tested.
 
-**Short moves drop the phases that they have no room for, without breaking any limit.** It's proved that the planned jerk is the limit, that the top speed and top acceleration of the planned phase times are within their limits to one part in 10¹², and that no phase has a negative length. That relies on a cube root not being absurdly small, which is checked on every call. It's only tested that the move covers the distance, that the right phases are dropped, that the curve between the phases' ends keeps to the limits, and that a search of other top speeds and accelerations finds nothing quicker.
+### The position table ends exactly on the target, in whole counts, and never moves backward
 
-**Peak torque and sustained heating get separate verdicts.** It's proved that heating passes just when a rest needed was found and the planned rest is at least that long. Finding that rest is only tested, against a motor that's simulated in small steps. The peak torque and its verdict are only tested too, as is each verdict failing while the other passes.
+Proved:
 
-Nothing about the drawing is proved. Page tests read back the figures, curves, equations, rows and downloads, and compare them with answers that were worked out separately. Each equation is also evaluated on generated moves, to check that it gives the number beside it.
+- Every table starts at 0, ends on its target, never steps back and never overshoots. The target is the count nearest to the distance that was typed.
+- Every row, the last one too, is within half a count of the curve, plus 4 parts in 10¹¹ of the target.
+- No step is longer than the typed speed limit allows in a tick, plus a count and 1 part in 10⁹ of the target.
+- The table stops at the first tick at which the move is over, and is only refused if that's past tick 50,000.
+- The rows handed to the page and the CSV are that table's, and their steps add up to their positions. The compiler checks that the page makes a table in no other way.
+
+Only tested: that the page and the two files print the rows and their times correctly, and that the longer tick which is offered fits.
+
+### Short moves drop the phases that they have no room for, without breaking any limit
+
+Proved, given the check on the cube root:
+
+- At no moment does the speed, acceleration or jerk pass the limit that was typed, or the speed go below zero, by more than 3 parts in 10¹² of that limit.
+- The curve starts from rest, has no jump in position, speed or acceleration, and comes to rest on the target, to 1 part in 10¹¹.
+- A move only holds its acceleration if that's at the limit, and only cruises if its speed is. It has just the phases whose time isn't zero, in order.
+
+Only tested: that no other move is quicker, which is tried against the textbook's four cases and against a search, and that the page names the case and its thresholds correctly.
+
+### Peak torque and sustained heating get separate verdicts
+
+Proved:
+
+- The peak verdict doesn't depend on the planned rest, the continuous rating or the time constant. The heating verdict and the rest needed don't depend on the peak rating.
+- If the peak verdict passes, no moment of the move needs more than the rating, pushing or braking, to 1 part in 10¹⁰. If it fails, some moment does. An acceleration that's offered as a mend is lower, and passes.
+- Heating passes just when a rest needed was found and the planned rest is at least that long. "No rest helps" comes just when one move from cold reaches the rating.
+- Given the check on the logarithm, the model's hottest moment with the rest needed is within the rating, and is at the rating unless no rest is needed, both to 1 part in 10⁹.
+- The rest needed in whole milliseconds is never less than that. It fits its field and passes when it's planned, and a millisecond less fails.
+
+The proofs take the physics on trust, so it's only tested that:
+
+- the formula for the torque is right, against the same sum done at the shaft;
+- the model of the winding, which follows 200 moments in each phase, is within 0.02% of a motor that's simulated in far smaller steps;
+- a longer rest is never hotter, which is the two `tested claim`s on the heating verdict;
+- the move in which the motor first overheats, the RMS figures, and the offered acceleration's being the highest that passes, are right.
+
+### The answers are for what's been typed
+
+It's proved that each field's number goes to its own place in the calculation, that a form can be used just when no field has a problem, and that the answers are for what's typed now unless they're marked as stale. Reading a number from its text, and keeping it in a link, are only tested.
+
+### What's drawn
+
+Nothing about the drawing is proved, and that includes which of these answers a view shows. Page tests read back the figures, curves, equations, rows and downloads, and compare them with answers that were worked out separately. Each equation is also evaluated on generated moves, to check that it gives the number beside it. The curve, the table, the files, the torque, the rest and the page itself are tested on forms from anywhere in the fields' ranges, with their ends drawn often.
 
 ## What was decided where the brief is silent
 
@@ -44,9 +85,10 @@ It's all in site/src, with each file's tests and styles beside it.
 |-|-|
 | profile, motion, positions | Plan the move, lay it out in time, and sample it into counts |
 | torque, heating, advice, report | Work out what it asks of the motor, and the verdicts |
-| form, link, examples, slider | Read and keep the inputs |
+| form, worksheet, link, examples, slider | Read and keep the inputs |
 | formula, equations, cases, plot, warm_up, listing, figures | Turn answers into formulas, words, points and files |
 | calculator, playhead | Hold the page's state |
 | app, and the files that end in _view | Draw it |
+| proofs/ | Hold the lemmas that follow the rounding. None of them runs, and the claims are beside the code |
 
 The page uses Stet's look, data_table, code_view, tabs, menus, toasts, tooltips and icons. Stet has no part for charts or formulas, so those are drawn here. It leaves out extra/zoomable, which would magnify the plots' lines without rescaling their axes, extra/panes, since the form has one useful width, and extra/undo, since only an example replaces what was typed, and its toast has Undo.
