@@ -41,6 +41,22 @@ test "a reload keeps the last usable numbers" {
   expect tab.texts(css("#move-time .figure")) == ["256.16 ms"]
 }
 
+test "a reload keeps what was typed while another field was blank" {
+  tab = open_tab("/")
+  tab.type("Jerk limit", "")
+  tab.type("Moving mass", "25")
+  tab.reload()
+  expect tab.value("Moving mass") == "25" and tab.value("Jerk limit") == ""
+}
+
+test "a reload doesn't pass off half of a mistake as the number" {
+  tab = open_tab("/")
+  tab.type("Moving mass", "1,500")
+  tab.reload()
+  expect tab.value("Moving mass") == "1,500"
+  expect tab.texts(css(".stale")) == ["These answers are out of date. Check: Moving mass."]
+}
+
 test "a copied link gives someone else the same page" {
   tab = open_tab("/")
   pick(tab, :focus_stage)
