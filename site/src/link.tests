@@ -1,8 +1,25 @@
 import ./helpers { any_form }
 
+fn through_link(typed: Form) -> Form {
+  pairs = "{address(typed)}"[1..].split('&').list()
+  read(
+    name => (try pairs.filter_map(pair => pair.strip_prefix("{name}=")).first()).percent_decode()
+  )
+}
+
 test "a link gives back the same setup, to the last bit" (seed: u32) {
   typed = any_form(seed)
-  pairs = "{address(typed)}"[1..].split('&').list()
-  shared = read(name => Text(try pairs.filter_map(pair => pair.strip_prefix("{name}=")).first()))
-  expect shared.setup() == typed.setup()
+  expect through_link(typed).setup() == typed.setup()
+}
+
+test "a link keeps each field's number, or its mistake" (seed: u32, edits: List<(Field, Text)>) {
+  var typed = any_form(seed)
+  for (field, text) in edits { typed.set(field, text) }
+  shared = through_link(typed)
+  for field in Field.all {
+    expect shared.number(field) == typed.number(field)
+    if typed.number(field) is none and typed.text(field).size <= 100 {
+      expect shared.text(field) == typed.text(field)
+    }
+  }
 }
