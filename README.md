@@ -10,7 +10,7 @@ Type in the distance, the limits, the load and the motor's ratings, or pick one 
 - a plot of the motor warming up, and the move in which it would overheat;
 - a table of positions in encoder counts, to read, or to download as CSV or a C header.
 
-The numbers are kept in the address, so a reload keeps them and a link shares them. There is no server. The page is written in Stet, whose pages are experimental, and it has only been tried in Chromium.
+What's typed is kept in the address, so a reload keeps it and a link shares it. There is no server. The page is written in Stet, whose pages are experimental, and it has only been tried in Chromium.
 
     stet run --watch                 # serves it at http://127.0.0.1:8080
     stet prove --thorough            # proves the claims
@@ -75,7 +75,7 @@ Nothing about the drawing is proved, and that includes which of these answers a 
 - **The rest needed** is rounded up to a whole millisecond, and percentages are rounded up too.
 - **A distance between two counts** goes to the nearest, and the move is planned for that. One under half a count is refused.
 - **The table** has a row for each tick, up to the first at which the move is over. The limits hold for the exact curve, so a step between rounded rows can be a count more or less. It can have 50,000 ticks, and beyond that the page offers a longer tick.
-- **While a field can't be used,** the last answers stay in place, grayed out, and can't be downloaded or shared. A comma is read as a decimal point, except in a number such as 1,500, which is refused.
+- **While a field can't be used,** the last answers stay in place, grayed out, and can't be downloaded or shared. A reload keeps the mistake too, or a blank if it's over 100 bytes, and the grayed answers are then the first example's. A comma is read as a decimal point, except in a number such as 1,500, which is refused.
 
 ## The code
 

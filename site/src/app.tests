@@ -114,7 +114,7 @@ test "stale answers are the last usable ones, and a distance under half a count 
   tab.type("Counts per turn", "1")
   expect tab.texts(css(".stale")) == ["These answers are out of date. Check: Distance."]
   expect tab.count(css(".answers[inert], .details[inert]")) == 2
-  expect tab.address().contains("distance=20&") and tab.is_disabled("Copy link")
+  expect tab.address().contains("distance=10&") and tab.is_disabled("Copy link")
 }
 
 test "ratings that look swapped get a warning" {

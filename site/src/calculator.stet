@@ -15,7 +15,7 @@ pub live is_stale = not @unusable_fields.is_empty()
 
 pub fn load(take next: Form) {
   @sheet.load(next)
-  if not @is_stale { router.replace(link.address(@typed)) }
+  router.replace(link.address(@typed))
 }
 
 pub fn enter(field: Field, text: Str) {

@@ -23,3 +23,8 @@ test "a link keeps each field's number, or its mistake" (seed: u32, edits: List<
     }
   }
 }
+
+test "a long paste is left out of the address, and its field is still refused" {
+  typed = form.filled([(:mass, "9".repeat(20_000))])
+  expect "{address(typed)}".size < 300 and through_link(typed).text(:mass) == ""
+}

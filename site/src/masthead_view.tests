@@ -32,10 +32,9 @@ test "Undo brings back what an example replaced" {
   expect tab.texts(css("#move-time .figure")) == ["256.16 ms"]
 }
 
-test "a reload keeps the last usable numbers" {
+test "a reload keeps the numbers, and the answers for them" {
   tab = open_tab("/")
   tab.type("Distance", "1e2")
-  tab.paste("Friction", "oops")
   tab.reload()
   expect tab.value("Distance") == "100" and tab.value("Friction") == "12"
   expect tab.texts(css("#move-time .figure")) == ["256.16 ms"]
