@@ -1,4 +1,4 @@
-import test_tabs { BrowserTab, css, open_tab }
+import test_tabs { BrowserTab, css, open_tab, wait }
 
 with test_tabs
 
@@ -30,6 +30,25 @@ test "Undo brings back what an example replaced" {
   tab.click("Undo")
   expect tab.value("Distance") == "100" and tab.value("Moving mass") == "9"
   expect tab.texts(css("#move-time .figure")) == ["256.16 ms"]
+}
+
+test "Back brings back what an example replaced, once Undo has gone" {
+  tab = open_tab("/")
+  tab.type("Distance", "100")
+  pick(tab, :gantry)
+  wait(1m)
+  expect not tab.is_visible("Undo")
+  tab.back()
+  expect tab.value("Distance") == "100" and tab.texts(css("#move-time .figure")) == ["256.16 ms"]
+}
+
+test "Back brings back what Undo replaced" {
+  tab = open_tab("/")
+  pick(tab, :gantry)
+  tab.type("Moving mass", "150")
+  tab.click("Undo")
+  tab.back()
+  expect tab.value("Distance") == "1800" and tab.value("Moving mass") == "150"
 }
 
 test "a reload keeps the numbers, and the answers for them" {
