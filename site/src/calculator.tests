@@ -1,5 +1,6 @@
 import random
-import test_tabs { BrowserTab, open_tab }
+import test_tabs { BrowserTab, open_tab, wait }
+import ./examples { Example }
 
 with test_tabs
 
@@ -15,16 +16,48 @@ table Entry | text: Str {
 
 fn texts_in(tab: BrowserTab) -> List<Text> { Field.all.map(field => tab.value(field.label)) }
 
-test "whatever has been typed, a reload shows the same form" (seed: u32) {
-  set_time_limit(120s)
-  var rng = random.new(seed)
-  tab = open_tab("/")
-  for _ in 0..3 {
-    field = Field.all[rng.below(Field.all.size)]
-    tab.type(field.label, Entry.all[rng.below(Entry.all.size)].text)
-  }
+fn type_anything(tab: BrowserTab, edit rng: random.Rng) {
+  field = Field.all[rng.below(Field.all.size)]
+  tab.type(field.label, Entry.all[rng.below(Entry.all.size)].text)
+}
 
+test "whatever has been typed, a reload shows the same form" {
+  set_time_limit(120s)
+  var rng = random.new(each(0..20))
+  tab = open_tab("/")
+  for _ in 0..3 { type_anything(tab, edit rng) }
   shown = texts_in(tab)
   tab.reload()
   expect texts_in(tab) == shown
+}
+
+test "Back and Forward reach every form that an example or Undo has replaced" {
+  set_time_limit(120s)
+  var rng = random.new(each(0..8)), forms = List<List<Text>>()
+  tab = open_tab("/")
+  for _ in 0..3 {
+    type_anything(tab, edit rng)
+    forms.push(texts_in(tab))
+    example = Example.all[rng.below(Example.all.size)]
+    tab.click("Examples")
+    tab.click("{example.title} {example.lesson}")
+    if rng.below(2) == 0 {
+      type_anything(tab, edit rng)
+      forms.push(texts_in(tab))
+      tab.click("Undo")
+    }
+
+    wait(1m)
+  }
+
+  forms.push(texts_in(tab))
+  for earlier in reverse forms[..forms.size - 1] {
+    tab.back()
+    expect texts_in(tab) == earlier
+  }
+
+  for later in forms[1..] {
+    tab.forward()
+    expect texts_in(tab) == later
+  }
 }
