@@ -91,4 +91,4 @@ It's all in site/src, with each file's tests and styles beside it.
 | app, and the files that end in _view | Draw it |
 | proofs/ | Hold the lemmas that follow the rounding. None of them runs, and the claims are beside the code |
 
-The page uses Stet's look, data_table, code_view, tabs, menus, toasts, tooltips and icons. Stet has no part for charts or formulas, so those are drawn here. It leaves out extra/zoomable, which would magnify the plots' lines without rescaling their axes, extra/panes, since the form has one useful width, and extra/undo, since only an example replaces what was typed, and its toast has Undo.
+The page uses Stet's look, data_table, code_view, tabs, menus, toasts, tooltips and icons. Stet has no part for charts or formulas, so those are drawn here. It leaves out extra/zoomable, which would magnify the plots' lines without rescaling their axes, extra/panes, since the form has one useful width, and extra/undo, since only an example replaces what was typed, and its toast's Undo or the browser's Back brings that back.

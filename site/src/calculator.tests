@@ -61,3 +61,19 @@ test "Back and Forward reach every form that an example or Undo has replaced" {
     expect texts_in(tab) == later
   }
 }
+
+test "examples that are picked from the keyboard are separate steps too" {
+  tab = open_tab("/")
+  for mass in ["11", "22"] {
+    tab.press_in("Moving mass", "ctrl+a")
+    for digit in mass.chars { tab.press("{digit}") }
+    tab.press_in("Examples", "enter")
+    tab.press("enter")
+    expect tab.value("Moving mass") == "9"
+  }
+
+  for mass in ["22", "11"] {
+    tab.back()
+    expect tab.value("Moving mass") == mass
+  }
+}
