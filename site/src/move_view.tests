@@ -37,3 +37,14 @@ test "each case is named, with its phases' times and the reason for it" {
   expect tab.texts(css(".phases .length"))
     == ["40 ms", "dropped", "40 ms", "1.17 s", "40 ms", "dropped", "40 ms"]
 }
+
+test "the cruise is dropped at the distance that the page names, and is back a count further" {
+  // The cruise starts at 211.357 mm, and a count is 0.01 mm.
+  tab = open_tab("/?speed=1100&acceleration=7000")
+  expect tab.texts(css("#move hgroup p"))
+    == ["There's room to stay at both limits. At 211.35 mm or less, the cruise would be dropped."]
+  tab.type("Distance", "211.35")
+  expect tab.texts(css(".dropped .name")) == ["4 Cruise"]
+  tab.type("Distance", "211.36")
+  expect tab.count(css(".dropped")) == 0
+}
