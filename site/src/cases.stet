@@ -1,5 +1,6 @@
 // Says in words which of the four cases a move falls in, and what would change that.
 import ./figures
+import ./form { Setup }
 import ./profile { Limits, Shape }
 
 pub table title(shape: Shape) -> Str {
@@ -9,7 +10,8 @@ pub table title(shape: Shape) -> Str {
   :ramps_only => "Four phases, all of them ramps"
 }
 
-pub fn reason(shape: Shape, limits: Limits) -> Text {
+pub fn reason(shape: Shape, setup: Setup) -> Text {
+  limits = setup.limits
   cruise = "{figures.plain(distance_to_cruise(limits))} mm"
   hold = "{figures.plain(distance_to_hold(limits))} mm"
   speed = "{figures.plain(speed_of_two_ramps(limits))} mm/s"

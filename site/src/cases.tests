@@ -1,4 +1,5 @@
-import ./helpers { AnyMove }
+import ./form { Form }
+import ./helpers { AnyMove, any_form }
 
 test "each phase appears just where the page says that it will" (move: AnyMove) {
   limits = move.limits()
@@ -14,4 +15,45 @@ test "each phase appears just where the page says that it will" (move: AnyMove) 
   expect profile.quickest(threshold * 0.999999, faster).hold == 0.0
   expect profile.quickest(threshold * 1.000001, faster).hold > 0.0
   expect profile.quickest(threshold * 2.0, slower).hold == 0.0
+}
+
+fn shape_of(setup: Setup) -> Shape { profile.quickest(setup.travel(), setup.limits).shape() }
+
+// This is none if the form refuses the text.
+fn setup_with(typed: Form, field: form.Field, text: Str) -> Setup? {
+  var changed = typed
+  changed.set(field, text)
+  changed.setup()
+}
+
+test "in any form, the case turns at the figure in its reason, once that's typed in" (seed: u32) {
+  typed = any_form(seed)
+  setup = try typed.setup()
+  sentence = reason(shape_of(setup), setup)
+  figure = sentence.words().list().first_where(word => word[0].is_digit()) else {
+    expect shape_of(Setup { ..setup, target: 1 }) == :full
+    return
+  }
+
+  if sentence.contains("speed limit above") {
+    // The move is made long enough that only the speed limit can leave out the hold.
+    named = (setup_with(typed, :speed, figure) else return).limits
+    faster = Limits { ..named, speed: named.speed * 1.00002 }
+    expect profile.quickest(1e9, named).hold == 0.0
+    expect distance_to_hold(faster) > 1e8 or profile.quickest(1e9, faster).hold > 0.0
+    return
+  }
+
+  named = setup_with(typed, :distance, figure) else {
+    expect not (0.001 <= (try figure.to_float()) <= 1e5)
+    return
+  }
+
+  // The planner drops a sliver, which is more than a count once there are a trillion of them.
+  further = Setup { ..named, target: named.target + 1 + named.target / 1_000_000_000_000 }
+  if sentence.contains("cruise") {
+    expect shape_of(named) is :no_cruise | :ramps_only and shape_of(further) is :full | :no_hold
+  } else {
+    expect shape_of(named) == :ramps_only and shape_of(further) is :no_cruise | :full
+  }
 }

@@ -14,7 +14,7 @@ pub view MovePanel(answers: Report) {
     <header>
       <hgroup>
         <h2>{cases.title(@shape)}</h2>
-        <p>{cases.reason(@shape, answers.setup.limits)}</p>
+        <p>{cases.reason(@shape, answers.setup)}</p>
       </hgroup>
       <PlayButton duration={answers.motion.duration}/>
     </header>
