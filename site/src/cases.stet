@@ -12,10 +12,12 @@ pub table title(shape: Shape) -> Str {
 
 pub fn reason(shape: Shape, setup: Setup) -> Text {
   limits = setup.limits
-  cruise = "{figures.plain(distance_to_cruise(limits))} mm"
-  hold = "{figures.plain(distance_to_hold(limits))} mm"
-  speed = "{figures.plain(speed_of_two_ramps(limits))} mm/s"
+  cruise = "{longest_move_within(distance_to_cruise(limits), setup)} mm"
+  hold = "{longest_move_within(distance_to_hold(limits), setup)} mm"
+  speed = "{figures.rounded_down(speed_of_two_ramps(limits))} mm/s"
   match shape {
+    :full if counts_within(distance_to_cruise(limits), setup) == 0.0 =>
+      "There's room to stay at both limits, even in a move of one count."
     :full =>
       "There's room to stay at both limits. At {cruise} or less, the cruise would be dropped."
     :no_cruise => "It has to brake as soon as it has sped up. A cruise needs more than {cruise}."
@@ -25,6 +27,17 @@ pub fn reason(shape: Shape, setup: Setup) -> Text {
     }
     :ramps_only => "It's too short to stay at either limit. A cruise needs more than {cruise}."
   }
+}
+
+// A distance that's typed goes to the nearest count, so a threshold is named as the last whole
+// count that's within it.
+fn longest_move_within(distance: F64, setup: Setup) -> Text {
+  counts = counts_within(distance, setup)
+  figures.plain(counts / setup.counts_per_mm, figures.digits_to_resolve(counts))
+}
+
+fn counts_within(distance: F64, setup: Setup) -> F64 {
+  figures.whole_part(distance * setup.counts_per_mm)
 }
 
 // The speed that's gained by ramping up to the acceleration limit and straight back down.

@@ -49,11 +49,13 @@ test "in any form, the case turns at the figure in its reason, once that's typed
     return
   }
 
-  // The planner drops a sliver, which is more than a count once there are a trillion of them.
-  further = Setup { ..named, target: named.target + 1 + named.target / 1_000_000_000_000 }
+  // The next count can be so little past the threshold that the planner drops its phase as a
+  // sliver.
+  next = F64(named.target + 1) / named.counts_per_mm
+  further = profile.quickest(next * (1.0 + 1e-12), named.limits).shape()
   if sentence.contains("cruise") {
-    expect shape_of(named) is :no_cruise | :ramps_only and shape_of(further) is :full | :no_hold
+    expect shape_of(named) is :no_cruise | :ramps_only and further is :full | :no_hold
   } else {
-    expect shape_of(named) == :ramps_only and shape_of(further) is :no_cruise | :full
+    expect shape_of(named) == :ramps_only and further is :no_cruise | :full
   }
 }

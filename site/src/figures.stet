@@ -11,6 +11,22 @@ pub fn plain(number: F64, digits: Int = 4) -> Text {
   text
 }
 
+// Rounds down to six significant digits, for a threshold that the figure mustn't pass.
+pub fn rounded_down(number: F64) -> Text {
+  exponent = number.log10().floor().to_int_clamped(-90, 90) - 5
+  digits = whole_part(number / F64.from_decimal(1, exponent)).to_int_clamped()
+  F64.from_decimal(digits, exponent).without_exponent()
+}
+
+// A number that only a rounding error keeps from being whole counts as whole.
+pub fn whole_part(number: F64) -> F64 { (number * (1.0 + 1e-14)).floor() }
+
+// The significant digits that write a length of this many parts to well within one of them, up to
+// the 15 that a float has.
+pub fn digits_to_resolve(parts: F64) -> Int {
+  max(parts, 1.0).log10().floor().to_int_clamped(0, 12) + 3
+}
+
 // For a value that's been computed at some scale, where anything tiny is only a rounding error.
 pub fn at_scale(number: F64, scale: F64, digits: Int = 4) -> Text {
   if number.abs() < scale.abs() * 1e-11 { "0" } else { signed(number, digits) }
@@ -47,6 +63,10 @@ test plain {
   -2.5        => "-2.5"
 }
 
+expect [2.0 / 3.0, 0.7 * 0.7, 500.0, 1234567.0].map(rounded_down)
+  == ["0.666666", "0.49", "500", "1234560"]
+
+expect [0.0, 9.0, 40_000.0, 1e15].map(digits_to_resolve) == [3, 3, 7, 15]
 expect at_scale(-1e-14, 500.0) == "0" and at_scale(-2.5, 500.0) == "−2.5"
 expect time(0.50333333) == "503.33 ms" and time(1.955) == "1.955 s"
 expect [0.0, 0.07, 0.501, 1.0].map(percent) == ["0%", "7%", "51%", "100%"]

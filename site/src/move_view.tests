@@ -48,3 +48,9 @@ test "the cruise is dropped at the distance that the page names, and is back a c
   tab.type("Distance", "211.36")
   expect tab.count(css(".dropped")) == 0
 }
+
+test "no distance is named if even one count has room for a cruise" {
+  tab = open_tab("/?distance=500&counts_per_turn=1&travel_per_turn=250")
+  expect tab.texts(css("#move hgroup p"))
+    == ["There's room to stay at both limits, even in a move of one count."]
+}
