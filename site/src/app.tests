@@ -93,6 +93,21 @@ test "no rest is offered for a move that overheats a cold motor" {
   expect not tab.is_visible("Use the rest needed")
 }
 
+test "a gentler move is only advised if one would help" {
+  // Friction alone takes 0.382 N·m, of a continuous rating of 0.32 N·m.
+  tab = open_tab("/?friction=60&speed=2")
+  expect tab.texts(css("#rest-needed p")) == [
+    "No rest helps",
+    "A crawl would overheat it too, so slower may be hotter. Try less friction or a larger motor.",
+  ]
+
+  tab.type("Friction", "1")
+  tab.type("Speed limit", "1200")
+  tab.type("Continuous rating", "0.02")
+  expect tab.texts(css("#rest-needed p"))
+    == ["No rest helps", "It takes a gentler move or a larger motor."]
+}
+
 test "a mistake is explained, and the answers are marked as stale until it's mended" {
   tab = open_tab("/")
   tab.type("Jerk limit", "")
