@@ -1,4 +1,4 @@
-// What to change when a move asks for more than the motor's peak torque.
+// What to change when a move asks for too much of the motor.
 import ./form { Setup }
 import ./motion { Motion }
 import ./profile { Limits }
@@ -42,3 +42,6 @@ pub fn gentler_acceleration(setup: Setup) -> F64? {
 
   choice(enough)
 }
+
+// For a move that overheats a cold motor.
+pub fn when_no_rest_helps(_setup: Setup) -> Str { "It takes a gentler move or a larger motor." }

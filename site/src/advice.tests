@@ -1,5 +1,5 @@
 import ./figures
-import ./helpers { AnyAxis, AnyMove, any_setup }
+import ./helpers { AnyAxis, AnyMove, any_form, any_setup }
 
 test "the advice passes once it's typed in, and 1% more wouldn't" (move: AnyMove, load: AnyAxis) {
   usual = Setup { ..try form.filled([]).setup(), limits: move.limits(), axis: load.axis() }
@@ -28,4 +28,18 @@ test "in any form, advice is given unless the lowest acceleration limit fails to
   lowest = Limits { ..setup.limits, acceleration: form.Field.acceleration.low }
   expect (gentler_acceleration(setup) is not none)
     == Report(Setup { ..setup, limits: lowest }).is_peak_within_rating()
+}
+
+test "in any form, a gentler move is advised just when the lowest limits leave a rest that helps" (
+  seed: u32,
+) {
+  var typed = any_form(seed)
+  answers = Report(try typed.setup())
+  if answers.rest_needed is not none { return }
+  for field in [form.Field.speed, form.Field.acceleration, form.Field.jerk] {
+    typed.set(field, "{field.low}")
+  }
+
+  expect when_no_rest_helps(answers.setup).contains("gentler")
+    == (Report(try typed.setup()).rest_needed is not none)
 }

@@ -45,7 +45,7 @@ view RestNeeded(answers: Report) {
       </p>
     } else {
       <p class="figure">"No rest helps"</p>
-      <p class="detail">"It takes a gentler move or a larger motor."</p>
+      <p class="detail">{advice.when_no_rest_helps(answers.setup)}</p>
     }
   </article>
 }
