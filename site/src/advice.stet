@@ -1,5 +1,5 @@
 // What to change when a move asks for too much of the motor.
-import ./form { Setup }
+import ./form { Field, Setup }
 import ./motion { Motion }
 import ./profile { Limits }
 import ./report { Report }
@@ -43,5 +43,18 @@ pub fn gentler_acceleration(setup: Setup) -> F64? {
   choice(enough)
 }
 
-// For a move that overheats a cold motor.
-pub fn when_no_rest_helps(_setup: Setup) -> Str { "It takes a gentler move or a larger motor." }
+const crawl = Limits {
+  speed: Field.speed.low,
+  acceleration: Field.acceleration.low,
+  jerk: Field.jerk.low,
+}
+
+// For a move that overheats a cold motor. Friction heats it for as long as the move lasts, so a
+// gentler move isn't always a cooler one.
+pub fn when_no_rest_helps(setup: Setup) -> Str {
+  if Report(Setup { ..setup, limits: crawl }).rest_needed is none {
+    "A crawl would overheat it too, so slower may be hotter. Try less friction or a larger motor."
+  } else {
+    "It takes a gentler move or a larger motor."
+  }
+}

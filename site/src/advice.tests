@@ -25,7 +25,7 @@ test "in any form, advice is given unless the lowest acceleration limit fails to
 ) {
   drawn = any_setup(seed)
   setup = Setup { ..drawn, peak_torque: Report(drawn).peak.torque * (F64(share) + 0.5) / 256.0 }
-  lowest = Limits { ..setup.limits, acceleration: form.Field.acceleration.low }
+  lowest = Limits { ..setup.limits, acceleration: Field.acceleration.low }
   expect (gentler_acceleration(setup) is not none)
     == Report(Setup { ..setup, limits: lowest }).is_peak_within_rating()
 }
@@ -36,9 +36,7 @@ test "in any form, a gentler move is advised just when the lowest limits leave a
   var typed = any_form(seed)
   answers = Report(try typed.setup())
   if answers.rest_needed is not none { return }
-  for field in [form.Field.speed, form.Field.acceleration, form.Field.jerk] {
-    typed.set(field, "{field.low}")
-  }
+  for field in [Field.speed, Field.acceleration, Field.jerk] { typed.set(field, "{field.low}") }
 
   expect when_no_rest_helps(answers.setup).contains("gentler")
     == (Report(try typed.setup()).rest_needed is not none)
