@@ -1,4 +1,5 @@
 import test_tabs { css, open_tab }
+import ./helpers { PlainMove, any_setup }
 
 with test_tabs
 
@@ -26,4 +27,29 @@ test "short ramps at the end of a long move start at different times" {
   tab = open_tab("/?distance=1000&speed=0.1&jerk=1e7")
   expect tab.texts(css("#pieces tbody td:nth-child(2)"))
     == ["0", "0.0001", "0.0002", "10000", "10000.0001"]
+}
+
+fn number_in(cell: Str) -> F64 {
+  cell.replace("−", "-").to_float() else panic("that's no number")
+}
+
+test "in any form, the cubics as they're printed are within half a count of the curve" (seed: u32) {
+  setup = any_setup(seed)
+  (answers, plain) = (Report(setup), PlainMove(setup))
+  for i, piece in pieces(answers) {
+    segment = answers.motion.segments[i]
+    (x0, v0) = (number_in(piece.position), number_in(piece.speed))
+    (a0, j) = (number_in(piece.acceleration), number_in(piece.jerk))
+    late = segment.start - number_in(piece.start)
+
+    // Fifteen digits can't place a ramp that's under a trillionth of the move.
+    if plain.ramp < plain.duration * 1e-12 and late != 0.0 { continue }
+    expect late.abs() <= plain.ramp * 0.01
+    for elapsed in [0.0, segment.duration / 2.0, segment.duration] {
+      u = late + elapsed
+      position = x0 + v0 * u + a0 * u * u / 2.0 + j * u * u * u / 6.0
+      expect (position - plain.position(segment.start + elapsed)).abs()
+        <= 0.5 / setup.counts_per_mm + plain.distance * 1e-12
+    }
+  }
 }
