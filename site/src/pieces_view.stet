@@ -7,8 +7,16 @@ import ./report { Report }
 data Piece { phase: Text, start: Text, position: Text, speed: Text, acceleration: Text, jerk: Text }
 Piece is fields.Fields
 
+// The figures have to place the carriage within a count, and each start well within a ramp.
+fn digits_needed(answers: Report) -> Int {
+  counts = F64(answers.setup.target)
+  ramps = answers.motion.duration / answers.profile.ramp
+  max(7, figures.digits_to_resolve(max(counts, ramps * 1000.0)))
+}
+
 fn pieces(answers: Report) -> List<Piece> {
-  exact = figures.signed(_, 7)
+  digits = digits_needed(answers)
+  exact = figures.signed(_, digits)
   answers.motion.segments.map(segment => Piece {
     phase: segment.phase.title(),
     start: exact(segment.start),
