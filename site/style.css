@@ -89,6 +89,9 @@ main > [inert] {
   transition: opacity 0.2s 0.2s, filter 0.2s 0.2s;
 }
 
+/* A hint lies over the field above its own, which still has to take a click. */
+.hint { pointer-events: none }
+
 .stale {
   position: fixed;
   inset: auto 1rem 1.5rem;

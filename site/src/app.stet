@@ -30,7 +30,7 @@ view Page() {
       if calculator.is_stale { <StaleNotice/> }
     </main>
     <toasts.ToastList/>
-    <tooltips.Tooltips/>
+    <tooltips.Tooltips popup_class="hint"/>
   </div>
 }
 

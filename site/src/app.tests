@@ -181,7 +181,7 @@ test "whatever the pointer can find out by hovering, the keyboard can reach" {
   tab = open_tab(each("/", "/?speed=2&friction=60&peak_torque=0.1", "/?distance=1&peak_torque=9"))
   reachable = "input, button, select, a[href], [tabindex='0']"
   expect tab.count(css("[data-tip]")) >= Field.all.size
-  expect tab.count(css("[data-tip]:not({reachable}):not(:has(input))")) == 0
+  expect tab.count(css("[data-tip]:not({reachable}, label:has(+ * input[data-tip]))")) == 0
 
   // A browser only shows a title to the pointer.
   expect tab.count(css("[title]")) == 0

@@ -76,7 +76,8 @@ view Entry(field: Field) {
         id="field-{field.name}"
         inputmode="decimal"
         autocomplete="off"
-        aria-description={hint(field)}
+        data-tip={hint(field)}
+        data-tip-side="top"
         aria-invalid={@problem is not none}
         aria-describedby="unit-{field.name} problem-{field.name}"
         value={calculator.typed.text(field)}

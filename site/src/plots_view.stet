@@ -57,7 +57,8 @@ view Lane(quantity: Quantity, answers: Report) {
         <p class="legend" class.dotted={guide.mark == :continuous}>
           "{guide.mark.name} {figures.plain(guide.level, 6)}"
           if not @drawn.scale.has(guide.level) {
-            <span title="Above the top of the plot">" ↑"</span>
+            tip = "Above the top of the plot"
+            <span tabindex="0" role="img" aria-label={tip} data-tip={tip}>" ↑"</span>
           }
         </p>
       }
