@@ -56,7 +56,12 @@ pub fn Form.new(text_for: fn(Field) -> Text) -> Form {
 
 pub fn Form.text(self, field: Field) -> Text { @texts.get(field) else "" }
 
-pub fn Form.set(edit self, field: Field, text: Str) { @texts[field] = text }
+pub fn Form.set(edit self, field: Field, text: Str) {
+  claim @text(field) == text
+  claim every other: Field { other == field or @text(other) == (old self).text(other) }
+
+  @texts[field] = text
+}
 
 // Some phones' keypads have a comma in place of the point. But 1,500 could be meant either way.
 fn read_number(text: Str) -> F64? {

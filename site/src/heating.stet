@@ -25,12 +25,17 @@ pub type Heating {
 }
   claim @samples.first() == Sample { added: 0.0, kept: 1.0 }
 
+  // The heat that's carried into the rest is the heat at the move's last moment.
+  claim @added == @samples[@samples.size - 1].added
+
 pub fn Heating.new(
   motion: Motion,
   axis: Axis,
   continuous_torque: F64,
   time_constant: F64,
 ) -> Heating {
+  claim identical((result.duration, result.time_constant), (motion.duration, time_constant))
+
   var samples = [Sample { added: 0.0, kept: 1.0 }].list(), added = 0.0
   for segment in motion.segments {
     for i in 0..steps_per_phase {
