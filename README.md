@@ -17,6 +17,13 @@ What's typed is kept in the address, so a reload keeps it and a link shares it. 
     stet test --thorough --scripts   # runs the tests, some of them in Chromium
     stet release                     # writes the site to site/dist
 
+## Questions for the owner
+
+- **Should the table's rows keep to the acceleration and jerk limits?** Only the curve does. In the first example, rounding makes a step change by 2 counts where the limit is 1, which firmware would see if it took its feedforward from the rows. The alternative is to add columns for the exact speed and acceleration.
+- **Should a move of over 50,000 ticks be downloadable?** At 1 ms that's 50 s. The page offers a longer tick, which a control loop may not allow. The alternative is to make the files only when they're asked for.
+- **Should the peak rating fall with speed?** It doesn't, so a move passes at any rpm, and the page only says to check. The alternative is to ask for the motor's top speed or its torque curve.
+- **Should a link that lacks some fields be flagged?** They silently take the first example's numbers, so a link that was cut short can pass on another motor's ratings. The alternative is to leave them blank.
+
 ## The rules that it keeps
 
 The proofs are about the floating-point numbers that the page really uses, so most leave a little room for rounding, which is given below. They're about calls that return. The prover can't follow `cbrt`, `exp` or `log`, so three things are **checked on every call** instead, and would stop the page rather than show a wrong answer: the cube root for a short move, the range of each step of heat, and the logarithm for the rest. The ranges in a type's `where` are checked in the same way wherever they aren't proved. That no form trips them is only tested.
@@ -29,7 +36,7 @@ Proved:
 - Every row, the last one too, is within half a count of the curve, plus 4 parts in 10¹¹ of the target.
 - No step is longer than the typed speed limit allows in a tick, plus a count and 1 part in 10⁹ of the target.
 - The table stops at the first tick at which the move is over, and is only refused if that's past tick 50,000.
-- The rows handed to the page and the CSV are that table's, and their steps add up to their positions. The compiler checks that the page makes a table in no other way.
+- The rows handed to the page and the CSV are that table's, and their steps add up to their positions. The compiler checks that `Positions.new` is called in no other way.
 
 Only tested: that the page and the two files print the rows and their times correctly, and that the longer tick which is offered fits.
 
@@ -41,7 +48,7 @@ Proved, given the check on the cube root:
 - The curve starts from rest, has no jump in position, speed or acceleration, and comes to rest on the target, to 1 part in 10¹¹.
 - A move only holds its acceleration if that's at the limit, and only cruises if its speed is. It has just the phases whose time isn't zero, in order.
 
-Only tested: that no other move is quicker, which is tried against the textbook's four cases and against a search, and that the page names the case and its thresholds correctly.
+The proofs take the cubic in `State.after` on trust, so it's only tested that the position follows from that speed, acceleration and jerk. So is turning the target's counts back into millimeters. It's also only tested that no other move is quicker, which is tried against the textbook's four cases and against a search, and that the page names the case and its thresholds correctly.
 
 ### Peak torque and sustained heating get separate verdicts
 
@@ -57,23 +64,26 @@ The proofs take the physics on trust, so it's only tested that:
 
 - the formula for the torque is right, against the same sum done at the shaft;
 - the model of the winding, which follows 200 moments in each phase, is within 0.02% of a motor that's simulated in far smaller steps;
+- the formula for the heat that endless repeats settle at is right, against a motor that's simulated move by move;
 - a longer rest is never hotter, which is the two `tested claim`s on the heating verdict;
-- the move in which the motor first overheats, the RMS figures, and the offered acceleration's being the highest that passes, are right.
+- the move in which the motor first overheats, the RMS figures, and the advice for when no rest helps are right;
+- an acceleration is offered whenever one would pass, and is the highest that does.
 
 ### The answers are for what's been typed
 
-It's proved that each field's number goes to its own place in the calculation, that a form can be used just when no field has a problem, and that the answers are for what's typed now unless they're marked as stale. Reading a number from its text, and keeping it in a link, are only tested.
+It's proved that setting a field changes no other, that each field's number goes to its own place in the calculation, that a form can be used just when no field has a problem, and that the numbers which the answers use are the ones typed now unless some field is named as unusable. It's only tested that the page passes on what's typed and marks stale answers, that a number is read rightly from its text, and that the form outlasts a reload, a link, Back and Forward.
 
 ### What's drawn
 
-Nothing about the drawing is proved, and that includes which of these answers a view shows. Page tests read back the figures, curves, equations, rows and downloads, and compare them with answers that were worked out separately. Each equation is also evaluated on generated moves, to check that it gives the number beside it. The curve, the table, the files, the torque, the rest and the page itself are tested on forms from anywhere in the fields' ranges, with their ends drawn often.
+Nothing about the drawing is proved, and that includes which of these answers a view shows. Page tests read back the figures, curves, equations, rows and downloads, and compare them with answers that were worked out separately. Each equation is also evaluated on generated moves, to check that it gives the number beside it. The cubics, as they're printed, are tested to be within half a count of the curve, plus 1 part in 10¹² of the distance. That leaves out a move whose ramps are under a trillionth of its time, which 15 digits can't place. The curve, the table, the files, the torque, the rest and the page itself are tested on forms from anywhere in the fields' ranges, with their ends drawn often.
 
 ## What was decided where the brief is silent
 
 - **The drive** is a rotary motor on a screw or a belt, with a level rail. So the form also asks for the travel and the counts in one turn, and for the rotor's inertia. Losses in the drive go in with the friction, and the peak rating is taken to hold at every speed.
-- **Heating** treats the winding as one body with one time constant, warmed by the square of the torque. The rest needed keeps its hottest moment within the rating, however often the move repeats. That's never shorter than the usual RMS rule's rest, which is shown beside it. If one move overheats a cold motor, the page says that no rest helps.
+- **Heating** treats the winding as one body with one time constant, warmed by the square of the torque. The rest needed keeps its hottest moment within the rating, however often the move repeats. That's never shorter than the usual RMS rule's rest, which is shown beside it. If one move overheats a cold motor, the page says that no rest helps, and only advises a gentler move if the lowest limits would be cool enough.
 - **The rest needed** is rounded up to a whole millisecond, and percentages are rounded up too.
 - **A distance between two counts** goes to the nearest, and the move is planned for that. One under half a count is refused.
+- **The distance at which a phase is dropped** is given as the last whole count without that phase, and a speed is rounded down, so either can be typed in.
 - **The table** has a row for each tick, up to the first at which the move is over. The limits hold for the exact curve, so a step between rounded rows can be a count more or less. It can have 50,000 ticks, and beyond that the page offers a longer tick.
 - **While a field can't be used,** the last answers stay in place, grayed out, and can't be downloaded or shared. A reload keeps the mistake too, or a blank if it's over 100 bytes, and the grayed answers are then the first example's. A comma is read as a decimal point, except in a number such as 1,500, which is refused.
 

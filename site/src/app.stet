@@ -11,7 +11,7 @@ import ./report
 import ./summary_view { Summary }
 import ./table_view { TablePanel }
 
-// No table reaches the page or a file but the one that a report vouches for.
+// The page and its files get their table from a report, which vouches for it.
 claim never uses positions.Positions.new except [report.Report.positions]
 
 view Page() {
