@@ -5,6 +5,7 @@ import ./figures
 import ./form { Field }
 import ./helpers { any_form }
 import ./link
+import ./page_helpers { open_belt }
 
 with test_tabs
 
@@ -46,7 +47,7 @@ test "too much peak torque fails that verdict alone" {
 }
 
 test "the peak verdict turns at the peak itself, which is 0.726715 N·m" {
-  tab = open_tab("/?peak_torque=0.72671")
+  tab = open_belt([(:peak_torque, "0.72671")])
   expect tab.texts(css("#peak-verdict p"))
     == ["Over rating", "0.7267 N·m is 101% of the 0.7267 N·m peak rating."]
   tab.type("Peak rating", "0.72672")
@@ -77,7 +78,7 @@ test "too little rest fails the heating alone, and one click mends it" {
 
 test "a long rest is shown and offered to the millisecond, and is rounded up" {
   // It needs 191.97842 s.
-  tab = open_tab("/?continuous_torque=0.022&time_constant=1000&rest=191978")
+  tab = open_belt([(:continuous_torque, "0.022"), (:time_constant, "1000"), (:rest, "191978")])
   expect tab.texts(css("#rest-needed .figure")) == ["191.979 s"]
   expect tab.texts(css(".fails h2")) == ["Sustained heating"]
   tab.click("Use the rest needed")
@@ -95,7 +96,7 @@ test "no rest is offered for a move that overheats a cold motor" {
 
 test "a gentler move is only advised if one would help" {
   // Friction alone takes 0.382 N·m, of a continuous rating of 0.32 N·m.
-  tab = open_tab("/?friction=60&speed=2")
+  tab = open_belt([(:friction, "60"), (:speed, "2")])
   expect tab.texts(css("#rest-needed p")) == [
     "No rest helps",
     "A crawl would overheat it too, so slower may be hotter. Try less friction or a larger motor.",
@@ -149,7 +150,7 @@ test "a slider and its field follow each other" {
 test "the page draws every field at each end of its range" {
   set_time_limit(120s)
   field = each(Field.all)
-  tab = open_tab("/?{field.name}={each(field.low, field.high).without_exponent()}")
+  tab = open_belt([(field, each(field.low, field.high).without_exponent())])
   expect tab.count(css(".panel")) == 4
     and tab.count(css("polyline")) == 6
     and tab.count(css(".summary article")) == 4
@@ -170,7 +171,7 @@ test "the page gives a report's answers for forms from anywhere in the fields' r
 }
 
 test "the page fits a phone, a tablet and a laptop" {
-  tab = open_tab("/?distance=100&jerk=123456789&rest=10&peak_torque=0.5")
+  tab = open_belt([(:distance, "100"), (:jerk, "123456789"), (:rest, "10"), (:peak_torque, "0.5")])
   for width in [360, 768, 1024, 1440] {
     tab.resize(width, 800)
     expect not tab.overflows_horizontally(css("html"))
@@ -178,7 +179,13 @@ test "the page fits a phone, a tablet and a laptop" {
 }
 
 test "whatever the pointer can find out by hovering, the keyboard can reach" {
-  tab = open_tab(each("/", "/?speed=2&friction=60&peak_torque=0.1", "/?distance=1&peak_torque=9"))
+  tab = open_belt(
+    each(
+      [],
+      [(:speed, "2"), (:friction, "60"), (:peak_torque, "0.1")],
+      [(:distance, "1"), (:peak_torque, "9")],
+    )
+  )
   reachable = "input, button, select, a[href], [tabindex='0']"
   expect tab.count(css("[data-tip]")) >= Field.all.size
   expect tab.count(css("[data-tip]:not({reachable}, label:has(+ * input[data-tip]))")) == 0

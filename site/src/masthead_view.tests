@@ -1,4 +1,5 @@
 import test_tabs { BrowserTab, css, open_tab, wait }
+import ./form
 
 with test_tabs
 
@@ -86,7 +87,7 @@ test "a copied link gives someone else the same page" {
 }
 
 test "a damaged link says which field is wrong, and can't be passed on" {
-  tab = open_tab("/?distance=100&speed=fast&colour=red")
+  tab = open_tab("/{link.address(form.filled([(:distance, "100"), (:speed, "fast")]))}&colour=red")
   expect tab.value("Distance") == "100" and tab.is_disabled("Copy link")
   expect tab.texts(css(".stale")) == ["These answers are out of date. Check: Speed limit."]
   tab.type("Speed limit", "1200")

@@ -1,4 +1,5 @@
 import test_tabs { css, open_tab }
+import ./page_helpers { open_belt }
 
 with test_tabs
 
@@ -40,7 +41,7 @@ test "each case is named, with its phases' times and the reason for it" {
 
 test "the cruise is dropped at the distance that the page names, and is back a count further" {
   // The cruise starts at 211.357 mm, and a count is 0.01 mm.
-  tab = open_tab("/?speed=1100&acceleration=7000")
+  tab = open_belt([(:speed, "1100"), (:acceleration, "7000")])
   expect tab.texts(css("#move hgroup p"))
     == ["There's room to stay at both limits. At 211.35 mm or less, the cruise would be dropped."]
   tab.type("Distance", "211.35")
@@ -50,7 +51,7 @@ test "the cruise is dropped at the distance that the page names, and is back a c
 }
 
 test "no distance is named if even one count has room for a cruise" {
-  tab = open_tab("/?distance=500&counts_per_turn=1&travel_per_turn=250")
+  tab = open_belt([(:distance, "500"), (:counts_per_turn, "1"), (:travel_per_turn, "250")])
   expect tab.texts(css("#move hgroup p"))
     == ["There's room to stay at both limits, even in a move of one count."]
 }

@@ -1,4 +1,11 @@
-import test_tabs { BrowserTab, css }
+import test_tabs { BrowserTab, css, open_tab }
+import ./form { Field }
+import ./link
+
+// Opens a whole link to the belt example, with some of its fields changed.
+pub fn open_belt(changes: [(Field, Str)]) -> BrowserTab {
+  open_tab("/{link.address(form.filled(changes))}")
+}
 
 // Reads the equations in part of the page. A tab puts spaces round each box, which are closed up
 // here.

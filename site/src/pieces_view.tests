@@ -1,5 +1,6 @@
 import test_tabs { css, open_tab }
 import ./helpers { PlainMove, any_setup }
+import ./page_helpers { open_belt }
 
 with test_tabs
 
@@ -17,14 +18,16 @@ test "each phase that's kept has a row, with the state that it starts from" {
 
 test "with a 23-bit encoder, the last cubic still ends on the target's count" {
   // The target is 1,035,630,532 counts, at 838,860.8 to the millimeter. A ramp takes 50 ms.
-  tab = open_tab("/?distance=1234.5678&counts_per_turn=8388608&travel_per_turn=10")
+  tab = open_belt([
+    (:distance, "1234.5678"), (:counts_per_turn, "8388608"), (:travel_per_turn, "10"),
+  ])
   start = try tab.texts(css("#pieces tbody tr:last-child td"))[2].to_float()
   end = start + 250.0 * 0.05 - 10_000.0 * 0.05 * 0.05 / 2.0 + 200_000.0 * (0.05).powi(3) / 6.0
   expect (end * 838_860.8).round() == 1_035_630_532.0
 }
 
 test "short ramps at the end of a long move start at different times" {
-  tab = open_tab("/?distance=1000&speed=0.1&jerk=1e7")
+  tab = open_belt([(:distance, "1000"), (:speed, "0.1"), (:jerk, "1e7")])
   expect tab.texts(css("#pieces tbody td:nth-child(2)"))
     == ["0", "0.0001", "0.0002", "10000", "10000.0001"]
 }

@@ -1,4 +1,5 @@
 import test_tabs { BrowserTab, css, open_tab, role }
+import ./page_helpers { open_belt }
 
 with test_tabs
 
@@ -80,7 +81,7 @@ test "a distance between two counts is rounded, and the page says so" {
 
 test "a move that ends on a tick, but for rounding, has arrived at that tick" {
   // Its phases add up to 0.9600000000000001 s.
-  tab = open_tab("/?distance=948&period=120")
+  tab = open_belt([(:distance, "948"), (:period, "120")])
   expect column(tab, 2).last() == "960" and column(tab, 3).last() == "94800"
   expect column(tab, 5).last() == "Arrived"
 }
@@ -104,19 +105,19 @@ test "a table that would be too long is refused, with a tick that fits" {
 }
 
 test "the tick that's offered fits, from the shortest move that needs one to the longest" {
-  for (link, offer, ending) in [
-    ("distance=4&jerk=1e9&period=0.001&acceleration=6000", "0.002", "400 counts, at tick 25,823,"),
-    ("distance=100000&speed=0.001", "5000000", "10,000,000 counts, at tick 20,001,"),
-  ] {
-    tab = open_tab("/?{link}")
-    tab.click("Use a tick of {offer} ms")
-    expect tab.has_text(css("#positions"), ending)
-  }
+  shortest =
+    open_belt([(:distance, "4"), (:jerk, "1e9"), (:period, "0.001"), (:acceleration, "6000")])
+  shortest.click("Use a tick of 0.002 ms")
+  expect shortest.has_text(css("#positions"), "400 counts, at tick 25,823,")
+
+  longest = open_belt([(:distance, "100000"), (:speed, "0.001")])
+  longest.click("Use a tick of 5000000 ms")
+  expect longest.has_text(css("#positions"), "10,000,000 counts, at tick 20,001,")
 }
 
 test "the longest table can be changed, read to its end and downloaded" {
   set_time_limit(120s)
-  tab = open_tab("/?distance=398&period=0.01")
+  tab = open_belt([(:distance, "398"), (:period, "0.01")])
   tab.type("Distance", "396")
   tab.click("Page 5,001")
   expect column(tab, 1) == ["50000"] and column(tab, 3) == ["39600"]
