@@ -94,6 +94,42 @@ test "a damaged link says which field is wrong, and can't be passed on" {
   expect tab.texts(css("#move-time .figure")) == ["256.16 ms"]
 }
 
+test "a link that's cut short gives no verdict until the ratings have been typed again" {
+  tab = open_tab(
+    "/?distance=400&speed=1200&acceleration=10000&jerk=200000&mass=9&friction=12&drag=5&travel_per_turn=40&counts_per_turn=4000&rotor_inertia=0.3"
+  )
+  missing = [
+    ("Peak rating", "0.5"),
+    ("Continuous rating", "0.16"),
+    ("Thermal time constant", "60"),
+    ("Planned rest", "400"),
+    ("Table tick", "1"),
+  ]
+
+  if each(false, true) { tab.reload() }
+  expect missing.all(((label, _)) => tab.value(label) == "") and tab.value("Rotor inertia") == "0.3"
+  expect tab.count(css(".answers[inert], .details[inert]")) == 2 and tab.is_disabled("Copy link")
+  for typed, (label, text) in missing {
+    names = missing[typed..].map(((name, _)) => name).join(", ")
+    expect tab.texts(css(".stale")) == ["These answers are out of date. Check: {names}."]
+    tab.type(label, text)
+  }
+
+  expect tab.count(css(".stale, [inert]")) == 0
+  expect tab.texts(css(".verdict")) == ["Over rating", "Overheats"]
+  expect tab.texts(css("#rest-needed .figure")) == ["2.886 s"]
+}
+
+test "a parameter that isn't a field is ignored" {
+  tab = open_tab("/?from=mail")
+  expect tab.count(css(".stale, [inert]")) == 0
+  expect tab.texts(css("#move-time .figure")) == ["503.33 ms"]
+
+  tab.visit("/?from=mail&speed=5")
+  expect tab.value("Speed limit") == "5"
+  expect form.Field.all.count(field => tab.value(field.label) == "") == 14
+}
+
 test "the links at the top bring their panels into view" {
   tab = open_tab("/")
   tab.resize(1280, 700)
