@@ -17,8 +17,25 @@ fn written(typed: Form, field: Field) -> Text {
   if mistake.size <= longest_mistake { mistake.percent_encode() } else { "" }
 }
 
-// A field that the link leaves out keeps its first value.
 pub fn read(parameter: fn(Str) -> Text?) -> Form {
+  var named = Map<Field, Text>()
+  for field in Field.all {
+    if parameter(field.name) is some(text) { named[field] = text }
+  }
+
+  form_from(named)
+}
+
+// A field that the link leaves out keeps its first value.
+fn form_from(named: Map<Field, Text>) -> Form {
+  claim if named.is_empty() { identical(result, form.filled([])) }
+  claim named.is_empty()
+    or every field in Field.all { result.text(field) == (named.get(field) else "") }
+
+  // No answer can rest on a number that the link left out.
+  claim named.is_empty()
+    or every field in Field.all { named.has(field) or result.problem(field) is not none }
+
   first = form.filled([])
-  Form(field => parameter(field.name) else first.text(field))
+  Form(field => named.get(field) else first.text(field))
 }
