@@ -22,7 +22,10 @@ What's typed is kept in the address, so a reload keeps it and a link shares it. 
 - **Should the table's rows keep to the acceleration and jerk limits?** Only the curve does. In the first example, rounding makes a step change by 2 counts where the limit is 1, which firmware would see if it took its feedforward from the rows. The alternative is to add columns for the exact speed and acceleration.
 - **Should a move of over 50,000 ticks be downloadable?** At 1 ms that's 50 s. The page offers a longer tick, which a control loop may not allow. The alternative is to make the files only when they're asked for.
 - **Should the peak rating fall with speed?** It doesn't, so a move passes at any rpm, and the page only says to check. The alternative is to ask for the motor's top speed or its torque curve.
-- **Should a link that lacks some fields be flagged?** They silently take the first example's numbers, so a link that was cut short can pass on another motor's ratings. The alternative is to leave them blank.
+
+## Links, tables and ratings
+
+- **A link that names some of the fields but not all** leaves the others blank. They're then like any field that can't be used: the page names them, the answers are grayed and can't be downloaded or shared, and a reload keeps the blanks. An address that names no field opens the first example, and parameters that aren't fields are ignored. A cut inside a number can't be told from a shorter number, so it's taken as it stands. That goes unflagged if it's in the last field, the table tick.
 
 ## The rules that it keeps
 
@@ -71,7 +74,7 @@ The proofs take the physics on trust, so it's only tested that:
 
 ### The answers are for what's been typed
 
-It's proved that setting a field changes no other, that each field's number goes to its own place in the calculation, that a form can be used just when no field has a problem, and that the numbers which the answers use are the ones typed now unless some field is named as unusable. It's only tested that the page passes on what's typed and marks stale answers, that a number is read rightly from its text, and that the form outlasts a reload, a link, Back and Forward.
+It's proved that setting a field changes no other, that each field's number goes to its own place in the calculation, that a form can be used just when no field has a problem, and that the numbers which the answers use are the ones typed now unless some field is named as unusable. It's also proved that if a link names any field, each one that it names gets the link's text, and every other is blank and unusable. It's only tested that the page finds the fields in its address, passes on what's typed and marks stale answers, that a number is read rightly from its text, and that the form outlasts a reload, a link, Back and Forward.
 
 ### What's drawn
 

@@ -26,7 +26,7 @@ pub fn read(parameter: fn(Str) -> Text?) -> Form {
   form_from(named)
 }
 
-// A field that the link leaves out keeps its first value.
+// A link that names only some fields may have been cut short, so the others are left blank.
 fn form_from(named: Map<Field, Text>) -> Form {
   claim if named.is_empty() { identical(result, form.filled([])) }
   claim named.is_empty()
@@ -36,6 +36,6 @@ fn form_from(named: Map<Field, Text>) -> Form {
   claim named.is_empty()
     or every field in Field.all { named.has(field) or result.problem(field) is not none }
 
-  first = form.filled([])
-  Form(field => named.get(field) else first.text(field))
+  if named.is_empty() { return form.filled([]) }
+  Form(field => named.get(field) else "")
 }
