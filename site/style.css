@@ -92,9 +92,12 @@ main > [inert] {
 /* A hint lies over the field above its own, which still has to take a click. */
 .hint { pointer-events: none }
 
+/* It can name every field, so it keeps to the answers' column, where it can't cover the form. */
 .stale {
-  position: fixed;
-  inset: auto 1rem 1.5rem;
+  grid-area: details;
+  align-self: end;
+  position: sticky;
+  bottom: 1.5rem;
   z-index: 5;
   width: fit-content;
   margin: 0 auto;
@@ -108,4 +111,5 @@ main > [inert] {
   .page { padding-inline: 0.75rem }
   main { grid-template: "answers" "inputs" "details" / minmax(0, 1fr) }
   .inputs { position: static; max-height: none; overflow: visible }
+  .stale { position: fixed; inset-inline: 1rem }
 }

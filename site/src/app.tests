@@ -178,6 +178,19 @@ test "the page fits a phone, a tablet and a laptop" {
   }
 }
 
+test "a notice that names fourteen fields stays in view, and clear of the form beside it" {
+  tab = open_tab("/?speed=5")
+  for width in [1024, 1280, 1920] {
+    tab.resize(width, 700)
+    (notice, inputs) = (tab.bounding_box(css(".stale")), tab.bounding_box(css(".inputs")))
+    expect notice.x >= inputs.x + inputs.width and notice.y + notice.height <= 700.0
+  }
+
+  tab.resize(360, 700)
+  on_phone = tab.bounding_box(css(".stale"))
+  expect on_phone.x + on_phone.width <= 360.0 and on_phone.y + on_phone.height <= 700.0
+}
+
 test "whatever the pointer can find out by hovering, the keyboard can reach" {
   tab = open_belt(
     each(
