@@ -17,15 +17,12 @@ What's typed is kept in the address, so a reload keeps it and a link shares it. 
     stet test --thorough --scripts   # runs the tests, some of them in Chromium
     stet release                     # writes the site to site/dist
 
-## Questions for the owner
-
-- **Should the table's rows keep to the acceleration and jerk limits?** Only the curve does. In the first example, rounding makes a step change by 2 counts where the limit is 1, which firmware would see if it took its feedforward from the rows. The alternative is to add columns for the exact speed and acceleration.
-- **Should a move of over 50,000 ticks be downloadable?** At 1 ms that's 50 s. The page offers a longer tick, which a control loop may not allow. The alternative is to make the files only when they're asked for.
-- **Should the peak rating fall with speed?** It doesn't, so a move passes at any rpm, and the page only says to check. The alternative is to ask for the motor's top speed or its torque curve.
-
 ## Links, tables and ratings
 
 - **A link that names some of the fields but not all** leaves the others blank. They're then like any field that can't be used: the page names them, the answers are grayed and can't be downloaded or shared, and a reload keeps the blanks. An address that names no field opens the first example, and parameters that aren't fields are ignored. A cut inside a number can't be told from a shorter number, so it's taken as it stands. That goes unflagged if it's in the last field, the table tick.
+- **Both files can be downloaded for up to 1,000,000 ticks,** and the page shows the rows and the C array for up to 50,000. Between the two, it gives the target and the last tick, says that the table is too long to show, and offers both downloads and a longer tick that can be shown. Such a table is only made when it's downloaded, so it doesn't slow typing. Past 1,000,000 ticks there are no downloads, and the page gives that limit and offers the longer tick.
+- **The CSV gives the curve's own speed and acceleration,** in `speed_mm_s` and `acceleration_mm_s2`, to within 1 part in 10⁸ of the move's top speed and top acceleration. Take feedforward from those. The positions are the nearest counts, so their differences can break the acceleration and jerk limits, which only apply to the curve. The two columns are written with a point, and no commas or exponents. Braking is negative, a speed or a zero never has a minus sign, and both are exactly 0 in the first row and the last.
+- **The peak rating is the same at every speed,** so a move passes at any rpm. The page says to check the motor's torque curve.
 
 ## The rules that it keeps
 
@@ -82,12 +79,12 @@ Nothing about the drawing is proved, and that includes which of these answers a 
 
 ## What was decided where the brief is silent
 
-- **The drive** is a rotary motor on a screw or a belt, with a level rail. So the form also asks for the travel and the counts in one turn, and for the rotor's inertia. Losses in the drive go in with the friction, and the peak rating is taken to hold at every speed.
+- **The drive** is a rotary motor on a screw or a belt, with a level rail. So the form also asks for the travel and the counts in one turn, and for the rotor's inertia. Losses in the drive go in with the friction.
 - **Heating** treats the winding as one body with one time constant, warmed by the square of the torque. The rest needed keeps its hottest moment within the rating, however often the move repeats. That's never shorter than the usual RMS rule's rest, which is shown beside it. If one move overheats a cold motor, the page says that no rest helps, and only advises a gentler move if the lowest limits would be cool enough.
 - **The rest needed** is rounded up to a whole millisecond, and percentages are rounded up too.
 - **A distance between two counts** goes to the nearest, and the move is planned for that. One under half a count is refused.
 - **The distance at which a phase is dropped** is given as the last whole count without that phase, and a speed is rounded down, so either can be typed in.
-- **The table** has a row for each tick, up to the first at which the move is over. The limits hold for the exact curve, so a step between rounded rows can be a count more or less. It can have 50,000 ticks, and beyond that the page offers a longer tick.
+- **The table** has a row for each tick, up to the first at which the move is over. The limits hold for the exact curve, so a step between rounded rows can be a count more or less.
 - **While a field can't be used,** the last answers stay in place, grayed out, and can't be downloaded or shared. A reload keeps the mistake too, or a blank if it's over 100 bytes, and the grayed answers are then the first example's. A comma is read as a decimal point, except in a number such as 1,500, which is refused.
 
 ## The code
