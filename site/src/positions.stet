@@ -3,8 +3,11 @@ import ./motion { Motion, is_near, never_jumps, starts_at_zero, stays_between_st
 
 part proofs/positions
 
+// The longest table that can be downloaded.
+pub const max_ticks = 1_000_000
+
 // A longer table is more than the page can redraw as someone types.
-pub const max_ticks = 50_000
+pub const max_shown_ticks = 50_000
 
 // A float holds each of these exactly, and the form's ranges reach a quarter of the way.
 pub type Target = Int where 1 <= it <= 4_000_000_000_000_000

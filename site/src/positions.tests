@@ -19,9 +19,9 @@ test "a move that ends between ticks arrives at the next one" {
 }
 
 test "the longest table is made, and a longer one is refused" {
-  longest = try sample(move_of(300.0), 16_000_000_000_000, 0.75 / 50_000.0)
-  expect longest.last_tick() == 50_000 and longest.counts[25_000] == 8_000_000_000_000
-  expect sample(move_of(300.0), 1000, 0.75 / 50_001.0) is none
+  longest = try sample(move_of(300.0), 16_000_000_000_000, 0.75 / 1_000_000.0)
+  expect longest.last_tick() == 1_000_000 and longest.counts[500_000] == 8_000_000_000_000
+  expect sample(move_of(300.0), 1000, 0.75 / 1_000_001.0) is none
 }
 
 test "every row is within half a count of the true position" (

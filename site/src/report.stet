@@ -56,12 +56,15 @@ pub proof fn keeps_to_limits(report: Report, time: F64) {
   tops_are_within_limits(state, report.profile, limits)
 }
 
+pub fn Report.last_tick(self) -> Int { positions.ticks_needed(@motion, @setup.period) }
+
 // The table that the page shows and downloads. It's none if it would be too long.
 pub fn Report.positions(self) -> Positions? {
   spec target = @setup.target
   spec period = @setup.period
   spec counts_a_tick = @setup.limits.speed * period * @setup.counts_per_mm
-  claim (result is none) == (positions.ticks_needed(@motion, period) > positions.max_ticks)
+  claim (result is none) == (@last_tick() > positions.max_ticks)
+  claim if result is some(table) { table.last_tick() == @last_tick() }
   claim if result is some(table) { table.target == target and table.follows(@motion, period) }
   claim if result is some(table) {
     table.steps_at_most(counts_a_tick + 1.0 + F64(target) * 1e-9)
@@ -70,6 +73,17 @@ pub fn Report.positions(self) -> Positions? {
   table = try positions.sample(@motion, @setup.target, @setup.period)
   proof steps_are_within_limit(self, table)
   table
+}
+
+// This runs at every keystroke, so it mustn't even make a table that's too long to show.
+pub fn Report.shown_positions(self) -> Positions? {
+  claim if @last_tick() > positions.max_shown_ticks {
+    result is none and positions.sample never called
+  } else {
+    identical(result, @positions())
+  }
+
+  if @last_tick() > positions.max_shown_ticks { none } else { @positions() }
 }
 
 pub fn Report.is_peak_within_rating(self) -> Bool {

@@ -6,7 +6,6 @@ import extra/data_table
 import widgets/tabs
 import ./calculator
 import ./figures
-import ./form { Setup }
 import ./listing
 import ./positions { Positions }
 import ./report { Report }
@@ -19,17 +18,18 @@ table Layout | label: Str {
 pub view TablePanel(answers: Report) {
   var layout = Layout.rows
   live setup = answers.setup
-  live sampled = answers.positions()
+  live has_table = answers.last_tick() <= positions.max_ticks
+  live shown = answers.shown_positions()
 
   <section id="positions" class="panel">
     <header>
       <hgroup>
         <h2>"Position table"</h2>
-        if @sampled is some(table) { <p>{ending(table)}</p> }
+        if @has_table { <p>{ending(answers)}</p> }
       </hgroup>
-      if @sampled is some(table) { <Downloads table={table} setup={@setup}/> }
+      if @has_table { <Downloads answers={answers}/> }
     </header>
-    if @sampled is some(table) {
+    if @shown is some(table) {
       <tabs.Tabs
         id="layouts"
         aria-label="Show the table as"
@@ -50,21 +50,32 @@ pub view TablePanel(answers: Report) {
         }
       </tabs.Panel>
     } else {
-      <TooLong answers={answers}/>
+      <TooLong answers={answers} has_table={@has_table}/>
     }
   </section>
 }
 
-fn ending(table: Positions) -> Text {
-  target = table.target.with_noun("count", "counts")
-  "It ends on exactly {target}, at tick {table.last_tick().with_commas()}, and never steps backward."
+fn ending(answers: Report) -> Text {
+  target = answers.setup.target.with_noun("count", "counts")
+  "It ends on exactly {target}, at tick {answers.last_tick().with_commas()}, and never steps backward."
 }
 
-view Downloads(table: Positions, setup: Setup) {
-  <button class="small" on.click={Files.download(File([listing.csv(table, setup)], "move.csv"))}>
+// A long table would hold up typing, so each file makes its own when it's asked for.
+view Downloads(answers: Report) {
+  fn whole_table() -> Positions {
+    answers.positions() else panic("the table is too long to offer")
+  }
+
+  <button
+    class="small"
+    on.click={Files.download(File([listing.csv(whole_table(), answers.setup)], "move.csv"))}
+  >
     <Icon name={icons.download}/>"Download CSV"
   </button>
-  <button class="small" on.click={Files.download(File([listing.c_header(table, setup)], "move.h"))}>
+  <button
+    class="small"
+    on.click={Files.download(File([listing.c_header(whole_table(), answers.setup)], "move.h"))}
+  >
     <Icon name={icons.download}/>"Download C header"
   </button>
 }
@@ -106,14 +117,18 @@ fn phase_name(row: listing.Row, table: Positions, answers: Report) -> Text {
   "Arrived"
 }
 
-view TooLong(answers: Report) {
-  live ticks = positions.ticks_needed(answers.motion, answers.setup.period)
-  live longer =
-    figures.plain(figures.round_step(answers.motion.duration * 1000.0 / F64(positions.max_ticks)))
+view TooLong(answers: Report, has_table: Bool) {
+  live longer = figures.plain(
+    figures.round_step(answers.motion.duration * 1000.0 / F64(positions.max_shown_ticks))
+  )
 
   <div class="empty">
     <p>
-      "This move takes {@ticks.with_commas()} ticks, and a table can have {positions.max_ticks.with_commas()}."
+      if has_table {
+        "A table of over {positions.max_shown_ticks.with_commas()} ticks is too long to show, but both downloads have all of it."
+      } else {
+        "This move takes {answers.last_tick().with_commas()} ticks, and a table can have {positions.max_ticks.with_commas()}."
+      }
     </p>
     <button on.click={calculator.enter(:period, @longer)}>"Use a tick of {@longer} ms"</button>
   </div>

@@ -94,14 +94,22 @@ test "a table that gets shorter while its last page is open still shows its end"
   expect column(tab, 1).last() == "257" and column(tab, 3).last() == "10000"
 }
 
-test "a table that would be too long is refused, with a tick that fits" {
+const too_long_to_show =
+  "A table of over 50,000 ticks is too long to show, but both downloads have all of it."
+
+test "a table that's too long to show is still offered, and so is a tick that fits" {
   tab = open_tab("/")
   tab.type("Table tick", "0.001")
-  expect tab.is_visible("This move takes 503,334 ticks, and a table can have 50,000.")
-  expect not tab.is_visible("Download CSV")
+  expect tab.texts(css("#positions p")) == [
+    "It ends on exactly 40,000 counts, at tick 503,334, and never steps backward.",
+    too_long_to_show,
+  ]
+  expect tab.texts(css("#positions button"))
+    == ["Download CSV", "Download C header", "Use a tick of 0.02 ms"]
   tab.click("Use a tick of 0.02 ms")
   expect tab.has_text(css("#positions"), "40,000 counts, at tick 25,167,")
     and tab.is_visible("Download CSV")
+  expect column(tab, 1).size == 10 and not tab.is_visible(too_long_to_show)
 }
 
 test "the tick that's offered fits, from the shortest move that needs one to the longest" {
@@ -115,7 +123,7 @@ test "the tick that's offered fits, from the shortest move that needs one to the
   expect longest.has_text(css("#positions"), "10,000,000 counts, at tick 20,001,")
 }
 
-test "the longest table can be changed, read to its end and downloaded" {
+test "the longest table that's shown can be changed, read to its end and downloaded" {
   set_time_limit(120s)
   tab = open_belt([(:distance, "398"), (:period, "0.01")])
   tab.type("Distance", "396")
@@ -123,4 +131,44 @@ test "the longest table can be changed, read to its end and downloaded" {
   expect column(tab, 1) == ["50000"] and column(tab, 3) == ["39600"]
   tab.click("Download CSV")
   expect tab.downloads()[0].text().ends_with("49999,499.99,39600,0\n50000,500,39600,0\n")
+}
+
+test "one tick more than that isn't shown" {
+  tab = open_belt([(:distance, "396.01"), (:period, "0.01")])
+  expect tab.has_text(css("#positions"), "at tick 50,001,") and tab.is_visible(too_long_to_show)
+}
+
+// Returns the CSV's lines, and the C header.
+fn download_both(tab: BrowserTab) -> (List<Text>, Text) {
+  tab.click("Download CSV")
+  tab.click("Download C header")
+  files = tab.downloads()
+  (files[0].text().lines().map(line => "{line}"), files[1].text())
+}
+
+test "a two-minute move downloads whole, with the numbers that were typed last" {
+  set_time_limit(120s)
+  tab = open_belt([(:speed, "5")])
+  tab.type("Distance", "600")
+  (lines, header) = download_both(tab)
+  expect lines.size == 1 + 120_011 and header.contains("#define MOVE_LENGTH 120011\n")
+  expect lines[1 + 60_005] == "60005,60005,30000,0"
+  expect lines.last() == "120010,120010,60000,0" and header.ends_with("\n  60000,\n};\n")
+}
+
+test "a move of a million ticks downloads whole" {
+  set_time_limit(5m)
+  (lines, header) = download_both(open_belt([(:distance, "4999.95"), (:speed, "5")]))
+  expect lines.size == 1 + 1_000_001 and header.contains("#define MOVE_LENGTH 1000001\n")
+  expect lines.last() == "1000000,1000000,499995,0" and header.ends_with("\n  499995,\n};\n")
+}
+
+test "a longer move has no downloads, until it takes the tick that's offered" {
+  tab = open_belt([(:distance, "4999.96"), (:speed, "5")])
+  expect tab.texts(css("#positions p"))
+    == ["This move takes 1,000,002 ticks, and a table can have 1,000,000."]
+  expect tab.texts(css("#positions button")) == ["Use a tick of 50 ms"]
+  tab.click("Use a tick of 50 ms")
+  expect tab.has_text(css("#positions"), "499,996 counts, at tick 20,001,")
+    and tab.is_visible("Download CSV")
 }
