@@ -4,12 +4,19 @@
 pub fn plain(number: F64, digits: Int = 4) -> Text {
   if number == 0.0 { return "0" }
   leading = number.abs().log10().floor().to_int_clamped(-90, 90)
-  var text = number.to_fixed((digits - 1 - leading).clamp(0, 100))
-  if not text.has('.') { return text }
-  while text.ends_with("0") { text.truncate(text.size - 1) }
-  if text.ends_with(".") { text.truncate(text.size - 1) }
-  text
+  to_places(number, (digits - 1 - leading).clamp(0, 100))
 }
+
+// Leaves off the zeros at the end, and the minus sign of a number that rounds to zero.
+pub fn to_places(number: F64, places: Int) -> Text {
+  var text = number.to_fixed(places)
+  while places > 0 and text.ends_with("0") { text.truncate(text.size - 1) }
+  if text.ends_with(".") { text.truncate(text.size - 1) }
+  if text == "-0" { "0" } else { text }
+}
+
+// The decimal places that resolve a billionth of this scale. There are always at least six.
+pub fn places_for(scale: F64) -> Int { 9 - scale.log10().floor().to_int_clamped(-90, 3) }
 
 // Rounds down to six significant digits, for a threshold that the figure mustn't pass.
 pub fn rounded_down(number: F64) -> Text {
@@ -62,6 +69,16 @@ test plain {
   123456.7    => "123457"
   -2.5        => "-2.5"
 }
+
+test to_places {
+  -0.0, 6      => "0"
+  -4e-7, 6     => "0"
+  -6e-7, 6     => "-0.000001"
+  -10_000.0, 6 => "-10000"
+  1200.0, 0    => "1200"
+}
+
+expect [0.001, 5.0, 1200.0, 1e7].map(places_for) == [12, 9, 6, 6]
 
 expect [2.0 / 3.0, 0.7 * 0.7, 500.0, 1234567.0].map(rounded_down)
   == ["0.666666", "0.49", "500", "1234560"]

@@ -96,3 +96,20 @@ pub fn PlainMove.position(self, time: F64) -> F64 {
   if time >= @push - @ramp { return cruising + @jerk * (@push - time).powi(3) / 6.0 }
   @jerk * @ramp * (time * (time - @ramp) / 2.0 + @ramp * @ramp / 6.0)
 }
+
+pub fn PlainMove.speed(self, time: F64) -> F64 {
+  if time >= @duration { return 0.0 }
+  if time > @duration / 2.0 { return @speed(@duration - time) }
+  top = @jerk * @ramp * (@push - @ramp)
+  if time <= @ramp { return @jerk * time * time / 2.0 }
+  if time >= @push { return top }
+  if time >= @push - @ramp { return top - @jerk * (@push - time).powi(2) / 2.0 }
+  @jerk * @ramp * (time - @ramp / 2.0)
+}
+
+pub fn PlainMove.acceleration(self, time: F64) -> F64 {
+  if time >= @duration { return 0.0 }
+  if time > @duration / 2.0 { return -@acceleration(@duration - time) }
+  if time >= @push { return 0.0 }
+  @jerk * min(@ramp, min(time, @push - time))
+}

@@ -3,6 +3,7 @@ import fields
 import ./figures
 import ./form { Setup }
 import ./positions { Positions }
+import ./report { Report }
 
 const counts_per_line = 10
 
@@ -31,10 +32,15 @@ pub fn Row.milliseconds(self, setup: Setup) -> Text {
   figures.plain(F64(@tick) * setup.period * 1000.0, 12)
 }
 
-pub fn csv(table: Positions, setup: Setup) -> Text {
-  var text = "tick,time_ms,position_counts,step_counts\n"
+pub fn csv(table: Positions, answers: Report) -> Text {
+  speed_places = figures.places_for(answers.profile.top_speed())
+  acceleration_places = figures.places_for(answers.profile.top_acceleration())
+  var text = "tick,time_ms,position_counts,step_counts,speed_mm_s,acceleration_mm_s2\n"
   for row in rows(table) {
-    text.add("{row.tick},{row.milliseconds(setup)},{row.counts},{row.step}\n")
+    (speed, acceleration) = answers.feedforward(row.tick)
+    text.add("{row.tick},{row.milliseconds(answers.setup)},{row.counts},{row.step},")
+    text.add("{figures.to_places(speed, speed_places)},")
+    text.add("{figures.to_places(acceleration, acceleration_places)}\n")
   }
 
   text

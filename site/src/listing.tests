@@ -1,5 +1,4 @@
-import ./helpers { any_setup }
-import ./report { Report }
+import ./helpers { PlainMove, any_setup }
 
 fn array_in(header: Str) -> List<Int> {
   body = header.cut('{').1?.cut('}').0 else ""
@@ -12,7 +11,7 @@ test "in any form, both files read back as the table, row for row" (seed: u32, t
   setup = Setup { ..drawn, period }
   table = try Report(setup).positions()
 
-  lines = csv(table, setup).lines()
+  lines = csv(table, Report(setup)).lines()
   expect lines.size == table.counts.size + 1
   var position = 0
   for tick, line in lines[1..] {
@@ -25,6 +24,48 @@ test "in any form, both files read back as the table, row for row" (seed: u32, t
   header = c_header(table, setup)
   expect array_in(header) == table.counts
   expect header.contains("#define MOVE_LENGTH {lines.size - 1}\n")
+}
+
+// Digits, with perhaps a point among them, and a minus sign only if the number is below zero.
+fn decimal_in(cell: Str) -> F64 {
+  number = cell.to_float() else panic("that isn't a number")
+  digits = if number < 0.0 { cell[1..] } else { cell }
+  if not digits.bytes.all(c => c.is_digit() or c == '.') { panic("that isn't a plain decimal") }
+  number
+}
+
+test "in any form, the CSV has the textbook's speed and acceleration, within the typed limits" (
+  seed: u32,
+  ticks: u8,
+) {
+  drawn = any_setup(seed)
+  plain = PlainMove(drawn)
+  setup = Setup { ..drawn, period: (plain.duration / (F64(ticks) + 0.5)).clamp(1e-6, 1e5) }
+  answers = Report(setup)
+  lines = csv(try answers.positions(), answers).lines()[1..]
+  expect lines[0] == "0,0,0,0,0,0" and lines[lines.size - 1].ends_with(",0,0")
+
+  (top_speed, top_acceleration) = (plain.speed(plain.push), plain.jerk * plain.ramp)
+  for tick, line in lines {
+    cells = line.split(',').list()
+    expect cells.size == 6
+    (time, speed, acceleration) =
+      (F64(tick) * setup.period, decimal_in(cells[4]), decimal_in(cells[5]))
+    expect (speed - plain.speed(time)).abs() <= top_speed * 1e-8
+    expect (acceleration - plain.acceleration(time)).abs() <= top_acceleration * 1e-8
+    expect 0.0 <= speed <= setup.limits.speed + top_speed * 1e-8
+    expect acceleration.abs() <= setup.limits.acceleration + top_acceleration * 1e-8
+  }
+}
+
+test "the last row is at rest, even if its tick is a rounding error before the end" {
+  // The last ramp starts at 1,100 s, and takes a hundredth of a nanosecond.
+  typed = form.filled([
+    (:distance, "1000"), (:speed, "1"), (:acceleration, "0.01"), (:jerk, "1e9"),
+    (:period, "100000"),
+  ])
+  answers = Report(try typed.setup())
+  expect csv(try answers.positions(), answers).ends_with("\n11,1100000,100000,5000,0,0\n")
 }
 
 test "the C array is 32 bits wide just as long as its target fits" {

@@ -86,6 +86,28 @@ pub fn Report.shown_positions(self) -> Positions? {
   if @last_tick() > positions.max_shown_ticks { none } else { @positions() }
 }
 
+// The speed and the acceleration that go with a row of the table.
+pub fn Report.feedforward(self, tick: Int) -> (F64, F64) {
+  spec speed = result.0
+  spec acceleration = result.1
+  spec curve = @motion.state_at(F64(tick) * @setup.period)
+  claim if 0 < tick < @last_tick() {
+    speed == max(curve.speed, 0.0) and acceleration == curve.acceleration
+  } else {
+    speed == 0.0 and acceleration == 0.0
+  }
+
+  // Firmware that follows them never backs up, or breaks a limit that was typed.
+  claim 0.0 <= speed <= @setup.limits.speed * (1.0 + 3e-12)
+  claim acceleration.abs() <= @setup.limits.acceleration * (1.0 + 3e-12)
+
+  // The last tick can come a rounding error early, and a speed can be one below zero.
+  if not (0 < tick < @last_tick()) { return (0.0, 0.0) }
+  state = @motion.state_at(F64(tick) * @setup.period)
+  proof tops_are_within_limits(state, @profile, @setup.limits)
+  (max(state.speed, 0.0), state.acceleration)
+}
+
 pub fn Report.is_peak_within_rating(self) -> Bool {
   // A motor that passes is never asked for more than its rating, and one that fails really is.
   claim if result { @setup.axis.needs_at_most(@motion, @setup.peak_torque) }

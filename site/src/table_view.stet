@@ -68,7 +68,7 @@ view Downloads(answers: Report) {
 
   <button
     class="small"
-    on.click={Files.download(File([listing.csv(whole_table(), answers.setup)], "move.csv"))}
+    on.click={Files.download(File([listing.csv(whole_table(), answers)], "move.csv"))}
   >
     <Icon name={icons.download}/>"Download CSV"
   </button>

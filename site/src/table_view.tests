@@ -34,15 +34,15 @@ test "the downloads have the same rows" {
   tab.click("Download C header")
   expect tab.downloads().map(file => file.name) == ["move.csv", "move.h"]
   expect tab.downloads()[0].text() == """
-    tick,time_ms,position_counts,step_counts
-    0,0,0,0
-    1,25,26,26
-    2,50,205,179
-    3,75,560,355
-    4,100,947,387
-    5,125,1209,262
-    6,150,1278,69
-    7,175,1280,2
+    tick,time_ms,position_counts,step_counts,speed_mm_s,acceleration_mm_s2
+    0,0,0,0,0,0
+    1,25,26,26,31.25,2500
+    2,50,205,179,115,3000
+    3,75,560,355,158.75,500
+    4,100,947,387,140,-2000
+    5,125,1209,262,61.25,-3500
+    6,150,1278,69,5,-1000
+    7,175,1280,2,0,0
 
     """
   expect tab.downloads()[1].text() == """
@@ -58,6 +58,20 @@ test "the downloads have the same rows" {
     };
 
     """
+}
+
+test "the belt example's CSV gives the curve's own speed and acceleration" {
+  (lines, _) = download_both(open_tab("/"))
+  expect lines.size == 1 + 505
+  expect [0, 25, 100, 250, 400, 503, 504].map(tick => lines[1 + tick]) == [
+    "0,0,0,0,0,0",
+    "25,25,52,6,62.5,5000",
+    "100,100,2917,75,750,10000",
+    "250,250,19800,120,1200,0",
+    "400,400,36828,79,783.333333,-10000",
+    "503,503,40000,0,0.011111,-66.666667",
+    "504,504,40000,0,0,0",
+  ]
 }
 
 test "the C array widens when the target won't fit in 32 bits" {
@@ -130,7 +144,9 @@ test "the longest table that's shown can be changed, read to its end and downloa
   tab.click("Page 5,001")
   expect column(tab, 1) == ["50000"] and column(tab, 3) == ["39600"]
   tab.click("Download CSV")
-  expect tab.downloads()[0].text().ends_with("49999,499.99,39600,0\n50000,500,39600,0\n")
+  expect tab.downloads()[0]
+    .text()
+    .ends_with("49999,499.99,39600,0,0.00001,-2\n50000,500,39600,0,0,0\n")
 }
 
 test "one tick more than that isn't shown" {
@@ -152,15 +168,15 @@ test "a two-minute move downloads whole, with the numbers that were typed last" 
   tab.type("Distance", "600")
   (lines, header) = download_both(tab)
   expect lines.size == 1 + 120_011 and header.contains("#define MOVE_LENGTH 120011\n")
-  expect lines[1 + 60_005] == "60005,60005,30000,0"
-  expect lines.last() == "120010,120010,60000,0" and header.ends_with("\n  60000,\n};\n")
+  expect lines[1 + 60_005] == "60005,60005,30000,0,5,0"
+  expect lines.last() == "120010,120010,60000,0,0,0" and header.ends_with("\n  60000,\n};\n")
 }
 
 test "a move of a million ticks downloads whole" {
   set_time_limit(5m)
   (lines, header) = download_both(open_belt([(:distance, "4999.95"), (:speed, "5")]))
   expect lines.size == 1 + 1_000_001 and header.contains("#define MOVE_LENGTH 1000001\n")
-  expect lines.last() == "1000000,1000000,499995,0" and header.ends_with("\n  499995,\n};\n")
+  expect lines.last() == "1000000,1000000,499995,0,0,0" and header.ends_with("\n  499995,\n};\n")
 }
 
 test "a longer move has no downloads, until it takes the tick that's offered" {
