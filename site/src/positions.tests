@@ -24,6 +24,19 @@ test "the longest table is made, and a longer one is refused" {
   expect sample(move_of(300.0), 1000, 0.75 / 1_000_001.0) is none
 }
 
+test "a table of a million ticks follows the textbook's curve as closely as a short one" {
+  set_time_limit(120s)
+  setup = any_setup(u32(each(0..4)))
+  (motion, plain) = (Motion(profile.quickest(setup.travel(), setup.limits)), PlainMove(setup))
+  period = plain.duration / 999_999.7
+  positions = try sample(motion, setup.target, period)
+  expect positions.last_tick() == 1_000_000
+  for tick, count in positions.counts {
+    exact = plain.position(F64(tick) * period) * setup.counts_per_mm
+    expect F64(count).is_near(exact, 0.5 + F64(setup.target) * 2e-15)
+  }
+}
+
 test "every row is within half a count of the true position" (
   move: AnyMove,
   counts: u32,

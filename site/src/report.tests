@@ -52,9 +52,11 @@ test "any mix of the fields' extremes gives a sound report" (extremes: [Extreme;
 
 // A panic would leave the claims true and the page blank, and so would refusing every table.
 test "any form gets a report, and a table unless that would be too long" (seed: u32) {
+  set_time_limit(120s)
   setup = any_setup(seed)
   ticks = PlainMove(setup).duration / setup.period
-  expect (Report(setup).positions() is none) == (ticks > 50_000.000001)
+  expect (Report(setup).positions() is none) == (ticks > 1_000_000.000001)
+  expect (Report(setup).shown_positions() is none) == (ticks > 50_000.000001)
 }
 
 test "in any form, the verdict on heating turns at the rest that's shown" (seed: u32, rating: u8) {
