@@ -150,6 +150,22 @@ pub fn Motion.state_at(self, time: F64) -> State {
   segment.entry.after(elapsed)
 }
 
+// With round numbers, a tick often falls just on the start of a ramp. That can be so short that a
+// rounding error in the time would show in the acceleration, so such a time is taken as the start.
+pub fn Motion.state_at_tick(self, time: F64) -> State {
+  claim result.keeps_to(@profile)
+  claim identical(result, @state_at(time)) or any segment in @segments {
+    identical(result, segment.entry) and (segment.start - time).abs() <= time * 2e-15
+  }
+
+  starting = @segments.first_where(segment => (segment.start - time).abs() <= time * 2e-15)
+    else return @state_at(time)
+
+  proof segment_is_in_range(@profile, starting)
+  proof segment_keeps_to_limits(@profile, starting, 0.0)
+  starting.entry
+}
+
 // Between any two moments, the carriage doesn't go backward, or further than its top speed allows.
 pub proof fn never_jumps(motion: Motion, from: F64, to: F64) {
   require 0.0 <= from <= to <= 1e30

@@ -90,7 +90,7 @@ pub fn Report.shown_positions(self) -> Positions? {
 pub fn Report.feedforward(self, tick: Int) -> (F64, F64) {
   spec speed = result.0
   spec acceleration = result.1
-  spec curve = @motion.state_at(F64(tick) * @setup.period)
+  spec curve = @motion.state_at_tick(F64(tick) * @setup.period)
   claim if 0 < tick < @last_tick() {
     speed == max(curve.speed, 0.0) and acceleration == curve.acceleration
   } else {
@@ -103,7 +103,7 @@ pub fn Report.feedforward(self, tick: Int) -> (F64, F64) {
 
   // The last tick can come a rounding error early, and a speed can be one below zero.
   if not (0 < tick < @last_tick()) { return (0.0, 0.0) }
-  state = @motion.state_at(F64(tick) * @setup.period)
+  state = @motion.state_at_tick(F64(tick) * @setup.period)
   proof tops_are_within_limits(state, @profile, @setup.limits)
   (max(state.speed, 0.0), state.acceleration)
 }

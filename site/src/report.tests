@@ -71,3 +71,23 @@ test "in any form, the verdict on heating turns at the rest that's shown" (seed:
     expect (found.heat_verdict() == :stays_cool) == (milliseconds >= shown)
   }
 }
+
+// With these limits, a ramp takes a tenth of a nanosecond. Easing off starts at 50 s, and braking
+// after 2 ms for each count, so on a 1 ms tick both start just on a row, and so does settling.
+test "a row on the start of a very short ramp has that moment's acceleration" (extra: u16) {
+  counts = 30_000 + Int(extra)
+  distance = "{counts / 100}.{(counts % 100).zero_pad(2)}"
+  typed =
+    form.filled([(:distance, distance), (:speed, "5"), (:acceleration, "0.1"), (:jerk, "1e9")])
+  answers = Report(try typed.setup())
+  braking = 2 * counts
+  for (tick, acceleration) in [
+    (50_000, 0.1),
+    (50_001, 0.0),
+    (braking, 0.0),
+    (braking + 1, -0.1),
+    (braking + 49_999, -0.1),
+  ] {
+    expect (answers.feedforward(tick).1 - acceleration).abs() <= 0.1 * 1e-8
+  }
+}
