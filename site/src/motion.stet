@@ -161,8 +161,7 @@ pub fn Motion.state_at_tick(self, time: F64) -> State {
   starting = @segments.first_where(segment => (segment.start - time).abs() <= time * 2e-15)
     else return @state_at(time)
 
-  proof segment_is_in_range(@profile, starting)
-  proof segment_keeps_to_limits(@profile, starting, 0.0)
+  proof entry_keeps_to_limits(@profile, starting)
   starting.entry
 }
 
@@ -176,6 +175,13 @@ pub proof fn never_jumps(motion: Motion, from: F64, to: F64) {
 
   time_precedes(motion, from, to)
   lag_limits_travel(early, late, from, to, motion.profile)
+}
+
+pub proof fn averages_half_its_top_speed(motion: Motion) {
+  claim motion.profile.top_speed() * motion.duration <= 2.01 * motion.distance
+  claim 1e-19 <= motion.duration <= 1e21
+
+  exact_is_in_range(motion.profile, 0)
 }
 
 pub proof fn starts_at_zero(motion: Motion) {

@@ -1,5 +1,7 @@
 // The table of positions that firmware plays back, one row for each tick of its control loop.
-import ./motion { Motion, is_near, never_jumps, starts_at_zero, stays_between_stops }
+import ./motion {
+  Motion, averages_half_its_top_speed, is_near, never_jumps, starts_at_zero, stays_between_stops,
+}
 
 part proofs/positions
 

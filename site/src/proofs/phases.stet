@@ -491,6 +491,16 @@ proof fn segment_keeps_to_limits(profile: Profile, segment: Segment, time: F64) 
   phase_keeps_to_limits(profile, segment.phase, position, speed, time)
 }
 
+proof fn entry_keeps_to_limits(profile: Profile, segment: Segment) {
+  require segment.follows(profile)
+  claim segment.entry.keeps_to(profile)
+
+  spec (entry, later) = (segment.entry, segment.entry.after(0.0))
+  course_is_in_range(profile, Int(segment.phase), segment.start, entry.position, entry.speed)
+  segment_keeps_to_limits(profile, segment, 0.0)
+  prove later.speed == entry.speed and later.acceleration == entry.acceleration
+}
+
 proof fn segment_is_in_range(profile: Profile, segment: Segment) {
   require segment.follows(profile)
   claim 0.0 <= segment.start <= 1e21 and 0.0 < segment.duration <= 1e20

@@ -176,21 +176,18 @@ proof fn step_is_within(table: Positions, motion: Motion, period: F64, tick: Int
   never_jumps(motion, from, to)
   stays_between_stops(motion, from)
   stays_between_stops(motion, to)
-  shares_step(early, late, top * (to - from), distance, F64(target))
-  reach_grows(top, to - from, period, distance, F64(target))
+  prove from <= F64(table.last_tick() - 1) * period
+  averages_half_its_top_speed(motion)
+  tick_limits_reach(top, from, to - from, period, motion.duration)
+  reach_limits_travel(early, late, top * (to - from), top * period, top * motion.duration, distance)
+  shares_step(early, late, top * period, distance, F64(target))
   rows_step(
     before,
     after,
     early / distance * F64(target),
     late / distance * F64(target),
-    top * (to - from) / distance * F64(target),
-    target,
-  )
-  step_has_room(
-    F64(after - before),
-    top * (to - from) / distance * F64(target),
     top * period / distance * F64(target),
-    F64(target),
+    target,
   )
 }
 
@@ -198,14 +195,42 @@ proof fn tick_takes_a_period(tick: Int, period: F64) {
   require 1e-9 <= period <= 1e20 and 1 <= tick <= max_ticks
 
   spec (from, to) = (F64(tick - 1) * period, F64(tick) * period)
-  claim 0.0 <= from <= to <= 1e30 and 0.0 <= to - from <= period * (1.0 + 3e-11)
+  claim 0.0 <= from <= to <= 1e30 and 0.0 <= to - from <= period + (from + period) * 1e-15
+}
+
+// A late tick's times are rounded by a larger share of the period, but by no more of the move.
+proof fn tick_limits_reach(top: F64, from: F64, span: F64, period: F64, duration: F64) {
+  require 1e-29 <= top <= 2e9 and 1e-9 <= period <= 1e20 and 1e-19 <= duration <= 1e21
+  require 0.0 <= from <= duration and 0.0 <= span <= period + (from + period) * 1e-15
+  claim 0.0 <= top * span <= top * period + (top * duration + top * period) * 4e-15
+
+  spec longest = period + (duration + period) * 1e-15
+  prove span <= longest
+  prove top * span <= top * longest
+  prove top * longest <= top * period + (top * duration + top * period) * 4e-15
+}
+
+proof fn reach_limits_travel(
+  early: F64,
+  late: F64,
+  found: F64,
+  ideal: F64,
+  whole: F64,
+  distance: F64,
+) {
+  require 1e-10 <= distance <= 2e9 and 0.0 <= ideal <= 1e30 and 0.0 <= whole <= 2.01 * distance
+  require -distance * 2.1e-11 <= early <= distance * (1.0 + 2.1e-11)
+  require -distance * 2.1e-11 <= late <= distance * (1.0 + 2.1e-11)
+  require 0.0 <= found <= ideal + (whole + ideal) * 4e-15
+    and late - early <= found + distance * 2e-11
+  claim late - early <= ideal + distance * 2.1e-11 by { cases ideal <= 2.0 * distance }
 }
 
 proof fn shares_step(early: F64, late: F64, reach: F64, distance: F64, target: F64) {
   require 1e-10 <= distance <= 2e9 and 1.0 <= target <= 4e15 and 0.0 <= reach <= 1e30
   require -distance * 2.1e-11 <= early <= distance * (1.0 + 2.1e-11)
   require -distance * 2.1e-11 <= late <= distance * (1.0 + 2.1e-11)
-  require late - early <= reach + distance * 2e-11
+  require late - early <= reach + distance * 2.1e-11
   claim late / distance * target
       <= early / distance * target + reach / distance * target + target * 3e-11 by {
     cases reach <= 4.0 * distance
@@ -218,18 +243,6 @@ proof fn shares_step(early: F64, late: F64, reach: F64, distance: F64, target: F
   }
 }
 
-proof fn reach_grows(top: F64, span: F64, period: F64, distance: F64, target: F64) {
-  require 1e-29 <= top <= 2e9 and 1e-10 <= distance <= 2e9 and 1.0 <= target <= 4e15
-  require 1e-9 <= period <= 1e20 and 0.0 <= span <= period * (1.0 + 3e-11)
-
-  spec (found, ideal) = (top * span / distance * target, top * period / distance * target)
-  claim 0.0 <= top * span <= 1e30 and 0.0 <= found <= 1e57 and 0.0 <= ideal <= 1e57
-  claim found <= ideal * (1.0 + 4e-11)
-
-  prove top * span <= top * period * (1.0 + 3.1e-11)
-  prove top * span / distance <= top * period / distance * (1.0 + 3.2e-11)
-}
-
 proof fn rows_step(before: Int, after: Int, early: F64, late: F64, reach: F64, target: Target) {
   require 0 <= before <= after <= target
     and is_in_range(early, target)
@@ -237,17 +250,7 @@ proof fn rows_step(before: Int, after: Int, early: F64, late: F64, reach: F64, t
   require 0.0 <= reach <= 1e57 and late <= early + reach + F64(target) * 3e-11
   require is_near(F64(before), early, 0.5 + F64(target) * 4e-11)
   require is_near(F64(after), late, 0.5 + F64(target) * 4e-11)
-  claim F64(after - before) <= reach + 1.0 + F64(target) * 1.2e-10 by { cases reach <= F64(target) }
-  claim 0.0 <= F64(after - before) <= F64(target)
+  claim F64(after - before) <= reach + 1.0 + F64(target) * 2e-10 by { cases reach <= F64(target) }
 
   prove early.abs() <= 2.0 * F64(target) and late.abs() <= 2.0 * F64(target)
-}
-
-proof fn step_has_room(step: F64, reach: F64, ideal: F64, target: F64) {
-  require 1.0 <= target <= 4e15
-    and 0.0 <= step <= target
-    and 0.0 <= reach <= 1e57
-    and 0.0 <= ideal <= 1e57
-  require reach <= ideal * (1.0 + 4e-11) and step <= reach + 1.0 + target * 1.2e-10
-  claim step <= ideal + 1.0 + target * 2e-10
 }
