@@ -496,7 +496,6 @@ proof fn entry_keeps_to_limits(profile: Profile, segment: Segment) {
   claim segment.entry.keeps_to(profile)
 
   spec (entry, later) = (segment.entry, segment.entry.after(0.0))
-  course_is_in_range(profile, Int(segment.phase), segment.start, entry.position, entry.speed)
   segment_keeps_to_limits(profile, segment, 0.0)
   prove later.speed == entry.speed and later.acceleration == entry.acceleration
 }

@@ -203,11 +203,6 @@ proof fn tick_limits_reach(top: F64, from: F64, span: F64, period: F64, duration
   require 1e-29 <= top <= 2e9 and 1e-9 <= period <= 1e20 and 1e-19 <= duration <= 1e21
   require 0.0 <= from <= duration and 0.0 <= span <= period + (from + period) * 1e-15
   claim 0.0 <= top * span <= top * period + (top * duration + top * period) * 4e-15
-
-  spec longest = period + (duration + period) * 1e-15
-  prove span <= longest
-  prove top * span <= top * longest
-  prove top * longest <= top * period + (top * duration + top * period) * 4e-15
 }
 
 proof fn reach_limits_travel(
@@ -223,7 +218,7 @@ proof fn reach_limits_travel(
   require -distance * 2.1e-11 <= late <= distance * (1.0 + 2.1e-11)
   require 0.0 <= found <= ideal + (whole + ideal) * 4e-15
     and late - early <= found + distance * 2e-11
-  claim late - early <= ideal + distance * 2.1e-11 by { cases ideal <= 2.0 * distance }
+  claim late - early <= ideal + distance * 2.1e-11
 }
 
 proof fn shares_step(early: F64, late: F64, reach: F64, distance: F64, target: F64) {
