@@ -8,7 +8,7 @@ Type in the distance, the limits, the load and the motor's ratings, or pick one 
 - the phases that the move has, a carriage that plays it, and plots of position, speed, acceleration, jerk and torque;
 - the equations for that case, with your numbers put in, and the cubic that each phase follows;
 - a plot of the motor warming up, and the move in which it would overheat;
-- a table of positions in encoder counts, to read, or to download as CSV or a C header.
+- a table of positions in encoder counts, to read, or to download as a C header, or as CSV with the speed and acceleration too.
 
 What's typed is kept in the address, so a reload keeps it and a link shares it. There is no server. The page is written in Stet, whose pages are experimental, and it has only been tried in Chromium.
 
@@ -20,7 +20,7 @@ What's typed is kept in the address, so a reload keeps it and a link shares it. 
 ## Links, tables and ratings
 
 - **A link that names some of the fields but not all** leaves the others blank. They're then like any field that can't be used: the page names them, the answers are grayed and can't be downloaded or shared, and a reload keeps the blanks. An address that names no field opens the first example, and parameters that aren't fields are ignored. A cut inside a number can't be told from a shorter number, so it's taken as it stands. That goes unflagged if it's in the last field, the table tick.
-- **Both files can be downloaded for up to 1,000,000 ticks,** and the page shows the rows and the C array for up to 50,000. Between the two, it gives the target and the last tick, says that the table is too long to show, and offers both downloads and a longer tick that can be shown. Such a table is only made when it's downloaded, so it doesn't slow typing. Past 1,000,000 ticks there are no downloads, and the page gives that limit and offers the longer tick.
+- **Both files can be downloaded for up to 1,000,000 ticks,** and the page shows the rows and the C array for up to 50,000. Between the two, it gives the target and the last tick, says that the table is too long to show, and offers both downloads and a longer tick that can be shown. Such a table is only made when it's downloaded, so it doesn't slow typing. The longest CSV holds the page for about 3 seconds, and can be over 60 MB. Past 1,000,000 ticks there are no downloads, and the page gives that limit and offers the longer tick.
 - **The CSV gives the curve's own speed and acceleration,** in `speed_mm_s` and `acceleration_mm_s2`, to within 1 part in 10⁸ of the move's top speed and top acceleration. Take feedforward from those. The positions are the nearest counts, so their differences can break the acceleration and jerk limits, which only apply to the curve. The two columns are written with a point, and no commas or exponents. Braking is negative, a speed or a zero never has a minus sign, and both are exactly 0 in the first row and the last.
 - **The peak rating is the same at every speed,** so a move passes at any rpm. The page says to check the motor's torque curve.
 
@@ -35,10 +35,19 @@ Proved:
 - Every table starts at 0, ends on its target, never steps back and never overshoots. The target is the count nearest to the distance that was typed.
 - Every row, the last one too, is within half a count of the curve, plus 4 parts in 10¹¹ of the target.
 - No step is longer than the typed speed limit allows in a tick, plus a count and 1 part in 10⁹ of the target.
-- The table stops at the first tick at which the move is over, and is only refused if that's past tick 50,000.
+- The table stops at the first tick at which the move is over, and is only refused if that's past tick 1,000,000. The table to show is that same one up to 50,000 ticks, and past that, asking for it makes none.
 - The rows handed to the page and the CSV are that table's, and their steps add up to their positions. The compiler checks that `Positions.new` is called in no other way.
 
-Only tested: that the page and the two files print the rows and their times correctly, and that the longer tick which is offered fits.
+Only tested: that the page and the two files print the rows and their times correctly, that the page offers the downloads at the right sizes, and that the longer tick which is offered fits. The speed of typing was only measured by hand.
+
+### The CSV's speed and acceleration are the curve's, and keep to the limits
+
+Proved, of the numbers before they're written:
+
+- Both are 0 in the first row and the last. In any other, they're the curve's at that row's time, or at the start of a phase that's within 2 parts in 10¹⁵ of that time. A speed that rounding took below zero is 0.
+- Neither passes the limit that was typed by more than 3 parts in 10¹² of it, and the speed is never negative.
+
+It's only tested that the file writes each in its own row and column, to enough places and with the right sign, and that they're within 1 part in 10⁸ of the textbook's curve. That precision has one gap, since a float holds a time to about 16 digits. A row that falls partway through a ramp of under a ten-millionth of the move's time can be further from the textbook's figures, though still within the limits. A row on the start of such a ramp, where round numbers put it, is tested to be right.
 
 ### Short moves drop the phases that they have no room for, without breaking any limit
 
