@@ -71,7 +71,7 @@ pub fn any_setup(seed: u32) -> Setup { any_form(seed).setup() else panic("the fo
 
 // A slow model of the curve, from the textbook's four cases. It shares no code with the planner,
 // and mirrors the first half of the move where that integrates all the way.
-pub data PlainMove { distance: F64, jerk: F64, ramp: F64, push: F64, duration: F64 }
+pub data PlainMove { distance: F64, jerk: F64, ramp: F64, push: F64, braking: F64, duration: F64 }
 
 pub fn PlainMove.new(setup: Setup) -> PlainMove {
   (speed, acceleration, jerk) = (setup.limits.speed, setup.limits.acceleration, setup.limits.jerk)
@@ -79,12 +79,13 @@ pub fn PlainMove.new(setup: Setup) -> PlainMove {
   var ramp = min(acceleration / jerk, (speed / jerk).sqrt())
   var push = speed / (jerk * ramp) + ramp
   if speed * push <= distance {
-    return PlainMove { distance, jerk, ramp, push, duration: push + distance / speed }
+    braking = distance / speed
+    return PlainMove { distance, jerk, ramp, push, braking, duration: push + braking }
   }
 
   ramp = min(acceleration / jerk, (distance / jerk / 2.0).cbrt())
   push = ramp / 2.0 + (ramp * ramp / 4.0 + distance / (jerk * ramp)).sqrt()
-  PlainMove { distance, jerk, ramp, push, duration: 2.0 * push }
+  PlainMove { distance, jerk, ramp, push, braking: push, duration: 2.0 * push }
 }
 
 pub fn PlainMove.position(self, time: F64) -> F64 {
@@ -97,10 +98,11 @@ pub fn PlainMove.position(self, time: F64) -> F64 {
   @jerk * @ramp * (time * (time - @ramp) / 2.0 + @ramp * @ramp / 6.0)
 }
 
+// These count from the start of braking, since the end of a long move is rounded too coarsely.
 pub fn PlainMove.speed(self, time: F64) -> F64 {
   if time >= @duration { return 0.0 }
-  if time > @duration / 2.0 { return @speed(@duration - time) }
   top = @jerk * @ramp * (@push - @ramp)
+  if time > @braking { return top - @speed(time - @braking) }
   if time <= @ramp { return @jerk * time * time / 2.0 }
   if time >= @push { return top }
   if time >= @push - @ramp { return top - @jerk * (@push - time).powi(2) / 2.0 }
@@ -109,7 +111,7 @@ pub fn PlainMove.speed(self, time: F64) -> F64 {
 
 pub fn PlainMove.acceleration(self, time: F64) -> F64 {
   if time >= @duration { return 0.0 }
-  if time > @duration / 2.0 { return -@acceleration(@duration - time) }
+  if time > @braking { return -@acceleration(time - @braking) }
   if time >= @push { return 0.0 }
   @jerk * min(@ramp, min(time, @push - time))
 }

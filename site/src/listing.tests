@@ -58,6 +58,12 @@ test "in any form, the CSV has the textbook's speed and acceleration, within the
   }
 }
 
+test "a row on the start of braking, three years in, has no acceleration yet" {
+  typed = form.filled([(:distance, "100000"), (:speed, "0.001"), (:jerk, "157"), (:period, "1e7")])
+  answers = Report(try typed.setup())
+  expect csv(try answers.positions(), answers).lines()[1 + 10_000].ends_with(",0.001,0")
+}
+
 test "the last row is at rest, even if its tick is a rounding error before the end" {
   // The last ramp starts at 1,100 s, and takes a hundredth of a nanosecond.
   typed = form.filled([
