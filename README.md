@@ -21,7 +21,7 @@ What's typed is kept in the address, so a reload keeps it and a link shares it. 
 
 - **A link that names some of the fields but not all** leaves the others blank. They're then like any field that can't be used: the page names them, the answers are grayed and can't be downloaded or shared, and a reload keeps the blanks. An address that names no field opens the first example, and parameters that aren't fields are ignored. A cut inside a number can't be told from a shorter number, so it's taken as it stands. That goes unflagged if it's in the last field, the table tick.
 - **Both files can be downloaded for up to 1,000,000 ticks,** and the page shows the rows and the C array for up to 50,000. Between the two, it gives the target and the last tick, says that the table is too long to show, and offers both downloads and a longer tick that can be shown. Such a table is only made when it's downloaded, so it doesn't slow typing. The longest CSV holds the page for about 3 seconds, and can be over 60 MB. Past 1,000,000 ticks there are no downloads, and the page gives that limit and offers the longer tick.
-- **The CSV gives the curve's own speed and acceleration,** in `speed_mm_s` and `acceleration_mm_s2`, to within 1 part in 10⁸ of the move's top speed and top acceleration. Take feedforward from those. The positions are the nearest counts, so their differences can break the acceleration and jerk limits, which only apply to the curve. The two columns are written with a point, and no commas or exponents. Braking is negative, a speed or a zero never has a minus sign, and both are exactly 0 in the first row and the last.
+- **The CSV gives the curve's own speed and acceleration,** in `speed_mm_s` and `acceleration_mm_s2`, to within 1 part in 10⁸ of the move's top speed and top acceleration, but for one extreme case that's given below. Take feedforward from those. The positions are the nearest counts, so their differences can break the acceleration and jerk limits, which only apply to the curve. The two columns are written with a point, and no commas or exponents. Braking is negative, a speed or a zero never has a minus sign, and both are exactly 0 in the first row and the last.
 - **The peak rating is the same at every speed,** so a move passes at any rpm. The page says to check the motor's torque curve.
 
 ## The rules that it keeps
@@ -44,10 +44,10 @@ Only tested: that the page and the two files print the rows and their times corr
 
 Proved, of the numbers before they're written:
 
-- Both are 0 in the first row and the last. In any other, they're the curve's at that row's time, or at the start of a phase that's within 2 parts in 10¹⁵ of that time. A speed that rounding took below zero is 0.
+- Both are 0 in the first row and the last, whose tick can be up to 2 parts in 10¹² before the move's end. In any other row, they're the curve's at that row's time, or at the start of a phase that's within 2 parts in 10¹⁵ of that time. A speed that rounding took below zero is 0.
 - Neither passes the limit that was typed by more than 3 parts in 10¹² of it, and the speed is never negative.
 
-It's only tested that the file writes each in its own row and column, to enough places and with the right sign, and that they're within 1 part in 10⁸ of the textbook's curve. That precision has one gap, since a float holds a time to about 16 digits. A row that falls partway through a ramp of under a ten-millionth of the move's time can be further from the textbook's figures, though still within the limits. A row on the start of such a ramp, where round numbers put it, is tested to be right.
+It's only tested that the file writes each in its own row and column, to enough places and with the right sign, and that they're within 1 part in 10⁸ of the textbook's curve. That precision has one gap, since a float holds a time to about 16 digits. If a move's ramps are under a millionth of its time, a row's figures are only tested to be the textbook's at some moment within 4 parts in 10¹⁵ of the row's time. That can show in a row that falls partway through such a ramp, or through braking that's as brief. A row on the start of such a ramp, where round numbers put it, is tested to 1 part in 10⁸.
 
 ### Short moves drop the phases that they have no room for, without breaking any limit
 

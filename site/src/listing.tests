@@ -38,21 +38,43 @@ test "in any form, the CSV has the textbook's speed and acceleration, within the
   seed: u32,
   ticks: u8,
 ) {
+  compare_with_textbook(seed, ticks)
+}
+
+test "so does a CSV with a row in the last tenth of a second of a three-year move" {
+  compare_with_textbook(each(4_172_137_522, 828_414_915), 0)
+}
+
+fn is_among(found: F64, expected: [F64], slack: F64) -> Bool {
+  expected.any(low => low - slack <= found) and expected.any(high => found <= high + slack)
+}
+
+fn compare_with_textbook(seed: u32, ticks: u8) {
   drawn = any_setup(seed)
   plain = PlainMove(drawn)
   setup = Setup { ..drawn, period: (plain.duration / (F64(ticks) + 0.5)).clamp(1e-6, 1e5) }
   answers = Report(setup)
-  lines = csv(try answers.positions(), answers).lines()[1..]
-  expect lines[0] == "0,0,0,0,0,0" and lines[lines.size - 1].ends_with(",0,0")
+  lines = csv(answers.positions() else panic("there's no table"), answers).lines()[1..]
+
+  // The last row is at rest even if its tick comes a trillionth of the move early.
+  expect lines[0] == "0,0,0,0,0,0" and lines[lines.size - 1].split(',').list()[4..] == ["0", "0"]
 
   (top_speed, top_acceleration) = (plain.speed(plain.push), plain.jerk * plain.ramp)
-  for tick, line in lines {
+  for tick, line in lines[..lines.size - 1] {
     cells = line.split(',').list()
     expect cells.size == 6
     (time, speed, acceleration) =
       (F64(tick) * setup.period, decimal_in(cells[4]), decimal_in(cells[5]))
-    expect (speed - plain.speed(time)).abs() <= top_speed * 1e-8
-    expect (acceleration - plain.acceleration(time)).abs() <= top_acceleration * 1e-8
+
+    // Only where the ramps are this short does it matter that a time has just 16 digits.
+    blur = if plain.ramp < plain.duration * 1e-6 { time * 4e-15 } else { 0.0 }
+    moments = [time - blur, time, time + blur]
+    expect is_among(speed, moments.map(at => plain.speed(at)), top_speed * 1e-8)
+    expect is_among(
+      acceleration,
+      moments.map(at => plain.acceleration(at)),
+      top_acceleration * 1e-8,
+    )
     expect 0.0 <= speed <= setup.limits.speed + top_speed * 1e-8
     expect acceleration.abs() <= setup.limits.acceleration + top_acceleration * 1e-8
   }
