@@ -17,12 +17,25 @@ What's typed is kept in the address, so a reload keeps it and a link shares it. 
     stet test --thorough --scripts   # runs the tests, some of them in Chromium
     stet release                     # writes the site to site/dist
 
-## Links, tables and ratings
+## The motor's torque curve
+
+- **Three fields give the curve:** the speed that full torque lasts up to, the highest speed, and the torque there. With all three blank there's no curve, the peak rating holds at any speed, and the page says to check that. Otherwise each one that's blank or out of range is unusable. The first has to be below the second, and the third no more than the peak rating.
+- **The motor has its peak rating up to the first speed,** and from there its torque falls in a straight line, for pushing and braking alike. The continuous rating stays flat. The curve never changes the move, its table, the rest needed or the heating verdict.
+- **The peak verdict** is "Too fast" if the move goes past the highest speed, and exactly that speed is allowed. Otherwise it's "Over rating" if any moment needs more torque than the motor has then, and else "Within rating". Both give the tightest moment, which needs the largest share of what the motor has.
+- **A failing peak verdict offers the highest speed limit and the highest acceleration limit that pass it,** with or without a curve. Each has three significant digits, changes only its own field, and is only offered if there is one.
+
+## The best cycle
+
+- **Whenever either verdict fails,** the page offers the speed limit, acceleration limit and planned rest that pass both with the shortest cycle, to within 1%. A cycle is the move time plus the rest. If no settings pass, it says so.
+- **Each limit is as typed, or lower with three significant digits.** The rest is the planned one or the new move's rest needed in whole milliseconds, whichever is longer.
+- **One button applies all three,** and one Undo or Back restores them. The search takes at most 2 seconds, doesn't slow typing, and its offer goes as soon as any field changes.
+
+## Links and tables
 
 - **A link that names some of the fields but not all** leaves the others blank. They're then like any field that can't be used: the page names them, the answers are grayed and can't be downloaded or shared, and a reload keeps the blanks. An address that names no field opens the first example, and parameters that aren't fields are ignored. A cut inside a number can't be told from a shorter number, so it's taken as it stands. That goes unflagged if it's in the last field, the table tick.
+- **A link gives its curve first,** so one that's cut short is grayed, and still has its curve if it has any other field. A link that names none of the curve's fields has no curve, so those made before there were curves open as they did.
 - **Both files can be downloaded for up to 1,000,000 ticks,** and the page shows the rows and the C array for up to 50,000. Between the two, it gives the target and the last tick, says that the table is too long to show, and offers both downloads and a longer tick that can be shown. Such a table is only made when it's downloaded, so it doesn't slow typing. The longest CSV holds the page for about 3 seconds, and can be over 60 MB. Past 1,000,000 ticks there are no downloads, and the page gives that limit and offers the longer tick.
 - **The CSV gives the curve's own speed and acceleration,** in `speed_mm_s` and `acceleration_mm_s2`, to within 1 part in 10⁸ of the move's top speed and top acceleration, but for one extreme case that's given below. Take feedforward from those. The positions are the nearest counts, so their differences can break the acceleration and jerk limits, which only apply to the curve. The two columns are written with a point, and no commas or exponents. Braking is negative, a speed or a zero never has a minus sign, and both are exactly 0 in the first row and the last.
-- **The peak rating is the same at every speed,** so a move passes at any rpm. The page says to check the motor's torque curve.
 
 ## The rules that it keeps
 
