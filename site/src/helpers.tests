@@ -2,6 +2,7 @@ import random
 import ./form { Field, Form, Setup }
 import ./profile { Limits, Profile }
 import ./torque { Axis }
+import ./torque_curve { TorqueCurve }
 
 pub fn is_close(found: F64, expected: F64, within: F64 = 1e-9) -> Bool {
   (found - expected).abs() <= within * expected.abs()
@@ -114,4 +115,11 @@ pub fn PlainMove.acceleration(self, time: F64) -> F64 {
   if time > @braking { return -@acceleration(time - @braking) }
   if time >= @push { return 0.0 }
   @jerk * min(@ramp, min(time, @push - time))
+}
+
+// The ticket's words, as a slow model of what the motor has at a speed that it reaches.
+pub fn plain_torque(curve: TorqueCurve, rpm: F64) -> F64 {
+  if rpm <= curve.full_rpm { return curve.peak_torque }
+  along = min((rpm - curve.full_rpm) / (curve.highest_rpm - curve.full_rpm), 1.0)
+  curve.peak_torque * (1.0 - along) + curve.last_torque * along
 }

@@ -131,6 +131,11 @@ pub fn Motion.new(profile: Profile) -> Motion {
   Motion { profile, segments, duration: profile.duration(), distance: profile.distance() }
 }
 
+// Every move has this phase, which takes it from its top acceleration to its top speed.
+pub fn Motion.easing(self) -> Segment {
+  @segments.first_where(segment => segment.phase == :push_ramp_down) else panic("a ramp is missing")
+}
+
 // There is no segment before the move starts, or once it's over.
 pub fn Motion.segment_at(self, time: F64) -> Segment? {
   if time >= @duration { return none }

@@ -1,0 +1,85 @@
+// The torque that a motor has at each speed, and the moment at which a move comes closest to it.
+import ./motion { Motion, Segment, State }
+import ./torque { Axis, Peak }
+
+// The motor has its peak torque up to one speed, and from there that falls in a straight line.
+pub data TorqueCurve { peak_torque: F64, full_rpm: F64, highest_rpm: F64, last_torque: F64 }
+  where 0.0 <= full_rpm < highest_rpm
+    and 1.0 <= highest_rpm <= 1e6
+    and 0.0001 <= last_torque <= peak_torque <= 1e5
+
+// A move at exactly the highest speed can come out a rounding error above it.
+pub fn TorqueCurve.reaches(self, rpm: F64) -> Bool { rpm <= @highest_rpm * (1.0 + 2e-12) }
+
+// The torque that's lost for each rpm, along the sloping line.
+fn TorqueCurve.slope(self) -> F64 { (@peak_torque - @last_torque) / (@highest_rpm - @full_rpm) }
+
+// At low speeds, this goes on rising past the peak torque.
+fn TorqueCurve.line_at(self, rpm: F64) -> F64 {
+  @last_torque + @slope() * max(@highest_rpm - rpm, 0.0)
+}
+
+// This is for a speed that the motor reaches.
+pub fn TorqueCurve.torque_at(self, rpm: F64) -> F64 { min(@peak_torque, @line_at(rpm)) }
+
+// What one moment of a move needs, and the torque that the motor has then.
+pub data Demand { time: F64, state: State, rpm: F64, torque: F64, available: F64 }
+
+pub fn Demand.share(self) -> F64 { @torque / @available }
+
+pub fn Demand.is_met(self) -> Bool { @torque <= @available }
+
+fn TorqueCurve.demand(self, axis: Axis, time: F64, state: State) -> Demand {
+  rpm = axis.rpm(state.speed)
+  Demand { time, state, rpm, torque: axis.torque(state), available: @torque_at(rpm) }
+}
+
+// The moment that needs the largest share of what the motor has, in a move that isn't too fast.
+//
+// Braking never needs more than the push did at the same speed. And until the push eases off, the
+// torque only grows, while the motor has less and less. So against the sloping line, the tightest
+// moment is in that phase, and against the flat one it's the peak.
+pub fn TorqueCurve.tightest(self, axis: Axis, motion: Motion, peak: Peak) -> Demand {
+  easing = motion.easing()
+  at_peak = @demand(axis, peak.time, peak.state)
+  least_spare = @before_end(axis, easing, @lead_of_least_spare(axis, easing))
+  largest_share = @before_end(axis, easing, @lead_of_largest_share(axis, easing))
+  tighter(tighter(at_peak, least_spare), largest_share)
+}
+
+fn tighter(first: Demand, second: Demand) -> Demand {
+  if first.is_met() != second.is_met() {
+    return if first.is_met() { second } else { first }
+  }
+
+  if second.share() > first.share() { second } else { first }
+}
+
+// A lead is how long before the top speed a moment comes.
+fn TorqueCurve.before_end(self, axis: Axis, easing: Segment, lead: F64) -> Demand {
+  elapsed = if 0.0 <= lead < easing.duration { easing.duration - lead } else { 0.0 }
+  @demand(axis, easing.start + elapsed, easing.entry.after(elapsed))
+}
+
+// These are the torques that go on each mm/s², and to drag and to the curve for each mm/s.
+fn TorqueCurve.rates(self, axis: Axis) -> (F64, F64, F64) {
+  arm = axis.radius() / 1000.0
+  (axis.effective_mass() * arm, axis.drag * arm, @slope() * axis.rpm(1.0))
+}
+
+// If any moment is over the sloping line, the one with the least torque to spare is. That's what
+// the verdict's proof rests on, since this formula is simple enough to follow through rounding.
+fn TorqueCurve.lead_of_least_spare(self, axis: Axis, easing: Segment) -> F64 {
+  (inertia, drag, loss) = @rates(axis)
+  if (drag + loss) * easing.duration <= inertia { return easing.duration }
+  inertia / (drag + loss)
+}
+
+// The torque and the line are both quadratics in the lead, and their ratio has just one maximum.
+fn TorqueCurve.lead_of_largest_share(self, axis: Axis, easing: Segment) -> F64 {
+  (inertia, drag, loss) = @rates(axis)
+  top = State { speed: easing.exit().speed }
+  line = @line_at(axis.rpm(top.speed))
+  linear = (drag + loss * axis.torque(top) / line) / inertia
+  2.0 / (linear + (linear * linear + 2.0 * loss * -easing.entry.jerk / line).sqrt())
+}
