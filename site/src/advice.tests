@@ -24,7 +24,12 @@ test "in any form, advice is given unless the lowest acceleration limit fails to
   share: u8,
 ) {
   drawn = any_setup(seed)
-  setup = Setup { ..drawn, peak_torque: Report(drawn).peak.torque * (F64(share) + 0.5) / 256.0 }
+  setup = Setup {
+    ..drawn,
+    torque_curve: none,
+    peak_torque: Report(drawn).peak.torque * (F64(share) + 0.5) / 256.0,
+  }
+
   lowest = Limits { ..setup.limits, acceleration: Field.acceleration.low }
   expect (gentler_acceleration(setup) is not none)
     == Report(Setup { ..setup, limits: lowest }).is_peak_within_rating()

@@ -133,6 +133,30 @@ test "stale answers are the last usable ones, and a distance under half a count 
   expect tab.address().contains("distance=10&") and tab.is_disabled("Copy link")
 }
 
+test "a curve that's incomplete or out of order is named, and grays the answers" {
+  tab = open_tab("/")
+  tab.type("Highest speed", "5000")
+  expect tab.texts(css(".stale"))
+    == ["These answers are out of date. Check: Full torque up to, Torque at highest speed."]
+  expect tab.texts(css(".note"))
+    == ["Enter a number from 0 to 1000000.", "Enter a number from 0.0001 to the peak rating."]
+  expect tab.count(css(".answers[inert], .details[inert]")) == 2
+
+  tab.type("Full torque up to", "5000")
+  tab.type("Torque at highest speed", "0.5")
+  expect tab.texts(css(".stale")) == ["These answers are out of date. Check: Full torque up to."]
+  expect tab.texts(css(".note")) == ["Enter a speed below the highest speed."]
+
+  tab.type("Full torque up to", "3000")
+  tab.type("Torque at highest speed", "1")
+  expect tab.texts(css(".stale"))
+    == ["These answers are out of date. Check: Torque at highest speed."]
+  expect tab.texts(css(".note")) == ["Enter a torque that isn't above the peak rating."]
+
+  tab.type("Peak rating", "1")
+  expect tab.count(css(".stale, .note, [inert]")) == 0
+}
+
 test "ratings that look swapped get a warning" {
   tab = open_tab("/")
   tab.type("Continuous rating", "2")

@@ -4,25 +4,32 @@ import ./motion { is_near }
 import ./positions { Target }
 import ./profile { Limits }
 import ./torque { Axis }
+import ./torque_curve { TorqueCurve }
 
 // The ranges reach from a microscope's stage to a gantry, and keep every sum far from overflow.
-pub table Field     | label: Str              | unit: Str | low: F64 | high: F64 {
-  distance          | "Distance"              | "mm"      | 0.001    | 1e5
-  speed             | "Speed limit"           | "mm/s"    | 0.001    | 1e5
-  acceleration      | "Acceleration limit"    | "mm/s²"   | 0.01     | 1e7
-  jerk              | "Jerk limit"            | "mm/s³"   | 0.01     | 1e9
-  mass              | "Moving mass"           | "kg"      | 0.001    | 1e5
-  friction          | "Friction"              | "N"       | 0.0      | 1e6
-  drag              | "Viscous drag"          | "N·s/m"   | 0.0      | 1e6
-  travel_per_turn   | "Travel per turn"       | "mm"      | 0.01     | 1e4
-  counts_per_turn   | "Counts per turn"       | ""        | 1.0      | 1e8
-  rotor_inertia     | "Rotor inertia"         | "kg·cm²"  | 0.0      | 1e5
-  peak_torque       | "Peak rating"           | "N·m"     | 0.0001   | 1e5
-  continuous_torque | "Continuous rating"     | "N·m"     | 0.0001   | 1e5
-  time_constant     | "Thermal time constant" | "s"       | 0.1      | 1e5
-  rest              | "Planned rest"          | "ms"      | 0.0      | 1e10
-  period            | "Table tick"            | "ms"      | 0.001    | 1e7
+pub table Field     | label: Str                | unit: Str | low: F64 | high: F64 {
+  distance          | "Distance"                | "mm"      | 0.001    | 1e5
+  speed             | "Speed limit"             | "mm/s"    | 0.001    | 1e5
+  acceleration      | "Acceleration limit"      | "mm/s²"   | 0.01     | 1e7
+  jerk              | "Jerk limit"              | "mm/s³"   | 0.01     | 1e9
+  mass              | "Moving mass"             | "kg"      | 0.001    | 1e5
+  friction          | "Friction"                | "N"       | 0.0      | 1e6
+  drag              | "Viscous drag"            | "N·s/m"   | 0.0      | 1e6
+  travel_per_turn   | "Travel per turn"         | "mm"      | 0.01     | 1e4
+  counts_per_turn   | "Counts per turn"         | ""        | 1.0      | 1e8
+  rotor_inertia     | "Rotor inertia"           | "kg·cm²"  | 0.0      | 1e5
+  peak_torque       | "Peak rating"             | "N·m"     | 0.0001   | 1e5
+  continuous_torque | "Continuous rating"       | "N·m"     | 0.0001   | 1e5
+  time_constant     | "Thermal time constant"   | "s"       | 0.1      | 1e5
+  full_rpm          | "Full torque up to"       | "rpm"     | 0.0      | 1e6
+  highest_rpm       | "Highest speed"           | "rpm"     | 1.0      | 1e6
+  last_torque       | "Torque at highest speed" | "N·m"     | 0.0001   | 1e5
+  rest              | "Planned rest"            | "ms"      | 0.0      | 1e10
+  period            | "Table tick"              | "ms"      | 0.001    | 1e7
 }
+
+// These three are left blank together, for a motor with no torque curve.
+pub fn Field.is_of_curve(self) -> Bool { self is :full_rpm | :highest_rpm | :last_torque }
 
 // A torque that the motor is rated for, in newton meters.
 pub type Rating = F64 where 0.0 < it <= 1e21
@@ -36,11 +43,19 @@ pub data Setup {
   limits: Limits,
   axis: Axis,
   peak_torque: Rating,
+  torque_curve: TorqueCurve?,
   continuous_torque: Rating,
   time_constant: F64,
   rest: F64,
   period: F64,
-} where 1e-5 <= counts_per_mm <= 2e10 and 1e-7 <= period <= 1e5
+}
+  where 1e-5 <= counts_per_mm <= 2e10
+    and 1e-7 <= period <= 1e5
+    and starts_at(torque_curve, peak_torque)
+
+pub fn starts_at(curve: TorqueCurve?, peak_torque: F64) -> Bool {
+  if curve is some(given) { given.peak_torque == peak_torque } else { true }
+}
 
 // The move is planned for this distance, so the table never has to be stretched to reach its
 // target.
@@ -101,19 +116,42 @@ spec fn is_nearest(count: Int, distance: F64, counts_per_mm: F64) -> Bool {
   is_near(F64(count), distance * counts_per_mm, 0.5 + F64(count) * 1e-15 + 1e-15)
 }
 
+pub fn Form.has_curve(self) -> Bool {
+  not (@text(:full_rpm).is_blank()
+    and @text(:highest_rpm).is_blank()
+    and @text(:last_torque).is_blank())
+}
+
+fn Form.torque_curve(self) -> TorqueCurve? {
+  (full_rpm, highest_rpm) = (try @number(:full_rpm), try @number(:highest_rpm))
+  (last_torque, peak_torque) = (try @number(:last_torque), try @number(:peak_torque))
+  if full_rpm >= highest_rpm or last_torque > peak_torque { return none }
+  TorqueCurve { peak_torque, full_rpm, highest_rpm, last_torque }
+}
+
 // Says what to change in a field that can't be used.
 pub fn Form.problem(self, field: Field) -> Text? {
+  if field.is_of_curve() and not @has_curve() { return none }
   if @number(field) is none {
     if @text(field).has(',') and read_number(@text(field).trim()) is none {
       return "Leave out commas, and use a point for decimals."
     }
 
     kind = if field == :counts_per_turn { "whole number" } else { "number" }
-    return "Enter a {kind} from {figures.plain(field.low)} to {figures.plain(field.high)}."
+    most = if field == :last_torque { "the peak rating" } else { figures.plain(field.high) }
+    return "Enter a {kind} from {figures.plain(field.low)} to {most}."
   }
 
   if field == :distance and @nearest_count() == 0 {
     return "That's under half an encoder count. One count is {figures.plain(1.0 / (try @counts_per_mm()))} mm."
+  }
+
+  if field == :full_rpm and (try @number(field)) >= (try @number(:highest_rpm)) {
+    return "Enter a speed below the highest speed."
+  }
+
+  if field == :last_torque and (try @number(field)) > (try @number(:peak_torque)) {
+    return "Enter a torque that isn't above the peak rating."
   }
 
   none
@@ -140,6 +178,13 @@ spec fn Form.spells(self, setup: Setup) -> Bool {
     and rest / 1000.0 == setup.rest
     and @number(:period) is some(period)
     and period / 1000.0 == setup.period
+    and if setup.torque_curve is some(curve) {
+      @number(:full_rpm) == curve.full_rpm
+        and @number(:highest_rpm) == curve.highest_rpm
+        and @number(:last_torque) == curve.last_torque
+    } else {
+      every field in Field.all { not field.is_of_curve() or @text(field).is_blank() }
+    }
 }
 
 // There's a setup just when no field has a problem.
@@ -167,6 +212,7 @@ pub fn Form.setup(self) -> Setup? {
       rotor_inertia: try @number(:rotor_inertia),
     },
     peak_torque: try @number(:peak_torque),
+    torque_curve: if @has_curve() { some(try @torque_curve()) } else { none },
     continuous_torque: try @number(:continuous_torque),
     time_constant: try @number(:time_constant),
     rest: (try @number(:rest)) / 1000.0,
@@ -189,6 +235,9 @@ table first_text(field: Field) -> Str {
   :peak_torque       => "0.95"
   :continuous_torque => "0.32"
   :time_constant     => "60"
+  :full_rpm          => ""
+  :highest_rpm       => ""
+  :last_torque       => ""
   :rest              => "400"
   :period            => "1"
 }

@@ -33,6 +33,13 @@ pub view Inputs() {
       <Entry field={:rotor_inertia}/>
     </fieldset>
     <fieldset>
+      <legend>"Motor's torque curve"</legend>
+      <p class="help">"From the datasheet. Leave all three blank for no curve."</p>
+      <Entry field={:full_rpm}/>
+      <Entry field={:highest_rpm}/>
+      <Entry field={:last_torque}/>
+    </fieldset>
+    <fieldset>
       <legend>"Drive and timing"</legend>
       <Entry field={:travel_per_turn}/>
       <Entry field={:counts_per_turn}/>
@@ -59,9 +66,12 @@ table hint(field: Field) -> Str {
   :travel_per_turn   => "How far one turn of the motor moves the carriage, after any gearing."
   :counts_per_turn   => "Encoder counts in one turn of the motor, after quadrature."
   :rotor_inertia     => "All that turns, as the motor feels it: rotor, coupling, screw or pulleys."
-  :peak_torque       => "The most torque that the motor and its drive can give at this move's speeds."
+  :peak_torque       => "The most torque that the motor and its drive can give. With no curve, it has to hold at this move's speeds."
   :continuous_torque => "The torque that the motor can hold all day without overheating."
   :time_constant     => "How long the winding takes to warm 63% of the way. If in doubt, a short one is safer."
+  :full_rpm          => "The motor has its peak rating up to this speed, and less above it."
+  :highest_rpm       => "The fastest that the motor may turn."
+  :last_torque       => "What's left of the peak rating at the highest speed. It falls to this in a straight line."
   :rest              => "How long the machine waits between the end of one move and the start of the next."
   :period            => "The time between rows of the position table."
 }

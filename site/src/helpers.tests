@@ -49,23 +49,39 @@ pub fn AnyAxis.axis(self) -> Axis {
 }
 
 // A usable form, from anywhere in the fields' ranges. A fifth of its numbers are at an end of
-// theirs.
+// theirs, and half of the forms have a torque curve.
 pub fn any_form(seed: u32) -> Form {
   var rng = random.new(seed), typed = form.filled([])
   loop {
-    for field in Field.all {
-      least = max(field.low, 0.001)
-      number = match rng.below(10) {
-        0 => field.low
-        1 => field.high
-        else => least * (field.high / least).pow(rng.float())
-      }
-
+    for field in Field.all.filter(field => not field.is_of_curve()) {
+      number = any_number(edit rng, field.low, field.high)
       typed.set(field, "{if field == :counts_per_turn { number.round() } else { number }}")
     }
 
-    if typed.setup() is not none { return typed }
+    setup = typed.setup() else continue
+    if rng.below(2) == 0 {
+      highest = any_number(edit rng, 1.0, 1e6)
+      typed.set(:highest_rpm, "{highest}")
+      typed.set(:full_rpm, "{any_number(edit rng, 0.0, highest * (1.0 - 1e-15))}")
+      typed.set(:last_torque, "{any_number(edit rng, 0.0001, setup.peak_torque)}")
+    }
+
+    return typed
   }
+}
+
+fn any_number(edit rng: random.Rng, low: F64, high: F64) -> F64 {
+  least = min(max(low, 0.001), high)
+  match rng.below(10) {
+    0 => low
+    1 => high
+    else => least * (high / least).pow(rng.float())
+  }
+}
+
+// The belt example's changes for a torque curve, in the order of its three fields.
+pub fn curve_of(full: Str, highest: Str, last: Str) -> List<(Field, Str)> {
+  [(:full_rpm, full), (:highest_rpm, highest), (:last_torque, last)]
 }
 
 pub fn any_setup(seed: u32) -> Setup { any_form(seed).setup() else panic("the form has a problem") }

@@ -4,9 +4,16 @@ import ./form { Field, Form }
 // In bytes. A server refuses an address that's too long, and then a reload would lose every field.
 const longest_mistake = 100
 
-// Every field is written, so that a link gives the same answers even if the first form changes.
+// Every field in use is written, so that a link gives the same answers even if the first form
+// changes. A link with no curve is a whole one, so the curve comes first, where a cut can't take it
+// and leave the rest.
+fn fields_in_link(typed: Form) -> List<Field> {
+  others = Field.all.filter(field => not field.is_of_curve())
+  if typed.has_curve() { Field.all.filter(field => field.is_of_curve()) + others } else { others }
+}
+
 pub fn address(typed: Form) -> Href {
-  pairs = Field.all.map(field => "{field.name}={written(typed, field)}")
+  pairs = fields_in_link(typed).map(field => "{field.name}={written(typed, field)}")
   safe_href("?{pairs.join("&")}") else panic("names and encoded values make a safe address")
 }
 
@@ -14,7 +21,10 @@ pub fn address(typed: Form) -> Href {
 fn written(typed: Form, field: Field) -> Text {
   if typed.number(field) is some(number) { return number.without_exponent() }
   mistake = typed.text(field)
-  if mistake.size <= longest_mistake { mistake.percent_encode() } else { "" }
+  if mistake.size <= longest_mistake { return mistake.percent_encode() }
+
+  // A blank here could come back as no curve, and that's no mistake.
+  if field.is_of_curve() and not mistake.is_blank() { "..." } else { "" }
 }
 
 pub fn read(parameter: fn(Str) -> Text?) -> Form {
@@ -32,9 +42,12 @@ fn form_from(named: Map<Field, Text>) -> Form {
   claim named.is_empty()
     or every field in Field.all { result.text(field) == (named.get(field) else "") }
 
-  // No answer can rest on a number that the link left out.
-  claim named.is_empty()
-    or every field in Field.all { named.has(field) or result.problem(field) is not none }
+  // No answer can rest on a number that the link left out. Only a whole curve can be done without.
+  claim named.is_empty() or every field in Field.all {
+    named.has(field)
+      or result.problem(field) is not none
+      or (field.is_of_curve() and not result.has_curve())
+  }
 
   if named.is_empty() { return form.filled([]) }
   Form(field => named.get(field) else "")

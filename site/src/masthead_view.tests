@@ -1,5 +1,7 @@
 import test_tabs { BrowserTab, css, open_tab, wait }
 import ./form
+import ./helpers { curve_of }
+import ./page_helpers { open_belt }
 
 with test_tabs
 
@@ -127,7 +129,7 @@ test "a parameter that isn't a field is ignored" {
 
   tab.visit("/?from=mail&speed=5")
   expect tab.value("Speed limit") == "5"
-  expect form.Field.all.count(field => tab.value(field.label) == "") == 14
+  expect form.Field.all.count(field => tab.value(field.label) == "") == 17
 }
 
 test "the links at the top bring their panels into view" {
@@ -136,4 +138,42 @@ test "the links at the top bring their panels into view" {
   section = each(Section.all)
   tab.click(section.label)
   expect tab.bounding_box(css("#{section.name}")).y.abs() < 100.0
+}
+
+fn curve_in(tab: BrowserTab) -> List<Text> {
+  ["Full torque up to", "Highest speed", "Torque at highest speed"].map(label => tab.value(label))
+}
+
+test "a reload keeps the curve, an example clears it, and Undo brings it back" {
+  tab = open_tab("/")
+  for (field, text) in curve_of("1000", "1900", "0.1") { tab.type(field.label, text) }
+  tab.reload()
+  expect curve_in(tab) == ["1000", "1900", "0.1"] and tab.count(css(".stale")) == 0
+  pick(tab, :gantry)
+  expect curve_in(tab) == ["", "", ""] and tab.count(css(".stale")) == 0
+  tab.click("Undo")
+  expect curve_in(tab) == ["1000", "1900", "0.1"]
+}
+
+test "a link from before there were curves opens with none, and nothing grayed" {
+  old_link = "/?distance=100&speed=1200&acceleration=10000&jerk=200000&mass=9&friction=12&drag=5&travel_per_turn=40&counts_per_turn=4000&rotor_inertia=0.3&peak_torque=0.95&continuous_torque=0.32&time_constant=60&rest=400&period=1"
+  tab = open_tab(old_link)
+  expect curve_in(tab) == ["", "", ""] and tab.count(css(".stale, [inert]")) == 0
+  expect tab.texts(css("#move-time .figure")) == ["256.16 ms"]
+  expect "/{link.address(form.filled([(:distance, "100")]))}" == old_link
+}
+
+test "a copied link keeps its curve, and opens grayed if it's cut off before any &" {
+  set_time_limit(120s)
+  tab = open_belt(curve_of("1000", "1900", "0.1"))
+  tab.click("Copy link")
+  pairs = (try (try tab.copied()).cut('?').1).split('&').map(pair => "{pair}")
+  expect pairs.size == 18
+  for kept in 1..pairs.size {
+    tab.visit("/?{pairs[..kept].join("&")}")
+    expect tab.count(css(".answers[inert], .details[inert]")) == 2
+  }
+
+  tab.visit("/?{pairs.join("&")}")
+  expect curve_in(tab) == ["1000", "1900", "0.1"] and tab.count(css(".stale, [inert]")) == 0
 }

@@ -5,6 +5,7 @@ import ./motion { Motion, State, is_near }
 import ./positions { Positions }
 import ./profile { Limits, Profile }
 import ./torque { Axis, Peak, passes_through }
+import ./torque_curve { TorqueCurve }
 
 part proofs/report
 
@@ -152,8 +153,14 @@ pub proof fn peak_verdict_ignores_heat(
   }
 }
 
-pub proof fn heat_verdict_ignores_peak(setup: Setup, peak_torque: Rating) {
-  spec changed = Setup { ..setup, peak_torque }
+pub proof fn heat_verdict_ignores_peak(
+  setup: Setup,
+  peak_torque: Rating,
+  torque_curve: TorqueCurve?,
+) {
+  require form.starts_at(torque_curve, peak_torque)
+
+  spec changed = Setup { ..setup, peak_torque, torque_curve }
   claim if Report(setup) returns before and Report(changed) returns after {
     after.heat_verdict() == before.heat_verdict()
       and identical(after.rest_needed, before.rest_needed)

@@ -1,4 +1,4 @@
-import ./helpers { PlainMove, any_setup, spread }
+import ./helpers { PlainMove, any_setup, curve_of, spread }
 
 fn report_with(changes: [(Field, Str)]) -> Report {
   Report(form.filled(changes).setup() else panic("the form has a problem"))
@@ -27,11 +27,16 @@ test "the rest that's shown passes when it's typed in, and a millisecond less fa
 
 type Extreme = lowest | usual | highest
 
-test "any mix of the fields' extremes gives a sound report" (extremes: [Extreme; 15]) {
+test "any mix of the fields' extremes gives a sound report" (extremes: [Extreme; 18]) {
   var typed = form.filled([])
   for i, field in Field.all {
     if extremes[i] == :lowest { typed.set(field, "{field.low}") }
     if extremes[i] == :highest { typed.set(field, "{field.high}") }
+  }
+
+  // Most mixes aren't a curve, and are tried without one.
+  if Field.all.any(field => field.is_of_curve() and typed.problem(field) is not none) {
+    for (field, blank) in curve_of("", "", "") { typed.set(field, blank) }
   }
 
   setup = typed.setup() else {
