@@ -11,7 +11,7 @@ fn choice(index: Int) -> F64 { F64.from_decimal(100 + index % 900, index / 900 -
 
 fn is_gentle_enough(setup: Setup, acceleration: F64) -> Bool {
   move = Motion(profile.quickest(setup.travel(), Limits { ..setup.limits, acceleration }))
-  acceleration < setup.limits.acceleration and setup.axis.peak(move).torque <= setup.peak_torque
+  acceleration < setup.limits.acceleration and report.judge_peak(setup, move) == :within_rating
 }
 
 spec fn passes_with(setup: Setup, acceleration: F64) -> Bool {

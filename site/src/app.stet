@@ -48,7 +48,11 @@ view Assumptions() {
         "The rail is level, the drive is rigid, and the motor gives no torque while it rests."
       </li>
       <li>
-        "The peak rating holds at the move's top speed. Check that against the motor's torque curve."
+        if calculator.answers.setup.torque_curve is none {
+          "The peak rating holds at the move's top speed. Check that against the motor's torque curve."
+        } else {
+          "The torque curve holds for pushing and braking alike, and the continuous rating is the same at every speed."
+        }
       </li>
       <li>
         "Heat comes only from the square of the torque, as in a servo, and the winding cools with one time constant."

@@ -3,7 +3,7 @@
 import test_tabs { css, open_tab }
 import ./figures
 import ./form { Field }
-import ./helpers { any_form }
+import ./helpers { any_form, curve_of }
 import ./link
 import ./page_helpers { open_belt }
 
@@ -53,6 +53,39 @@ test "the peak verdict turns at the peak itself, which is 0.726715 N·m" {
   tab.type("Peak rating", "0.72672")
   expect tab.texts(css("#peak-verdict p"))
     == ["Within rating", "0.7267 N·m is 100% of the 0.7267 N·m peak rating."]
+}
+
+test "with a curve, the verdict gives the tightest moment, unless the move is too fast" {
+  tab = open_belt(curve_of("3000", "5000", "0.5"))
+  expect tab.texts(css("#peak-verdict p"))
+    == ["Within rating", "0.7267 N·m at 1425 rpm is 77% of the 0.95 N·m available."]
+  expect tab.count(css(".fails")) == 0
+  expect tab.has_text(css(".assumptions"), "pushing and braking alike")
+
+  tab.type("Travel per turn", "5")
+  tab.type("Acceleration limit", "5000")
+  expect tab.texts(css("#peak-verdict.fails p"))
+    == ["Too fast", "It reaches 14400 rpm, and the motor's highest speed is 5000 rpm."]
+}
+
+test "a curve can fail a move partway through easing off, and changes no other answer" {
+  others = css("#move-time, #rest-needed, #heat-verdict, #timing, #heating, #positions")
+  tab = open_belt(curve_of("1000", "1900", "0.1"))
+  expect tab.texts(css("#peak-verdict p"))
+    == ["Over rating", "0.4676 N·m at 1677 rpm is 151% of the 0.3109 N·m available."]
+  expect tab.texts(css(".summary .figure"))
+    == ["503.33 ms", "327 ms", "Over rating", "Within rating"]
+  expect tab.texts(others) == open_tab("/").texts(others)
+}
+
+test "exactly the highest speed is allowed, and no more" {
+  tab = open_belt(curve_of("1000", "1800", "0.95"))
+  expect tab.texts(css("#peak-verdict .verdict")) == ["Within rating"]
+  for highest in ["1799", "1799.999"] {
+    tab.type("Highest speed", highest)
+    expect tab.texts(css("#peak-verdict p"))
+      == ["Too fast", "It reaches 1800 rpm, and the motor's highest speed is {highest} rpm."]
+  }
 }
 
 test "one click lowers the acceleration to what the motor can manage" {

@@ -7,6 +7,13 @@ pub fn plain(number: F64, digits: Int = 4) -> Text {
   to_places(number, (digits - 1 - leading).clamp(0, 100))
 }
 
+// Writes two different numbers with enough digits to tell them apart.
+pub fn apart(first: F64, second: F64) -> (Text, Text) {
+  var digits = 4
+  while digits < 15 and plain(first, digits) == plain(second, digits) { digits += 1 }
+  (plain(first, digits), plain(second, digits))
+}
+
 // Leaves off the zeros at the end, and the minus sign of a number that rounds to zero.
 pub fn to_places(number: F64, places: Int) -> Text {
   var text = number.to_fixed(places)
@@ -77,6 +84,9 @@ test to_places {
   -10_000.0, 6 => "-10000"
   1200.0, 0    => "1200"
 }
+
+expect apart(14_400.2, 5000.0) == ("14400", "5000")
+  and apart(1800.0, 1799.99) == ("1800", "1799.99")
 
 expect [0.001, 5.0, 1200.0, 1e7].map(places_for) == [12, 9, 6, 6]
 

@@ -1,5 +1,6 @@
 import random
 import ./form { Field, Form, Setup }
+import ./motion { Motion }
 import ./profile { Limits, Profile }
 import ./torque { Axis }
 import ./torque_curve { TorqueCurve }
@@ -131,6 +132,19 @@ pub fn PlainMove.acceleration(self, time: F64) -> F64 {
   if time > @braking { return -@acceleration(time - @braking) }
   if time >= @push { return 0.0 }
   @jerk * min(@ramp, min(time, @push - time))
+}
+
+pub data AnyCurve { peak: u8, full: u8, highest: u8, last: u8 }
+
+// Most forms' motors are far too weak or too strong to tell much, so this one is close to the move.
+pub fn AnyCurve.fitted_to(self, setup: Setup) -> Setup {
+  move = Motion(profile.quickest(setup.travel(), setup.limits))
+  peak_torque = (setup.axis.peak(move).torque * spread(@peak, 0.7, 5.0)).clamp(0.0001, 1e5)
+  top_rpm = setup.axis.rpm(move.profile.top_speed())
+  highest_rpm = (top_rpm * spread(@highest, 0.9, 2.0)).clamp(1.0, 1e6)
+  full_rpm = highest_rpm * F64(@full) / 256.0
+  last_torque = max(peak_torque / spread(@last, 1.0, 500.0), 0.0001)
+  Setup { ..setup, peak_torque, torque_curve: TorqueCurve { peak_torque, full_rpm, highest_rpm, last_torque } }
 }
 
 // The ticket's words, as a slow model of what the motor has at a speed that it reaches.

@@ -5,7 +5,7 @@ import ./motion { Motion, State, is_near }
 import ./positions { Positions }
 import ./profile { Limits, Profile }
 import ./torque { Axis, Peak, passes_through }
-import ./torque_curve { TorqueCurve }
+import ./torque_curve { Demand, TorqueCurve }
 
 part proofs/report
 
@@ -109,15 +109,39 @@ pub fn Report.feedforward(self, tick: Int) -> (F64, F64) {
   (max(state.speed, 0.0), state.acceleration)
 }
 
+pub type PeakVerdict = within_rating | over_rating | too_fast
+
+// This needs no model of the heat, so it's quick enough to try on many moves.
+pub fn judge_peak(setup: Setup, move: Motion) -> PeakVerdict {
+  (axis, peak) = (setup.axis, setup.axis.peak(move))
+  if setup.torque_curve is some(curve) {
+    if not curve.reaches(axis.rpm(move.profile.top_speed())) { return :too_fast }
+    if not curve.tightest(axis, move, peak).is_met() { return :over_rating }
+  }
+
+  if peak.torque <= setup.peak_torque { :within_rating } else { :over_rating }
+}
+
+pub fn Report.peak_verdict(self) -> PeakVerdict { judge_peak(@setup, @motion) }
+
+pub fn Report.top_rpm(self) -> F64 { @setup.axis.rpm(@profile.top_speed()) }
+
+// It's none if there's no curve, or the move goes past the end of it.
+pub fn Report.tightest(self) -> Demand? {
+  curve = try @setup.torque_curve
+  if curve.reaches(@top_rpm()) { curve.tightest(@setup.axis, @motion, @peak) } else { none }
+}
+
 pub fn Report.is_peak_within_rating(self) -> Bool {
   // A motor that passes is never asked for more than its rating, and one that fails really is.
   claim if result { @setup.axis.needs_at_most(@motion, @setup.peak_torque) }
   claim result
+    or @setup.torque_curve is not none
     or (@setup.axis.torque(@peak.state) > @setup.peak_torque
       and any segment in @motion.segments { passes_through(segment, @peak.state) })
 
   proof rating_has_room(@setup.axis, @motion, @peak.torque, @setup.peak_torque)
-  @peak.torque <= @setup.peak_torque
+  @peak_verdict() == :within_rating
 }
 
 pub type HeatVerdict = stays_cool | needs_more_rest | overheats_in_one_move

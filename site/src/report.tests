@@ -1,4 +1,4 @@
-import ./helpers { PlainMove, any_setup, curve_of, spread }
+import ./helpers { AnyCurve, PlainMove, any_setup, curve_of, plain_torque, spread }
 
 fn report_with(changes: [(Field, Str)]) -> Report {
   Report(form.filled(changes).setup() else panic("the form has a problem"))
@@ -95,4 +95,61 @@ test "a row on the start of a very short ramp has that moment's acceleration" (e
   ] {
     expect (answers.feedforward(tick).1 - acceleration).abs() <= 0.1 * 1e-8
   }
+}
+
+test "a speed limit at exactly the highest speed is never too fast" (
+  speed: u16,
+  travel: u8,
+  jerk: u8,
+) {
+  // The travel is in tenths of a millimeter, and the speed limit is a whole number of turns a
+  // second.
+  (turns, tenths) = (Int(speed) % 400 + 1, Int(travel) + 1)
+  limit = "{turns * tenths / 10}.{turns * tenths % 10}"
+  changes: List<(Field, Str)> = [
+    (:distance, "100000"),
+    (:speed, limit),
+    (:jerk, "{spread(jerk, 1e3, 1e7)}"),
+    (:travel_per_turn, "{tenths / 10}.{tenths % 10}"),
+  ]
+
+  expect report_with(changes + curve_of("0", "{turns * 60}", "0.5")).peak_verdict() != :too_fast
+  expect report_with(changes + curve_of("0", "{turns * 60 - 1}.99999", "0.5")).peak_verdict()
+    == :too_fast
+}
+
+// The largest share of the motor's torque in the textbook's move, from samples of every phase.
+fn plain_share(setup: Setup, curve: TorqueCurve) -> F64 {
+  move = PlainMove(setup)
+  ends = [0.0, move.ramp, move.push - move.ramp, move.push]
+  var largest = 0.0
+  for phase in 0..3 {
+    for i in 0..=2000 {
+      time = ends[phase] + (ends[phase + 1] - ends[phase]) * F64(i) / 2000.0
+      speed = move.speed(time)
+      available = plain_torque(curve, speed / setup.axis.travel_per_turn * 60.0)
+      for acceleration in [move.acceleration(time), -move.acceleration(time)] {
+        largest = max(largest, setup.axis.torque(State { speed, acceleration }).abs() / available)
+      }
+    }
+  }
+
+  largest
+}
+
+test "in any form, the peak verdict and the tightest moment are the textbook's" (
+  seed: u32,
+  motor: AnyCurve,
+) {
+  set_time_limit(120s)
+  setup = motor.fitted_to(any_setup(seed))
+  (answers, curve, move) = (Report(setup), try setup.torque_curve, PlainMove(setup))
+  top_rpm = move.speed(move.push) / setup.axis.travel_per_turn * 60.0
+  expect (answers.peak_verdict() == :too_fast) == (top_rpm > curve.highest_rpm * (1.0 + 2e-12))
+  tightest = answers.tightest() else return
+
+  // Samples can miss the top of a sharp maximum, but can't pass it.
+  sampled = plain_share(setup, curve)
+  expect tightest.share() * 0.99 <= sampled <= tightest.share() * (1.0 + 1e-9)
+  expect answers.is_peak_within_rating() == (tightest.share() <= 1.0)
 }

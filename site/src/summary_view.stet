@@ -50,21 +50,38 @@ view RestNeeded(answers: Report) {
   </article>
 }
 
+table wording(verdict: report.PeakVerdict) -> Str {
+  :within_rating => "Within rating"
+  :over_rating => "Over rating"
+  :too_fast => "Too fast"
+}
+
+// The share of the motor that the move needs, and a sentence that gives it.
+fn peak_use(answers: Report) -> (F64, Text) {
+  curve = answers.setup.torque_curve else {
+    (torque, rating) = (answers.peak.torque, answers.setup.peak_torque)
+    share = torque / rating
+    return (share, "{figures.plain(torque)} N·m is {figures.percent(share)} of the {figures.plain(rating)} N·m peak rating.")
+  }
+
+  tightest = answers.tightest() else {
+    (top, highest) = figures.apart(answers.top_rpm(), curve.highest_rpm)
+    return (1.0, "It reaches {top} rpm, and the motor's highest speed is {highest} rpm.")
+  }
+
+  needed = "{figures.plain(tightest.torque)} N·m at {figures.plain(tightest.rpm)} rpm"
+  share = tightest.share()
+  (share, "{needed} is {figures.percent(share)} of the {figures.plain(tightest.available)} N·m available.")
+}
+
 view PeakVerdict(answers: Report) {
-  live rating = answers.setup.peak_torque
-  live share = answers.peak.torque / @rating
+  live used = peak_use(answers)
   live passes = answers.is_peak_within_rating()
 
   <article id="peak-verdict" class.fails={not @passes}>
     <h2>"Peak torque"</h2>
-    <Verdict
-      passes={@passes}
-      text={if @passes { "Within rating" } else { "Over rating" }}
-      share={@share}
-    />
-    <p class="detail">
-      "{figures.plain(answers.peak.torque)} N·m is {figures.percent(@share)} of the {figures.plain(@rating)} N·m peak rating."
-    </p>
+    <Verdict passes={@passes} text={wording(answers.peak_verdict())} share={@used.0}/>
+    <p class="detail">{@used.1}</p>
     if not @passes {
       if advice.gentler_acceleration(answers.setup) is some(gentler) {
         <button class="small" on.click={calculator.enter(:acceleration, figures.plain(gentler))}>

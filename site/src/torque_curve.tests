@@ -1,4 +1,6 @@
-import ./helpers { AnyAxis, AnyMove, is_close, plain_torque, round_axis, round_limits, spread }
+import ./helpers {
+  AnyAxis, AnyCurve, AnyMove, is_close, plain_torque, round_axis, round_limits, spread,
+}
 import ./profile
 
 const falling = TorqueCurve {
@@ -36,8 +38,6 @@ fn sampled_share(curve: TorqueCurve, axis: Axis, motion: Motion) -> F64 {
 
   largest
 }
-
-data AnyCurve { peak: u8, full: u8, highest: u8, last: u8 }
 
 test "the tightest moment is a real one, and no sample is tighter" (
   move: AnyMove,
