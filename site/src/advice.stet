@@ -4,43 +4,69 @@ import ./motion { Motion }
 import ./profile { Limits }
 import ./report { Report }
 
-// The choices are the numbers with three significant digits, from 0.01 up to 10,000,000.
-const choices = 9 * 900
-
-fn choice(index: Int) -> F64 { F64.from_decimal(100 + index % 900, index / 900 - 4) }
-
-fn is_gentle_enough(setup: Setup, acceleration: F64) -> Bool {
-  move = Motion(profile.quickest(setup.travel(), Limits { ..setup.limits, acceleration }))
-  acceleration < setup.limits.acceleration and report.judge_peak(setup, move) == :within_rating
+// The limits that the page offers to lower.
+pub table Limit | field: Field  | lowest_power: Int {
+  speed         | :speed        | -3
+  acceleration  | :acceleration | -2
 }
 
-spec fn passes_with(setup: Setup, acceleration: F64) -> Bool {
-  1e-9 <= acceleration <= 1e9
-    and if Report(Setup {
-      ..setup,
-      limits: Limits { ..setup.limits, acceleration },
-    }) returns answers {
-      answers.is_peak_within_rating()
-    }
+pub fn Limit.value_in(self, limits: Limits) -> F64 {
+  match self {
+    :speed => limits.speed
+    :acceleration => limits.acceleration
+  }
 }
 
-// The highest acceleration limit that the motor can manage. It's none if even a crawl is too much.
-pub fn gentler_acceleration(setup: Setup) -> F64? {
-  // It's lower than the limit that was typed, and the peak verdict passes with it.
-  claim if result is some(acceleration) {
-    acceleration < setup.limits.acceleration and passes_with(setup, acceleration)
+pub fn Limit.changed(self, setup: Setup, value: F64) -> Setup {
+  limits = match self {
+    :speed => Limits { ..setup.limits, speed: value }
+    :acceleration => Limits { ..setup.limits, acceleration: value }
   }
 
-  if not is_gentle_enough(setup, choice(0)) { return none }
-  var enough = 0, too_much = choices
+  Setup { ..setup, limits }
+}
+
+// The choices are the numbers with three significant digits, from the lowest that the field takes.
+// The last of them is at least its highest.
+pub const last_choice = 9 * 900
+
+pub fn Limit.choice(self, index: Int) -> F64 {
+  F64.from_decimal(100 + index % 900, index / 900 + @lowest_power - 2)
+}
+
+fn is_gentle_enough(setup: Setup, limit: Limit, value: F64) -> Bool {
+  changed = limit.changed(setup, value)
+  move = Motion(profile.quickest(changed.travel(), changed.limits))
+  value < limit.value_in(setup.limits) and report.judge_peak(changed, move) == :within_rating
+}
+
+spec fn passes_with(setup: Setup, limit: Limit, value: F64) -> Bool {
+  1e-9 <= value <= 1e9
+    and if Report(limit.changed(setup, value)) returns answers { answers.is_peak_within_rating() }
+}
+
+// The highest value of one limit that the motor can manage. It's none if even a crawl is too much.
+// Lowering either limit never raises the top speed or acceleration, so all below it pass too.
+pub fn gentler(setup: Setup, limit: Limit) -> F64? {
+  // It's lower than the limit that was typed, and the peak verdict passes with it.
+  claim if result is some(value) {
+    value < limit.value_in(setup.limits) and passes_with(setup, limit, value)
+  }
+
+  if not is_gentle_enough(setup, limit, limit.choice(0)) { return none }
+  var enough = 0, too_much = last_choice
   while too_much - enough > 1 {
-    invariant is_gentle_enough(setup, choice(enough))
+    invariant is_gentle_enough(setup, limit, limit.choice(enough))
 
     middle = (enough + too_much) / 2
-    if is_gentle_enough(setup, choice(middle)) { enough = middle } else { too_much = middle }
+    if is_gentle_enough(setup, limit, limit.choice(middle)) {
+      enough = middle
+    } else {
+      too_much = middle
+    }
   }
 
-  choice(enough)
+  limit.choice(enough)
 }
 
 const crawl = Limits {

@@ -97,6 +97,34 @@ test "one click lowers the acceleration to what the motor can manage" {
   // Friction alone takes 0.076 N·m.
   tab.type("Peak rating", "0.07")
   expect tab.is_visible("No lower acceleration limit would be enough.")
+  expect tab.is_visible("No lower speed limit would be enough.")
+  expect tab.count(css("#peak-verdict button")) == 0
+}
+
+test "a failing peak offers the highest speed and acceleration, and each changes only its own field" {
+  too_fast: List<(Field, Str)> = [(:travel_per_turn, "5"), (:acceleration, "5000")]
+  (changes, speed, acceleration) = each(
+    (too_fast + curve_of("3000", "5000", "0.5"), "416", "435"),
+    (curve_of("1000", "1900", "0.1"), "1070", "3400"),
+    (curve_of("1000", "1799", "0.95"), "1190", "3810"),
+  )
+
+  tab = open_belt(changes)
+  expect tab.texts(css("#peak-verdict button")) == ["Use {speed} mm/s", "Use {acceleration} mm/s²"]
+  (field, text) = each((Field.speed, speed), (Field.acceleration, acceleration))
+  tab.click("Use {text} {field.unit}")
+  var expected = form.filled(changes)
+  expected.set(field, text)
+  expect Field.all.all(shown => tab.value(shown.label) == expected.text(shown))
+  expect tab.texts(css("#peak-verdict .verdict")) == ["Within rating"]
+  expect tab.count(css("#peak-verdict button")) == 0
+}
+
+test "a lower speed is offered without a curve too" {
+  // The peak is 0.6785 N·m at 460 mm/s, where the acceleration only reaches 9592 mm/s², and
+  // 0.6789 N·m at 9210 mm/s². One step higher, they're 0.6791 and 0.6795.
+  tab = open_belt([(:peak_torque, "0.679")])
+  expect tab.texts(css("#peak-verdict button")) == ["Use 460 mm/s", "Use 9210 mm/s²"]
 }
 
 test "too little rest fails the heating alone, and one click mends it" {

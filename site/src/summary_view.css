@@ -48,6 +48,7 @@ p { margin: 0 }
 
 .detail { color: var(--muted-foreground); font-size: 0.82rem; line-height: 1.35 }
 button { align-self: start; margin-top: 0.2rem }
+.mends { display: flex; flex-wrap: wrap; gap: 0.15rem 0.35rem }
 
 .gauge { height: 0.25rem; border-radius: 1rem; background: var(--border); overflow: hidden }
 .gauge div { height: 100%; background: var(--tone) }

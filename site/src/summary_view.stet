@@ -83,15 +83,21 @@ view PeakVerdict(answers: Report) {
     <Verdict passes={@passes} text={wording(answers.peak_verdict())} share={@used.0}/>
     <p class="detail">{@used.1}</p>
     if not @passes {
-      if advice.gentler_acceleration(answers.setup) is some(gentler) {
-        <button class="small" on.click={calculator.enter(:acceleration, figures.plain(gentler))}>
-          "Use {figures.plain(gentler)} mm/s²"
-        </button>
-      } else {
-        <p class="detail">"No lower acceleration limit would be enough."</p>
-      }
+      <div class="mends">
+        for limit in advice.Limit.all { <Mend answers={answers} limit={limit}/> }
+      </div>
     }
   </article>
+}
+
+view Mend(answers: Report, limit: advice.Limit) {
+  if advice.gentler(answers.setup, limit) is some(gentler) {
+    <button class="small" on.click={calculator.enter(limit.field, figures.plain(gentler))}>
+      "Use {figures.plain(gentler)} {limit.field.unit}"
+    </button>
+  } else {
+    <p class="detail">"No lower {limit.name} limit would be enough."</p>
+  }
 }
 
 view HeatVerdict(answers: Report) {
