@@ -1,7 +1,9 @@
 // The equations that the page shows for a move, written as a textbook would have them.
 import ./formula { Equation, Formula, named }
 import ./heating
+import ./motion { State }
 import ./report { Report }
+import ./torque { Axis }
 
 pub fn timing(answers: Report) -> List<Equation> {
   (found, limits) = (answers.profile, answers.setup.limits)
@@ -63,13 +65,55 @@ pub fn torque(answers: Report) -> List<Equation> {
   mass = named("M", "", axis.effective_mass())
   travel = named("L", "", axis.travel_per_turn / 1000.0)
   rotor = named("I", "", axis.rotor_inertia * 1e-4).over(:square(radius))
-  inertia = mass.times(named("a", "", peak.state.acceleration / 1000.0))
-  drag = named("b", "", axis.drag).times(named("v", "", peak.state.speed / 1000.0))
-  force = inertia.plus(named("F", "", axis.friction)).plus(drag)
   [
     Equation("Lever arm", radius, travel.over(named("π", "", 3.141592653589793).scaled(2.0)), "m"),
     Equation("Mass with the rotor", mass, named("m", "", axis.mass).plus(rotor), "kg"),
-    Equation("Peak torque", named("τ", "", peak.torque), radius.times(force), "N·m"),
+    Equation("Peak torque", named("τ", "", peak.torque), torque_for(axis, peak.state), "N·m"),
+  ]
+}
+
+fn torque_for(axis: Axis, state: State) -> Formula {
+  inertia = named("M", "", axis.effective_mass()).times(named("a", "", state.acceleration / 1000.0))
+  drag = named("b", "", axis.drag).times(named("v", "", state.speed / 1000.0))
+  named("r", "", axis.radius()).times(inertia.plus(named("F", "", axis.friction)).plus(drag))
+}
+
+// The tightest moment on the motor's torque curve, or the top speed if that's past its end.
+pub fn tightest(answers: Report) -> List<Equation> {
+  curve = answers.setup.torque_curve else return []
+  axis = answers.setup.axis
+  travel = named("L", "", axis.travel_per_turn / 1000.0)
+  moment = answers.tightest() else {
+    turning = named("v", "max", answers.profile.top_speed() / 1000.0).scaled(60.0).over(travel)
+    return [Equation("Top motor speed", named("n", "max", answers.top_rpm()), turning, "rpm")]
+  }
+
+  rpm = named("n", "", moment.rpm)
+  needed = named("τ", "", moment.torque)
+  available = named("τ", "m", moment.available)
+  (peak, last) = (named("τ", "p", curve.peak_torque), named("τ", "h", curve.last_torque))
+  (full, highest) = (named("n", "f", curve.full_rpm), named("n", "h", curve.highest_rpm))
+  line = last.plus(peak.minus(last).times(highest.minus(rpm).over(highest.minus(full))))
+  [
+    Equation(
+      "Motor speed",
+      rpm,
+      named("v", "", moment.state.speed / 1000.0).scaled(60.0).over(travel),
+      "rpm",
+    ),
+    Equation("Torque needed", needed, torque_for(axis, moment.state), "N·m"),
+    Equation(
+      "Torque available",
+      available,
+      if moment.rpm <= curve.full_rpm { peak } else { line },
+      "N·m",
+    ),
+    Equation(
+      "Share needed",
+      named("s", "", moment.share() * 100.0),
+      needed.scaled(100.0).over(available),
+      "%",
+    ),
   ]
 }
 

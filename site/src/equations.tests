@@ -1,15 +1,19 @@
 import ./form
-import ./helpers { AnyAxis, AnyMove }
+import ./helpers { AnyAxis, AnyCurve, AnyMove }
 
-test "every equation gives the value that's shown beside it" (move: AnyMove, load: AnyAxis) {
+test "every equation gives the value that's shown beside it" (
+  move: AnyMove,
+  load: AnyAxis,
+  motor: AnyCurve,
+) {
   setup = form.Setup {
     ..try form.filled([(:distance, "{move.length()}")]).setup(),
     limits: move.limits(),
     axis: load.axis(),
   }
 
-  answers = Report(setup)
-  for equation in timing(answers) + torque(answers) + heat(answers) {
+  answers = Report(motor.fitted_to(setup))
+  for equation in timing(answers) + torque(answers) + tightest(answers) + heat(answers) {
     shown = equation.subject.value()
     expect equation.formula.value().is_near(shown, shown.abs() * 1e-9 + 1e-12)
   }

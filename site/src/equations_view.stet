@@ -37,5 +37,28 @@ pub view EquationsPanel(answers: Report) {
       </p>
       <Equations equations={equations.torque(answers)}/>
     </div>
+    if answers.setup.torque_curve is not none { <Tightest answers={answers}/> }
   </section>
+}
+
+view Tightest(answers: Report) {
+  <div id="tightest">
+    <h3>"Against the torque curve"</h3>
+    <p class="key">
+      if answers.tightest() is some(moment) {
+        "The motor has its peak rating "
+        <var>"τ"<sub>"p"</sub></var>
+        " up to "
+        <var>"n"<sub>"f"</sub></var>
+        " rpm, and "
+        <var>"τ"<sub>"h"</sub></var>
+        " at its highest speed, "
+        <var>"n"<sub>"h"</sub></var>
+        ". The tightest moment comes at {figures.time(moment.time)}."
+      } else {
+        "The move goes past the motor's highest speed, where it has no torque to give."
+      }
+    </p>
+    <Equations equations={equations.tightest(answers)}/>
+  </div>
 }

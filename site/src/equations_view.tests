@@ -1,5 +1,6 @@
 import test_tabs { css, open_tab }
-import ./page_helpers { equations_in }
+import ./helpers { curve_of }
+import ./page_helpers { equations_in, open_belt }
 
 with test_tabs
 
@@ -35,4 +36,23 @@ test "the torque is worked out at its peak" {
     "M = m + I/r² = 9 + 0.00003/0.0063662² = 9.74022 kg",
     "τ = r (Ma + F + bv) = 0.0063662 × (9.74022 × 10 + 12 + 5 × 0.95) = 0.726715 N·m",
   ]
+}
+
+test "with a curve, the tightest moment is worked out, or the top speed if it's too fast" {
+  expect open_tab("/").count(css("#tightest")) == 0
+  tab = open_belt(curve_of("1000", "1900", "0.1"))
+  expect tab.has_text(css("#tightest"), "The tightest moment comes at 141.32 ms.")
+  expect equations_in(tab, "#tightest") == [
+    "n = (60v)/L = (60 × 1.11776)/0.04 = 1676.64 rpm",
+    "τ = r (Ma + F + bv) = 0.0063662 × (9.74022 × 5.73545 + 12 + 5 × 1.11776) = 0.467619 N·m",
+    "τm = τh + (τp − τh) (nh − n)/(nh − nf) = 0.1 + (0.95 − 0.1) × (1900 − 1676.64)/(1900 − 1000) = 0.310949 N·m",
+    "s = (100τ)/τm = (100 × 0.467619)/0.310949 = 150.384 %",
+  ]
+
+  tab.type("Full torque up to", "1799")
+  tab.type("Torque at highest speed", "0.9")
+  expect equations_in(tab, "#tightest")[2] == "τm = τp = 0.95 = 0.95 N·m"
+
+  tab.type("Highest speed", "1799.5")
+  expect equations_in(tab, "#tightest") == ["nmax = (60vmax)/L = (60 × 1.2)/0.04 = 1800 rpm"]
 }
