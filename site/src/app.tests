@@ -248,7 +248,8 @@ test "the page gives a report's answers for forms from anywhere in the fields' r
   typed = any_form(u32(each(0..24)))
   answers = report.Report(try typed.setup())
   tab = open_tab("/{link.address(typed)}")
-  expect tab.count(css(".panel")) == 4 and tab.count(css("polyline")) == 6
+  expect tab.count(css(".panel")) == 4
+    and tab.count(css("polyline")) == if typed.has_curve() { 8 } else { 6 }
   expect tab.texts(css("#move-time .figure")) == [figures.time(answers.motion.duration)]
   expect tab.count(css("#peak-verdict.fails")) == Int(not answers.is_peak_within_rating())
   expect tab.count(css("#heat-verdict.fails")) == Int(answers.heat_verdict() != :stays_cool)

@@ -3,6 +3,7 @@
 import ./figures
 import ./motion { State }
 import ./report { Report }
+import ./torque_curve { TorqueCurve }
 
 const steps_per_phase = 32
 
@@ -60,7 +61,16 @@ pub fn Scale.y(self, value: F64) -> F64 { (@top - value) / (@top - @bottom) * 10
 
 pub fn Scale.has(self, value: F64) -> Bool { @bottom <= value <= @top }
 
-pub data Plot { points: List<Point>, scale: Scale, lowest: F64, highest: F64, guides: List<Guide> }
+// With a torque curve, the peak's guide isn't level. Then `available` has what the motor has at
+// each `x`, and otherwise it's empty.
+pub data Plot {
+  points: List<Point>,
+  scale: Scale,
+  lowest: F64,
+  highest: F64,
+  guides: List<Guide>,
+  available: List<(F64, F64)>,
+}
 
 pub fn Plot.new(quantity: Quantity, answers: Report) -> Plot {
   samples = sample(quantity, answers)
@@ -71,9 +81,14 @@ pub fn Plot.new(quantity: Quantity, answers: Report) -> Plot {
 
   // A limit far above the curve would flatten it, so that one is left off the scale.
   guides = quantity.guides(answers)
+  available = match answers.setup.torque_curve {
+    some(curve) if quantity == :torque => available_torque(answers, curve)
+    else => List<(F64, F64)>()
+  }
+
   var top = highest
-  for guide in guides {
-    if guide.level <= highest * 3.0 { top = max(top, guide.level) }
+  for level in guides.map(guide => guide.level) + available.map(((_, torque)) => torque) {
+    if level <= highest * 3.0 { top = max(top, level) }
   }
 
   scale = Scale { bottom: if quantity is :position | :speed { 0.0 } else { -top }, top }
@@ -82,7 +97,41 @@ pub fn Plot.new(quantity: Quantity, answers: Report) -> Plot {
     y: scale.y(value),
   })
 
-  Plot { points, scale, lowest, highest, guides }
+  Plot { points, scale, lowest, highest, guides, available }
+}
+
+// Where the speed passes a corner of the torque curve between two samples, that's drawn too.
+fn available_torque(answers: Report, curve: TorqueCurve) -> List<(F64, F64)> {
+  corners = curve.corners()
+  var line = List<(F64, F64)>(), last = (0.0, 0.0)
+  for (time, speed) in sample(:speed, answers) {
+    x = time / answers.motion.duration * 100.0
+    rpm = answers.setup.axis.rpm(speed).clamp(0.0, answers.top_rpm())
+    (last_x, last_rpm) = last
+    for (corner, torque) in if rpm > last_rpm { corners } else { corners.reversed() } {
+      if min(rpm, last_rpm) <= corner < max(rpm, last_rpm)
+          and (torque > 0.0 or not curve.reaches(max(rpm, last_rpm))) {
+        line.push((last_x + (x - last_x) * (corner - last_rpm) / (rpm - last_rpm), torque))
+      }
+    }
+
+    line.push((x, if curve.reaches(rpm) { curve.torque_at(rpm) } else { 0.0 }))
+    last = (x, rpm)
+  }
+
+  line
+}
+
+// The sign is 1 for pushing and −1 for braking. What's above the scale is cut off as it's drawn,
+// and is kept from going so far that its dashes would be slow to draw.
+pub fn Plot.available_points(self, sign: F64) -> List<Point> {
+  @available.map(((x, torque)) => Point { x, y: @scale.y(sign * min(torque, @scale.top * 20.0)) })
+}
+
+pub fn Plot.legend(self, guide: Guide) -> Text {
+  level = "{guide.mark.name} {figures.plain(guide.level, 6)}"
+  least = @available.map(((_, torque)) => torque).min() else guide.level
+  if guide.mark == :peak and least < guide.level * 0.999 { "{level} to {figures.plain(least, 3)}" } else { level }
 }
 
 // Each phase is sampled at both of its ends, so that the steps in jerk and torque are upright.

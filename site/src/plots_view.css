@@ -48,12 +48,13 @@ h3 { margin: 0; color: var(--ink); font-size: 0.82rem; line-height: 1.2 }
 
 .torque .drawing { height: 5.6rem; margin-block: 0.7rem }
 svg { display: block; width: 100%; height: 100%; overflow: visible }
+.torque svg { clip-path: inset(-8% -1%) }
 svg * { vector-effect: non-scaling-stroke }
 rect { fill: var(--phase-wash) }
 polyline { fill: none; stroke: var(--ink); stroke-width: 2; stroke-linejoin: round }
 polygon { fill: var(--ink); opacity: 0.12 }
 .zero { stroke: var(--muted-foreground); opacity: 0.45 }
-.guide { stroke: var(--muted-foreground); stroke-dasharray: 5 4 }
+.guide { stroke: var(--muted-foreground); stroke-width: 1; stroke-dasharray: 5 4 }
 .guide.dotted { stroke-width: 1.5; stroke-dasharray: 0.1 4; stroke-linecap: round }
 
 .level, .times span {

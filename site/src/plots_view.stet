@@ -55,7 +55,7 @@ view Lane(quantity: Quantity, answers: Report) {
       </p>
       for guide in @drawn.guides {
         <p class="legend" class.dotted={guide.mark == :continuous}>
-          "{guide.mark.name} {figures.plain(guide.level, 6)}"
+          {@drawn.legend(guide)}
           if not @drawn.scale.has(guide.level) {
             tip = "Above the top of the plot"
             <span tabindex="0" role="img" aria-label={tip} data-tip={tip}>" ↑"</span>
@@ -101,6 +101,12 @@ view Curve(drawn: Plot, motion: Motion, label: Str) {
     }
     <line class="zero" x2="100" y1={@zero} y2={@zero}/>
     for guide in drawn.guides {
+      if guide.mark == :peak and not drawn.available.is_empty() {
+        <polyline class="guide pushing" points={plot.points_text(drawn.available_points(1.0))}/>
+        <polyline class="guide braking" points={plot.points_text(drawn.available_points(-1.0))}/>
+        continue
+      }
+
       for i, level in [guide.level, -guide.level] key i {
         if not drawn.scale.has(level) { continue }
         y = drawn.scale.y(level)

@@ -1,13 +1,15 @@
 import test_tabs { BrowserTab, css, open_tab }
+import ./helpers { curve_of }
+import ./page_helpers { open_belt }
 
 with test_tabs
 
 // The height of a drawn curve, from 0 at the bottom to 100 at the top, at some time in the first
 // move.
-fn height_at(tab: BrowserTab, name: Str, time: F64) -> F64? {
+fn height_at(tab: BrowserTab, name: Str, time: F64, line: Str = "polyline") -> F64? {
   x = time / 0.503333 * 100.0
   var last = (0.0, 0.0)
-  for pair in (try tab.attribute(css("#plot-{name} polyline"), "points")).words() {
+  for pair in (try tab.attribute(css("#plot-{name} {line}"), "points")).words() {
     (across, down) = pair.cut(',')
     point = (try across.to_float(), 100.0 - (try (try down).to_float()))
     if point.0 > x {
@@ -93,4 +95,36 @@ test "each label is beside what it names, and a limit is marked in both directio
   expect tab.count(css("#plot-torque .guide")) == 4
   expect tab.count(css(`#plot-acceleration .guide[y1="0"]`)) == 1
   expect tab.count(css(`#plot-acceleration .guide[y1="100"]`)) == 1
+}
+
+// The torque that a peak line shows, on a plot that runs from 0.95 down to −0.95.
+fn peak_line_at(tab: BrowserTab, side: Str, time: F64) -> F64? {
+  ((try height_at(tab, "torque", time, line: ".guide.{side}")) - 50.0) / 50.0 * 0.95
+}
+
+test "with a curve, the peak lines follow what the motor has at each moment" {
+  tab = open_belt(curve_of("1000", "1900", "0.1"))
+  expect tab.texts(css("#plot-torque .legend")) == ["peak 0.95 to 0.194", "continuous 0.32"]
+  expect tab.count(css("#plot-torque .guide")) == 4
+
+  // The motor is at 94, 1000, 1425 and 1800 rpm, and then at 1425 and 900 as it brakes.
+  for (time, torque) in [
+    (0.025, 0.95), (0.0916667, 0.95), (0.12, 0.5486), (0.25, 0.1944), (0.383333, 0.5486),
+    (0.418333, 0.95),
+  ] {
+    expect (try peak_line_at(tab, "pushing", time)).is_near(torque, 0.0005)
+    expect (try peak_line_at(tab, "braking", time)).is_near(-torque, 0.0005)
+  }
+}
+
+test "the peak lines drop to nothing past the highest speed, and not at it" {
+  // It passes 1200 rpm at 105 ms, and again at 398.33 ms.
+  tab = open_belt(curve_of("1000", "1200", "0.95"))
+  for (time, torque) in [(0.1049, 0.95), (0.1051, 0.0), (0.3982, 0.0), (0.3984, 0.95)] {
+    expect (try peak_line_at(tab, "pushing", time)).is_near(torque, 0.0005)
+  }
+
+  tab.type("Highest speed", "1800")
+  expect (try peak_line_at(tab, "pushing", 0.25)).is_near(0.95, 0.0005)
+  expect tab.texts(css("#plot-torque .legend"))[0] == "peak 0.95"
 }

@@ -22,6 +22,11 @@ fn TorqueCurve.line_at(self, rpm: F64) -> F64 {
 // This is for a speed that the motor reaches.
 pub fn TorqueCurve.torque_at(self, rpm: F64) -> F64 { min(@peak_torque, @line_at(rpm)) }
 
+// The rpm and the torque at each end of the sloping line, and then where it has dropped to nothing.
+pub fn TorqueCurve.corners(self) -> List<(F64, F64)> {
+  [(@full_rpm, @peak_torque), (@highest_rpm, @last_torque), (@highest_rpm, 0.0)]
+}
+
 // What one moment of a move needs, and the torque that the motor has then.
 pub data Demand { time: F64, state: State, rpm: F64, torque: F64, available: F64 }
 
