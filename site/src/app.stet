@@ -10,6 +10,7 @@ import ./positions
 import ./report
 import ./summary_view { Summary }
 import ./table_view { TablePanel }
+import ./torque_speed_view { TorqueSpeedPanel }
 
 // The page and its files get their table from a report, which vouches for it.
 claim never uses positions.Positions.new except [report.Report.positions]
@@ -22,6 +23,9 @@ view Page() {
       <div class="inputs"><Inputs/></div>
       <div class="details" inert={calculator.is_stale}>
         <MovePanel answers={calculator.answers}/>
+        if calculator.answers.setup.torque_curve is some(curve) {
+          <TorqueSpeedPanel answers={calculator.answers} curve={curve}/>
+        }
         <EquationsPanel answers={calculator.answers}/>
         <HeatingPanel answers={calculator.answers}/>
         <TablePanel answers={calculator.answers}/>

@@ -242,14 +242,25 @@ test "the page draws every field at each end of its range" {
   expect not tab.screen().contains("NaN") and not tab.screen().contains("inf")
 }
 
+test "the page draws a curve with its fields at each end of their ranges" {
+  set_time_limit(120s)
+  (full, highest) =
+    each(("0", "1"), ("0.9999999999999999", "1"), ("0", "1e6"), ("999999.9999999999", "1e6"))
+  tab = open_belt(curve_of(full, highest, each("0.0001", "1e5")) + [(:peak_torque, "1e5")])
+  expect tab.count(css(".panel")) == 5
+    and tab.count(css("polyline")) == 9
+    and tab.count(css(".stale")) == 0
+  expect ["NaN", "inf", "Inf", "e+"].all(word => not tab.screen().contains(word))
+}
+
 // These run the page's own JavaScript, whose `cbrt` and `log` have to pass the same checks.
 test "the page gives a report's answers for forms from anywhere in the fields' ranges" {
   set_time_limit(120s)
   typed = any_form(u32(each(0..24)))
   answers = report.Report(try typed.setup())
   tab = open_tab("/{link.address(typed)}")
-  expect tab.count(css(".panel")) == 4
-    and tab.count(css("polyline")) == if typed.has_curve() { 8 } else { 6 }
+  expect (tab.count(css(".panel")), tab.count(css("polyline")))
+    == if typed.has_curve() { (5, 9) } else { (4, 6) }
   expect tab.texts(css("#move-time .figure")) == [figures.time(answers.motion.duration)]
   expect tab.count(css("#peak-verdict.fails")) == Int(not answers.is_peak_within_rating())
   expect tab.count(css("#heat-verdict.fails")) == Int(answers.heat_verdict() != :stays_cool)
@@ -257,7 +268,10 @@ test "the page gives a report's answers for forms from anywhere in the fields' r
 }
 
 test "the page fits a phone, a tablet and a laptop" {
-  tab = open_belt([(:distance, "100"), (:jerk, "123456789"), (:rest, "10"), (:peak_torque, "0.5")])
+  tab = open_belt(
+    [(:distance, "100"), (:jerk, "123456789"), (:rest, "10"), (:peak_torque, "0.5")]
+      + each(curve_of("", "", ""), curve_of("1000", "1900", "0.1"))
+  )
   for width in [360, 768, 1024, 1440] {
     tab.resize(width, 800)
     expect not tab.overflows_horizontally(css("html"))

@@ -7,6 +7,7 @@ pub table Example | title: Str            | lesson: Str {
   liquid_handler  | "Liquid handler"      | "So smooth that it has five phases"
   focus_stage     | "Microscope focus"    | "A tiny step that's all ramps"
   gantry          | "Heavy gantry"        | "Too much peak torque"
+  ball_screw | "Fast ball screw" | "Fails only on its torque curve"
 }
 
 pub fn Example.form(self) -> Form {
@@ -35,6 +36,13 @@ pub fn Example.form(self) -> Form {
       (:mass, "220"), (:friction, "150"), (:drag, "60"), (:travel_per_turn, "20"),
       (:counts_per_turn, "10000"), (:rotor_inertia, "11"), (:peak_torque, "6.4"),
       (:continuous_torque, "2.4"), (:time_constant, "240"), (:rest, "1000"), (:period, "2"),
+    ])
+    :ball_screw => form.filled([
+      (:distance, "500"), (:speed, "900"), (:acceleration, "8000"), (:jerk, "250000"),
+      (:mass, "25"), (:friction, "40"), (:drag, "20"), (:travel_per_turn, "10"),
+      (:counts_per_turn, "10000"), (:rotor_inertia, "1.1"), (:peak_torque, "1.3"),
+      (:continuous_torque, "0.64"), (:time_constant, "90"), (:full_rpm, "3000"),
+      (:highest_rpm, "6000"), (:last_torque, "0.4"), (:rest, "250"),
     ])
   }
 }

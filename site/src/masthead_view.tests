@@ -17,6 +17,7 @@ test "each example shows what the menu says that it does" {
     (Example.liquid_handler, 5, ""),
     (Example.focus_stage, 4, ""),
     (Example.gantry, 7, "Peak torque"),
+    (Example.ball_screw, 7, "Peak torque"),
     (Example.belt, 7, ""),
   ] {
     pick(tab, example)
@@ -176,4 +177,14 @@ test "a copied link keeps its curve, and opens grayed if it's cut off before any
 
   tab.visit("/?{pairs.join("&")}")
   expect curve_in(tab) == ["1000", "1900", "0.1"] and tab.count(css(".stale, [inert]")) == 0
+}
+
+test "only the ball screw has a curve, and it passes without it" {
+  expect Example.all.filter(example => example.form().has_curve()) == [Example.ball_screw]
+  tab = open_tab("/")
+  pick(tab, :ball_screw)
+  expect tab.texts(css(".verdict")) == ["Over rating", "Within rating"]
+  for (field, blank) in curve_of("", "", "") { tab.type(field.label, blank) }
+  expect tab.texts(css(".verdict")) == ["Within rating", "Within rating"]
+  expect tab.count(css(".stale")) == 0
 }

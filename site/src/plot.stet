@@ -1,7 +1,7 @@
 // The geometry of the plots. Each is drawn in a box 100 by 100, with y downward, and then
 // stretched.
 import ./figures
-import ./motion { State }
+import ./motion { Motion, State }
 import ./report { Report }
 import ./torque_curve { TorqueCurve }
 
@@ -102,13 +102,13 @@ pub fn Plot.new(quantity: Quantity, answers: Report) -> Plot {
 
 // Where the speed passes a corner of the torque curve between two samples, that's drawn too.
 fn available_torque(answers: Report, curve: TorqueCurve) -> List<(F64, F64)> {
-  corners = curve.corners()
   var line = List<(F64, F64)>(), last = (0.0, 0.0)
   for (time, speed) in sample(:speed, answers) {
     x = time / answers.motion.duration * 100.0
     rpm = answers.setup.axis.rpm(speed).clamp(0.0, answers.top_rpm())
     (last_x, last_rpm) = last
-    for (corner, torque) in if rpm > last_rpm { corners } else { corners.reversed() } {
+    corners = if rpm > last_rpm { curve.corners() } else { curve.corners().reversed() }
+    for (corner, torque) in corners {
       if min(rpm, last_rpm) <= corner < max(rpm, last_rpm)
           and (torque > 0.0 or not curve.reaches(max(rpm, last_rpm))) {
         line.push((last_x + (x - last_x) * (corner - last_rpm) / (rpm - last_rpm), torque))
@@ -135,27 +135,34 @@ pub fn Plot.legend(self, guide: Guide) -> Text {
 }
 
 // Each phase is sampled at both of its ends, so that the steps in jerk and torque are upright.
-fn sample(quantity: Quantity, answers: Report) -> List<(F64, F64)> {
-  var samples: List<(F64, F64)> = [(0.0, 0.0)]
-  for segment in answers.motion.segments {
+pub fn states(move: Motion) -> List<(F64, State)> {
+  var samples = List<(F64, State)>()
+  for segment in move.segments {
     for step in 0..=steps_per_phase {
       elapsed = segment.duration * F64(step) / F64(steps_per_phase)
-      samples.push(
-        (segment.start + elapsed, quantity.under_way(answers, segment.entry.after(elapsed)))
-      )
+      samples.push((segment.start + elapsed, segment.entry.after(elapsed)))
     }
   }
 
+  samples
+}
+
+fn sample(quantity: Quantity, answers: Report) -> List<(F64, F64)> {
+  var samples: List<(F64, F64)> = [(0.0, 0.0)]
+  for (time, state) in states(answers.motion) { samples.push((time, quantity.under_way(answers, state))) }
   end = answers.motion.duration
   samples.push((end, quantity.at(answers, end)))
   samples
 }
 
-// The values to label: the curve's extremes and zero, leaving out any that would overlap.
-pub fn Plot.labeled_levels(self) -> List<F64> {
+// The values to label are the curve's extremes and zero.
+pub fn Plot.labeled_levels(self) -> List<F64> { @scale.spaced([@highest, @lowest, 0.0]) }
+
+// Leaves out each level whose label would overlap an earlier one's.
+pub fn Scale.spaced(self, wanted: [F64], gap: F64 = 15.0) -> List<F64> {
   var levels = List<F64>()
-  for level in [@highest, @lowest, 0.0] {
-    if levels.all(other => (@scale.y(other) - @scale.y(level)).abs() >= 15.0) { levels.push(level) }
+  for level in wanted {
+    if levels.all(other => (@y(other) - @y(level)).abs() >= gap) { levels.push(level) }
   }
 
   levels

@@ -1,0 +1,62 @@
+// The panel that shows the move against the motor's torque curve.
+import ./figures
+import ./plot
+import ./report { Report }
+import ./torque_curve { TorqueCurve }
+import ./torque_speed { TorqueSpeed }
+
+pub view TorqueSpeedPanel(answers: Report, curve: TorqueCurve) {
+  <section id="torque-speed" class="panel">
+    <header>
+      <hgroup>
+        <h2>"Torque against speed"</h2>
+        <p>
+          "The move has to stay inside the motor's curve. Pushing is above zero, and braking is below."
+        </p>
+      </hgroup>
+    </header>
+    <figure class.fails={not answers.is_peak_within_rating()}>
+      <Drawing answers={answers} curve={curve}/>
+      <figcaption>
+        <span>"Torque in N·m, against rpm"</span>
+        <span class="for-move">"The move"</span>
+        <span class="for-motor">"The motor's curve"</span>
+        <span class="for-mark">{mark_title(answers)}</span>
+      </figcaption>
+    </figure>
+  </section>
+}
+
+fn mark_title(answers: Report) -> Text {
+  moment = answers.tightest() else return "Top speed: {figures.plain(answers.top_rpm())} rpm"
+  "Tightest moment: {figures.plain(moment.torque)} N·m at {figures.plain(moment.rpm)} rpm"
+}
+
+view Drawing(answers: Report, curve: TorqueCurve) {
+  live drawn = TorqueSpeed(answers, curve)
+  live mark = @drawn.mark(answers)
+  live levels = @drawn.scale.spaced(
+    [0.0, curve.peak_torque, -curve.peak_torque, answers.peak.torque, curve.last_torque],
+    gap: 6.0,
+  )
+
+  <div class="drawing">
+    <svg
+      viewBox="0 0 100 100"
+      preserveAspectRatio="none"
+      role="img"
+      aria-label="Torque against rpm, for the move and for the motor. {mark_title(answers)}"
+    >
+      <polygon points={plot.points_text(@drawn.outline(curve))}/>
+      <line x2="100" y1="50" y2="50"/>
+      <polyline points={plot.points_text(@drawn.path(answers))}/>
+    </svg>
+    for i, level in @levels key i {
+      <span class="torque-label" style.top="{@drawn.scale.y(level)}%">{figures.signed(level)}</span>
+    }
+    for i, rpm in plot.ticks(@drawn.end_rpm) key i {
+      <span class="rpm-label" style.left="{@drawn.x(rpm)}%">{figures.plain(rpm)}</span>
+    }
+    <span class="mark" style.left="{@mark.x}%" style.top="{@mark.y}%"></span>
+  </div>
+}
