@@ -164,6 +164,10 @@ pub fn Report.heat_verdict(self) -> HeatVerdict {
   }
 }
 
+pub fn Report.passes_both(self) -> Bool {
+  @is_peak_within_rating() and @heat_verdict() == :stays_cool
+}
+
 // The verdicts are separate: neither changes with the numbers that belong to the other.
 pub proof fn peak_verdict_ignores_heat(
   setup: Setup,
