@@ -1,6 +1,7 @@
 import widgets/toasts
 import widgets/tooltips
 import ./calculator
+import ./cycle_view { BestCycle }
 import ./equations_view { EquationsPanel }
 import ./form_view { Inputs }
 import ./heating_view { HeatingPanel }
@@ -19,7 +20,10 @@ view Page() {
   <div class="page">
     <Masthead/>
     <main>
-      <div class="answers" inert={calculator.is_stale}><Summary answers={calculator.answers}/></div>
+      <div class="answers" inert={calculator.is_stale}>
+        <Summary answers={calculator.answers}/>
+        if not calculator.answers.passes_both() { <BestCycle/> }
+      </div>
       <div class="inputs"><Inputs/></div>
       <div class="details" inert={calculator.is_stale}>
         <MovePanel answers={calculator.answers}/>
