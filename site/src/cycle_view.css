@@ -35,3 +35,7 @@ p { max-width: none; margin: 0; font-size: 0.85rem }
 dl { display: flex; flex-wrap: wrap; gap: 0.3rem 1.5rem; margin: 0 }
 dt { color: var(--muted-foreground); font-size: 0.75rem; font-weight: 400; line-height: 1.1rem }
 dd { margin: 0; font-weight: 600; line-height: 1.4rem; font-variant-numeric: tabular-nums }
+
+/* Here the form is below it, and mustn't jump either. */
+@media (max-width: 58rem) { .outcome { min-height: 5.2rem } }
+@media (max-width: 30rem) { .outcome { min-height: 8rem } }

@@ -33,7 +33,7 @@ pub view BestCycle() {
           <Settings offer={offer}/>
         } else {
           <p>
-            "No settings of the speed limit, acceleration limit and rest pass both verdicts. It takes less friction or a larger motor."
+            "No settings of the speed limit, acceleration limit and rest pass both verdicts. Try less friction or a larger motor."
           </p>
         }
       } else if calculator.is_stale {
