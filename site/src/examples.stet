@@ -7,7 +7,7 @@ pub table Example | title: Str            | lesson: Str {
   liquid_handler  | "Liquid handler"      | "So smooth that it has five phases"
   focus_stage     | "Microscope focus"    | "A tiny step that's all ramps"
   gantry          | "Heavy gantry"        | "Too much peak torque"
-  ball_screw | "Fast ball screw" | "Fails only on its torque curve"
+  ball_screw      | "Fast ball screw"     | "Fails only on its torque curve"
 }
 
 pub fn Example.form(self) -> Form {

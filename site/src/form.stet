@@ -4,7 +4,7 @@ import ./motion { is_near }
 import ./positions { Target }
 import ./profile { Limits }
 import ./torque { Axis }
-import ./torque_curve { TorqueCurve }
+import ./torque_curve { TorqueCurve, is_below }
 
 // The ranges reach from a microscope's stage to a gantry, and keep every sum far from overflow.
 pub table Field     | label: Str                | unit: Str | low: F64 | high: F64 {
@@ -125,7 +125,7 @@ pub fn Form.has_curve(self) -> Bool {
 fn Form.torque_curve(self) -> TorqueCurve? {
   (full_rpm, highest_rpm) = (try @number(:full_rpm), try @number(:highest_rpm))
   (last_torque, peak_torque) = (try @number(:last_torque), try @number(:peak_torque))
-  if full_rpm >= highest_rpm or last_torque > peak_torque { return none }
+  if not is_below(full_rpm, highest_rpm) or last_torque > peak_torque { return none }
   TorqueCurve { peak_torque, full_rpm, highest_rpm, last_torque }
 }
 
@@ -146,7 +146,7 @@ pub fn Form.problem(self, field: Field) -> Text? {
     return "That's under half an encoder count. One count is {figures.plain(1.0 / (try @counts_per_mm()))} mm."
   }
 
-  if field == :full_rpm and (try @number(field)) >= (try @number(:highest_rpm)) {
+  if field == :full_rpm and not is_below(try @number(field), try @number(:highest_rpm)) {
     return "Enter a speed below the highest speed."
   }
 

@@ -144,7 +144,11 @@ pub fn AnyCurve.fitted_to(self, setup: Setup) -> Setup {
   highest_rpm = (top_rpm * spread(@highest, 0.9, 2.0)).clamp(1.0, 1e6)
   full_rpm = highest_rpm * F64(@full) / 256.0
   last_torque = max(peak_torque / spread(@last, 1.0, 500.0), 0.0001)
-  Setup { ..setup, peak_torque, torque_curve: TorqueCurve { peak_torque, full_rpm, highest_rpm, last_torque } }
+  Setup {
+    ..setup,
+    peak_torque,
+    torque_curve: TorqueCurve { peak_torque, full_rpm, highest_rpm, last_torque },
+  }
 }
 
 // The ticket's words, as a slow model of what the motor has at a speed that it reaches.

@@ -8,6 +8,13 @@ const longest_mistake = 100
 // changes. A link with no curve is a whole one, so the curve comes first, where a cut can't take it
 // and leave the rest.
 fn fields_in_link(typed: Form) -> List<Field> {
+  claim every field: Field {
+    result.has(field) == (typed.has_curve() or not field.is_of_curve())
+  }
+
+  claim every i in 1..result.size { result[i - 1].is_of_curve() or not result[i].is_of_curve() }
+  claim result.last() is some(last) and not last.is_of_curve()
+
   others = Field.all.filter(field => not field.is_of_curve())
   if typed.has_curve() { Field.all.filter(field => field.is_of_curve()) + others } else { others }
 }

@@ -2,6 +2,7 @@
 import ./profile { Profile }
 
 part proofs/cubic
+part proofs/easing
 part proofs/phases
 part proofs/travel
 
@@ -133,6 +134,8 @@ pub fn Motion.new(profile: Profile) -> Motion {
 
 // Every move has this phase, which takes it from its top acceleration to its top speed.
 pub fn Motion.easing(self) -> Segment {
+  claim @is_easing(result) and any segment in @segments { identical(segment, result) }
+
   @segments.first_where(segment => segment.phase == :push_ramp_down) else panic("a ramp is missing")
 }
 

@@ -131,7 +131,11 @@ pub fn Plot.available_points(self, sign: F64) -> List<Point> {
 pub fn Plot.legend(self, guide: Guide) -> Text {
   level = "{guide.mark.name} {figures.plain(guide.level, 6)}"
   least = @available.map(((_, torque)) => torque).min() else guide.level
-  if guide.mark == :peak and least < guide.level * 0.999 { "{level} to {figures.plain(least, 3)}" } else { level }
+  if guide.mark == :peak and least < guide.level * 0.999 {
+    "{level} to {figures.plain(least, 3)}"
+  } else {
+    level
+  }
 }
 
 // Each phase is sampled at both of its ends, so that the steps in jerk and torque are upright.
@@ -149,7 +153,10 @@ pub fn states(move: Motion) -> List<(F64, State)> {
 
 fn sample(quantity: Quantity, answers: Report) -> List<(F64, F64)> {
   var samples: List<(F64, F64)> = [(0.0, 0.0)]
-  for (time, state) in states(answers.motion) { samples.push((time, quantity.under_way(answers, state))) }
+  for (time, state) in states(answers.motion) {
+    samples.push((time, quantity.under_way(answers, state)))
+  }
+
   end = answers.motion.duration
   samples.push((end, quantity.at(answers, end)))
   samples

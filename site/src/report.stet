@@ -111,18 +111,57 @@ pub fn Report.feedforward(self, tick: Int) -> (F64, F64) {
 
 pub type PeakVerdict = within_rating | over_rating | too_fast
 
+// No moment of the move needs more torque or speed than the motor has.
+spec fn has_enough(setup: Setup, move: Motion) -> Bool {
+  setup.axis.needs_at_most(move, setup.peak_torque)
+    and if setup.torque_curve is some(curve) { curve.covers(setup.axis, move) }
+}
+
+// Some moment of the move needs more torque than the motor has then.
+spec fn runs_short(setup: Setup, move: Motion) -> Bool {
+  any state: State {
+    (any segment in move.segments { passes_through(segment, state) })
+      and (setup.axis.torque(state) > setup.peak_torque
+        or (setup.torque_curve is some(curve) and curve.is_short_for(setup.axis, state)))
+  }
+}
+
 // This needs no model of the heat, so it's quick enough to try on many moves.
 pub fn judge_peak(setup: Setup, move: Motion) -> PeakVerdict {
+  claim (result == :too_fast)
+    == (setup.torque_curve is some(curve)
+      and setup.axis.rpm(move.profile.top_speed()) > curve.highest_rpm * (1.0 + 2e-12))
+  claim if result == :within_rating { has_enough(setup, move) }
+  claim if result == :over_rating { runs_short(setup, move) }
+
   (axis, peak) = (setup.axis, setup.axis.peak(move))
   if setup.torque_curve is some(curve) {
     if not curve.reaches(axis.rpm(move.profile.top_speed())) { return :too_fast }
     if not curve.tightest(axis, move, peak).is_met() { return :over_rating }
   }
 
+  proof rating_has_room(axis, move, peak.torque, setup.peak_torque)
   if peak.torque <= setup.peak_torque { :within_rating } else { :over_rating }
 }
 
-pub fn Report.peak_verdict(self) -> PeakVerdict { judge_peak(@setup, @motion) }
+pub fn Report.peak_verdict(self) -> PeakVerdict {
+  // A speed limit that's no more than the highest speed is never too fast, even if it's exactly
+  // that.
+  claim if result == :too_fast {
+    @setup.torque_curve is some(curve) and @setup.axis.rpm(@setup.limits.speed) > curve.highest_rpm
+  }
+
+  if @setup.torque_curve is some(curve) {
+    proof limit_is_reached(
+      @profile.top_speed(),
+      @setup.limits.speed,
+      @setup.axis.travel_per_turn,
+      curve.highest_rpm,
+    )
+  }
+
+  judge_peak(@setup, @motion)
+}
 
 pub fn Report.top_rpm(self) -> F64 { @setup.axis.rpm(@profile.top_speed()) }
 
@@ -134,13 +173,13 @@ pub fn Report.tightest(self) -> Demand? {
 
 pub fn Report.is_peak_within_rating(self) -> Bool {
   // A motor that passes is never asked for more than its rating, and one that fails really is.
-  claim if result { @setup.axis.needs_at_most(@motion, @setup.peak_torque) }
+  claim if result { has_enough(@setup, @motion) }
+  claim result or @peak_verdict() == :too_fast or runs_short(@setup, @motion)
   claim result
     or @setup.torque_curve is not none
     or (@setup.axis.torque(@peak.state) > @setup.peak_torque
       and any segment in @motion.segments { passes_through(segment, @peak.state) })
 
-  proof rating_has_room(@setup.axis, @motion, @peak.torque, @setup.peak_torque)
   @peak_verdict() == :within_rating
 }
 
@@ -177,7 +216,7 @@ pub proof fn peak_verdict_ignores_heat(
 ) {
   spec changed = Setup { ..setup, rest, continuous_torque, time_constant }
   claim if Report(setup) returns before and Report(changed) returns after {
-    after.is_peak_within_rating() == before.is_peak_within_rating()
+    after.peak_verdict() == before.peak_verdict()
   }
 }
 
@@ -192,6 +231,25 @@ pub proof fn heat_verdict_ignores_peak(
   claim if Report(setup) returns before and Report(changed) returns after {
     after.heat_verdict() == before.heat_verdict()
       and identical(after.rest_needed, before.rest_needed)
+  }
+}
+
+// The motor's torque has no say in the move or its table.
+pub proof fn move_ignores_peak(
+  setup: Setup,
+  peak_torque: Rating,
+  torque_curve: TorqueCurve?,
+  tick: Int,
+) {
+  require form.starts_at(torque_curve, peak_torque)
+
+  spec changed = Setup { ..setup, peak_torque, torque_curve }
+  claim if Report(setup) returns before and Report(changed) returns after {
+    identical(after.motion, before.motion)
+      and identical(after.feedforward(tick), before.feedforward(tick))
+      and if before.positions() returns table and after.positions() returns same {
+        identical(same, table)
+      }
   }
 }
 

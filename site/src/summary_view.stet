@@ -52,8 +52,8 @@ view RestNeeded(answers: Report) {
 
 table wording(verdict: report.PeakVerdict) -> Str {
   :within_rating => "Within rating"
-  :over_rating => "Over rating"
-  :too_fast => "Too fast"
+  :over_rating   => "Over rating"
+  :too_fast      => "Too fast"
 }
 
 // The share of the motor that the move needs, and a sentence that gives it.
@@ -61,7 +61,10 @@ fn peak_use(answers: Report) -> (F64, Text) {
   curve = answers.setup.torque_curve else {
     (torque, rating) = (answers.peak.torque, answers.setup.peak_torque)
     share = torque / rating
-    return (share, "{figures.plain(torque)} N·m is {figures.percent(share)} of the {figures.plain(rating)} N·m peak rating.")
+    return (
+      share,
+      "{figures.plain(torque)} N·m is {figures.percent(share)} of the {figures.plain(rating)} N·m peak rating.",
+    )
   }
 
   tightest = answers.tightest() else {
@@ -71,7 +74,10 @@ fn peak_use(answers: Report) -> (F64, Text) {
 
   needed = "{figures.plain(tightest.torque)} N·m at {figures.plain(tightest.rpm)} rpm"
   share = tightest.share()
-  (share, "{needed} is {figures.percent(share)} of the {figures.plain(tightest.available)} N·m available.")
+  (
+    share,
+    "{needed} is {figures.percent(share)} of the {figures.plain(tightest.available)} N·m available.",
+  )
 }
 
 view PeakVerdict(answers: Report) {

@@ -1,12 +1,20 @@
 // The torque that a motor has at each speed, and the moment at which a move comes closest to it.
-import ./motion { Motion, Segment, State }
-import ./torque { Axis, Peak }
+import ./motion { Motion, Segment, State, easing_leads, segment_is_gentle }
+import ./profile { Profile }
+import ./torque { Axis, Peak, passes_through }
+
+part proofs/torque_curve
 
 // The motor has its peak torque up to one speed, and from there that falls in a straight line.
 pub data TorqueCurve { peak_torque: F64, full_rpm: F64, highest_rpm: F64, last_torque: F64 }
-  where 0.0 <= full_rpm < highest_rpm
+  where 0.0 <= full_rpm <= 1e6
+    and is_below(full_rpm, highest_rpm)
     and 1.0 <= highest_rpm <= 1e6
     and 0.0001 <= last_torque <= peak_torque <= 1e5
+
+// No other float is this close to a speed of 1 or more, so this is just `<`, in a form that tells
+// the prover how steep the line can be.
+pub fn is_below(rpm: F64, highest_rpm: F64) -> Bool { highest_rpm - rpm >= 1e-16 }
 
 // A move at exactly the highest speed can come out a rounding error above it.
 pub fn TorqueCurve.reaches(self, rpm: F64) -> Bool { rpm <= @highest_rpm * (1.0 + 2e-12) }
@@ -21,6 +29,30 @@ fn TorqueCurve.line_at(self, rpm: F64) -> F64 {
 
 // This is for a speed that the motor reaches.
 pub fn TorqueCurve.torque_at(self, rpm: F64) -> F64 { min(@peak_torque, @line_at(rpm)) }
+
+// This is the straight line through the curve's two corners, with both axes stretched by `slack`.
+pub spec fn TorqueCurve.is_under_line(self, rpm: F64, torque: F64, slack: F64) -> Bool {
+  fall = (@peak_torque - @last_torque) / (@highest_rpm - @full_rpm)
+  torque + fall * rpm <= (@last_torque + fall * @highest_rpm) * (1.0 + slack)
+}
+
+// No moment of the move is past the highest speed, or over the sloping line in either direction.
+pub spec fn TorqueCurve.covers(self, axis: Axis, motion: Motion) -> Bool {
+  every time: F64 {
+    not (0.0 <= time < motion.duration) or @allows(axis, motion.state_at(time))
+  }
+}
+
+spec fn TorqueCurve.allows(self, axis: Axis, state: State) -> Bool {
+  rpm = axis.rpm(state.speed)
+  rpm <= @highest_rpm * (1.0 + 1e-11) and @is_under_line(rpm, axis.torque(state).abs(), 1e-10)
+}
+
+// This state needs more torque than the motor has at its speed.
+pub spec fn TorqueCurve.is_short_for(self, axis: Axis, state: State) -> Bool {
+  axis.torque(state) > @peak_torque
+    or not @is_under_line(axis.rpm(state.speed), axis.torque(state), -1e-14)
+}
 
 // The rpm and the torque at each end of the sloping line, and then where it has dropped to nothing.
 pub fn TorqueCurve.corners(self) -> List<(F64, F64)> {
@@ -45,14 +77,29 @@ fn TorqueCurve.demand(self, axis: Axis, time: F64, state: State) -> Demand {
 // torque only grows, while the motor has less and less. So against the sloping line, the tightest
 // moment is in that phase, and against the flat one it's the peak.
 pub fn TorqueCurve.tightest(self, axis: Axis, motion: Motion, peak: Peak) -> Demand {
+  require @reaches(axis.rpm(motion.profile.top_speed()))
+  proved require any segment in motion.segments { passes_through(segment, peak.state) }
+
+  // If the motor has enough for this moment, it has for all of them. If not, it really falls short.
+  claim if result.is_met() { @covers(axis, motion) } else { @is_short_for(axis, result.state) }
+  claim any segment in motion.segments { passes_through(segment, result.state) }
+
   easing = motion.easing()
   at_peak = @demand(axis, peak.time, peak.state)
   least_spare = @before_end(axis, easing, @lead_of_least_spare(axis, easing))
   largest_share = @before_end(axis, easing, @lead_of_largest_share(axis, easing))
-  tighter(tighter(at_peak, least_spare), largest_share)
+  found = tighter(tighter(at_peak, least_spare), largest_share)
+  prove found.is_met() == (axis.torque(found.state) <= @torque_at(axis.rpm(found.state.speed)))
+  proof least_spare_decides(self, axis, motion, easing)
+  proof moment_keeps_to_limits(motion, found.state)
+  proof unmet_is_short(self, axis, motion.profile, found.state)
+  found
 }
 
 fn tighter(first: Demand, second: Demand) -> Demand {
+  claim identical(result, first) or identical(result, second)
+  claim result.is_met() == (first.is_met() and second.is_met())
+
   if first.is_met() != second.is_met() {
     return if first.is_met() { second } else { first }
   }
@@ -62,7 +109,10 @@ fn tighter(first: Demand, second: Demand) -> Demand {
 
 // A lead is how long before the top speed a moment comes.
 fn TorqueCurve.before_end(self, axis: Axis, easing: Segment, lead: F64) -> Demand {
-  elapsed = if 0.0 <= lead < easing.duration { easing.duration - lead } else { 0.0 }
+  proved require 0.0 < easing.duration <= 1e7
+  claim passes_through(easing, result.state)
+
+  elapsed = easing.duration - if 0.0 <= lead < easing.duration { lead } else { easing.duration }
   @demand(axis, easing.start + elapsed, easing.entry.after(elapsed))
 }
 
@@ -77,7 +127,7 @@ fn TorqueCurve.rates(self, axis: Axis) -> (F64, F64, F64) {
 fn TorqueCurve.lead_of_least_spare(self, axis: Axis, easing: Segment) -> F64 {
   (inertia, drag, loss) = @rates(axis)
   if (drag + loss) * easing.duration <= inertia { return easing.duration }
-  inertia / (drag + loss)
+  min(inertia / (drag + loss), easing.duration)
 }
 
 // The torque and the line are both quadratics in the lead, and their ratio has just one maximum.

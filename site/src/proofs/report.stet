@@ -72,3 +72,9 @@ proof fn rating_has_room(axis: Axis, motion: Motion, peak: F64, rating: Rating) 
   require 0.0 < peak <= 1e21 and axis.needs_at_most(motion, peak)
   claim if peak <= rating { axis.needs_at_most(motion, rating) }
 }
+
+proof fn limit_is_reached(top: F64, limit: F64, travel: F64, highest: F64) {
+  require 1e-29 <= top <= limit * (1.0 + 1e-12) and 1e-9 <= limit <= 1e9
+  require 0.01 <= travel <= 1e4 and 1.0 <= highest <= 1e6
+  claim limit / travel * 60.0 > highest or top / travel * 60.0 <= highest * (1.0 + 2e-12)
+}
