@@ -22,7 +22,6 @@ proof fn fits_in_ramp(top: F64, j: F64, ramp: F64, time: F64) {
   claim 0.0 <= j * time * time <= top * 1.001 and 0.0 <= j * ramp * time <= top * 1.001
 
   prove j * time <= j * ramp
-  prove j * time * time <= j * ramp * time
   prove j * ramp * time <= j * ramp * ramp
 }
 
@@ -104,10 +103,6 @@ proof fn hold_is_no_faster(a: F64, ramp: F64, hold: F64, time: F64) {
   spec (top, first, last) = (a * (ramp + hold), a * ramp / 2.0, a * (ramp / 2.0 + hold))
   claim first + rise(1.0 * a, 0.0, time, time) <= top - first + top * 1e-13
   claim last + rise(-1.0 * a, 0.0, time, time) <= top - first + top * 1e-13
-
-  prove a * time <= a * hold
-  prove 0.0 <= rise(1.0 * a, 0.0, time, time) <= a * hold * (1.0 + 1e-14) + 1e-50
-  prove rise(-1.0 * a, 0.0, time, time) <= 0.0
 }
 
 proof fn no_further_ahead(
@@ -214,10 +209,7 @@ proof fn squares_are_close(top: F64, j: F64, ramp: F64, left: F64, lead: F64) {
   claim j * left * left <= j * lead * lead + top * 1e-13
 
   spec later = lead + ramp * 1e-15
-  fits_in_ramp(top, j, ramp, lead)
   prove j * left <= j * later
-  prove j * left * left <= j * later * later
-  prove j * later * later <= j * lead * lead + top * 5e-14
 }
 
 proof fn as_far_ahead(
@@ -238,10 +230,7 @@ proof fn as_far_ahead(
   claim most_ahead(top, j, lead) + top * 3e-12 <= (speed + lead * acceleration) * (1.0 + 5e-12)
 
   fits_in_ramp(top, j, ramp, lead)
-  fits_in_ramp(top, j, ramp, left)
   squares_are_close(top, j, ramp, left, lead)
-  prove 0.0 <= lead * acceleration <= top * 1.01
-  prove lead * acceleration >= j * lead * lead - top * 1e-13
   gains_make_up(speed, lead * acceleration, j * left * left, j * lead * lead, top)
 }
 

@@ -33,10 +33,7 @@ proof fn torque_splits(m: F64, f: F64, b: F64, r: F64, v: F64, a: F64) {
 
   spec torque = (m * a / 1000.0 + f + b * v / 1000.0) * r
   spec parts = m * (r / 1000.0) * a.abs() + b * (r / 1000.0) * v.abs() + f * r
-  claim torque.abs() <= parts * (1.0 + 1e-14) + 1e-40 by {
-    cases v >= 0.0
-    cases a >= 0.0
-  }
+  claim torque.abs() <= parts * (1.0 + 1e-14) + 1e-40
 
   claim if v >= 0.0 and a >= 0.0 { torque >= 0.0 and parts <= torque * (1.0 + 1e-14) + 1e-40 }
   claim torque.abs() <= 1e21
@@ -46,7 +43,7 @@ proof fn loss_splits(slope: F64, travel: F64, v: F64) {
   require 0.0 <= slope <= 1e22 and 0.01 <= travel <= 1e4 and v.abs() <= 4e9
 
   spec (lost, part) = (slope * (v / travel * 60.0), slope * (1.0 / travel * 60.0) * v.abs())
-  claim -1e36 <= lost <= part * (1.0 + 1e-14) + 1e-30 by { cases v >= 0.0 }
+  claim -1e36 <= lost <= part * (1.0 + 1e-14) + 1e-30
   claim if v >= 0.0 { lost >= 0.0 and part <= lost * (1.0 + 1e-14) + 1e-30 }
 }
 
@@ -69,8 +66,6 @@ proof fn parts_add(
   spec burden = inertial + (drag + loss) * speed + friction
   claim if torque <= parts * (1.0 + 1e-14) + 1e-40 and lost <= part * (1.0 + 1e-14) + 1e-30 {
     torque + lost <= burden * (1.0 + 1e-13) + 1e-29
-  } by {
-    cases lost >= 0.0
   }
 
   claim if lost >= 0.0
@@ -122,8 +117,6 @@ proof fn lead_balances(m: F64, k: F64, ramp: F64) {
   spec lead = if k * ramp <= m { ramp } else { min(m / k, ramp) }
   claim 0.0 <= lead <= ramp and k * lead <= m * (1.0 + 1e-15)
   claim lead == ramp or k * lead >= m * (1.0 - 1e-15)
-
-  if k * ramp > m { prove k >= 1e-21 }
 }
 
 proof fn leader_is_heaviest(
@@ -170,8 +163,6 @@ proof fn scales_both(factor: F64, low: F64, high: F64) {
     and 0.0 <= high <= 1e17
     and low <= high * (1.0 + 5e-12)
   claim factor * low <= factor * high * (1.0 + 5.1e-12) + 1e-32
-
-  prove factor * low <= factor * (high * (1.0 + 5e-12))
 }
 
 proof fn errors_add(parts: F64, whole: F64, top_whole: F64, top_parts: F64) {
@@ -179,8 +170,6 @@ proof fn errors_add(parts: F64, whole: F64, top_whole: F64, top_parts: F64) {
   require parts <= whole * (1.0 + 1e-14) + 1e-32 and top_whole <= top_parts * (1.0 + 1e-14) + 1e-32
   require whole <= top_whole * (1.0 + 5.1e-12) + 1e-32
   claim parts <= top_parts * (1.0 + 6e-12) + 1e-31
-
-  prove whole * (1.0 + 1e-14) + 1e-32 <= top_parts * (1.0 + 6e-12) + 1e-31
 }
 
 proof fn inertia_makes_up(
@@ -226,9 +215,7 @@ proof fn met_is_under_line(torque: F64, rpm: F64, last: F64, slope: F64, highest
   require 0.0001 <= last <= 1e5 and 0.0 <= slope <= 1e22 and 1.0 <= highest <= 1e6
   require 0.0 <= rpm <= highest * (1.0 + 4e-12)
     and 0.0 <= torque <= last + slope * max(highest - rpm, 0.0)
-  claim torque + slope * rpm <= (last + slope * highest) * (1.0 + 5e-12) by {
-    cases highest - rpm >= 0.0
-  }
+  claim torque + slope * rpm <= (last + slope * highest) * (1.0 + 5e-12)
 
   claim 0.0001 <= last + slope * highest <= 1e29
 }
@@ -236,10 +223,7 @@ proof fn met_is_under_line(torque: F64, rpm: F64, last: F64, slope: F64, highest
 proof fn unmet_is_over_line(torque: F64, rpm: F64, last: F64, slope: F64, highest: F64) {
   require 0.0001 <= last <= 1e5 and 0.0 <= slope <= 1e22 and 1.0 <= highest <= 1e6
   require -highest * 1e-3 <= rpm <= 1e14 and last + slope * max(highest - rpm, 0.0) < torque <= 1e21
-  claim torque + slope * rpm > (last + slope * highest) * (1.0 + -1e-14) by {
-    cases highest - rpm >= 0.0
-    cases rpm >= 0.0
-  }
+  claim torque + slope * rpm > (last + slope * highest) * (1.0 + -1e-14) by { cases rpm >= 0.0 }
 }
 
 proof fn slacks_add(taken: F64, burden: F64, top_burden: F64, top_taken: F64, line: F64) {
@@ -248,8 +232,6 @@ proof fn slacks_add(taken: F64, burden: F64, top_burden: F64, top_taken: F64, li
   require top_burden <= top_taken * (1.0 + 1e-13) + 1e-29
     and 0.0 <= top_taken <= line * (1.0 + 5e-12)
   claim taken <= line * (1.0 + 1e-10)
-
-  prove burden * (1.0 + 1e-13) + 1e-29 <= line * (1.0 + 1e-10)
 }
 
 // The state is within the move's limits, and isn't too fast for the motor.
