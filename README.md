@@ -4,8 +4,10 @@ A motion calculator for firmware engineers. It finds the quickest move from one 
 
 Type in the distance, the limits, the load and the motor's ratings, or pick one of the examples. The page then gives:
 
-- the move time, the rest needed between repeats, and separate verdicts on peak torque and heating, with a button that mends a failure where a lower acceleration or a longer rest can;
+- the move time, the rest needed between repeats, and separate verdicts on peak torque and heating, with a button that mends a failure where a lower speed, a lower acceleration or a longer rest can;
+- if either verdict fails, the settings that pass both with the shortest cycle;
 - the phases that the move has, a carriage that plays it, and plots of position, speed, acceleration, jerk and torque;
+- for a motor with a torque curve, a plot of torque against rpm, with the move's tightest moment;
 - the equations for that case, with your numbers put in, and the cubic that each phase follows;
 - a plot of the motor warming up, and the move in which it would overheat;
 - a table of positions in encoder counts, to read, or to download as a C header, or as CSV with the speed and acceleration too.
@@ -33,7 +35,7 @@ What's typed is kept in the address, so a reload keeps it and a link shares it. 
 ## Links and tables
 
 - **A link that names some of the fields but not all** leaves the others blank. They're then like any field that can't be used: the page names them, the answers are grayed and can't be downloaded or shared, and a reload keeps the blanks. An address that names no field opens the first example, and parameters that aren't fields are ignored. A cut inside a number can't be told from a shorter number, so it's taken as it stands. That goes unflagged if it's in the last field, the table tick.
-- **A link gives its curve first,** so one that's cut short is grayed, and still has its curve if it has any other field. A link that names none of the curve's fields has no curve, so those made before there were curves open as they did.
+- **A link gives its curve first,** so one that's cut short is grayed, and still has its curve if it has any other field. A link that names none of the curve's fields has no curve, so those made before there were curves open as they did. A link that's cut before its first field's name ends names no field, and can't be told from the page's own address.
 - **Both files can be downloaded for up to 1,000,000 ticks,** and the page shows the rows and the C array for up to 50,000. Between the two, it gives the target and the last tick, says that the table is too long to show, and offers both downloads and a longer tick that can be shown. Such a table is only made when it's downloaded, so it doesn't slow typing. The longest CSV holds the page for about 3 seconds, and can be over 60 MB. Past 1,000,000 ticks there are no downloads, and the page gives that limit and offers the longer tick.
 - **The CSV gives the curve's own speed and acceleration,** in `speed_mm_s` and `acceleration_mm_s2`, to within 1 part in 10⁸ of the move's top speed and top acceleration, but for one extreme case that's given below. Take feedforward from those. The positions are the nearest counts, so their differences can break the acceleration and jerk limits, which only apply to the curve. The two columns are written with a point, and no commas or exponents. Braking is negative, a speed or a zero never has a minus sign, and both are exactly 0 in the first row and the last.
 
@@ -76,24 +78,38 @@ The proofs take the cubic in `State.after` on trust, so it's only tested that th
 
 Proved:
 
-- The peak verdict doesn't depend on the planned rest, the continuous rating or the time constant. The heating verdict and the rest needed don't depend on the peak rating.
-- If the peak verdict passes, no moment of the move needs more than the rating, pushing or braking, to 1 part in 10¹⁰. If it fails, some moment does. An acceleration that's offered as a mend is lower, and passes.
+- The peak verdict doesn't depend on the planned rest, the continuous rating or the time constant. The move, its table, the rest needed and the heating verdict don't depend on the peak rating or the torque curve.
+- If the peak verdict passes, no moment of the move needs more than the rating, pushing or braking, to 1 part in 10¹⁰. With a torque curve, no moment is past the highest speed by more than 1 part in 10¹¹, or over the sloping line once both of its axes are stretched by 1 part in 10¹⁰.
+- "Over rating" only comes if some moment needs more than the rating, or more than the sloping line, to 1 part in 10¹⁴ in the same way. "Too fast" comes just when the top speed is past the highest by more than 2 parts in 10¹², and never with a speed limit that's no more than the highest speed.
+- A speed or an acceleration that's offered as a mend is lower, and passes the peak verdict.
 - Heating passes just when a rest needed was found and the planned rest is at least that long. "No rest helps" comes just when one move from cold reaches the rating.
 - Given the check on the logarithm, the model's hottest moment with the rest needed is within the rating, and is at the rating unless no rest is needed, both to 1 part in 10⁹.
 - The rest needed in whole milliseconds is never less than that. It fits its field and passes when it's planned, and a millisecond less fails.
 
 The proofs take the physics on trust, so it's only tested that:
 
-- the formula for the torque is right, against the same sum done at the shaft;
+- the formulas for the torque and the rpm are right, against the same sums done at the shaft;
+- the moment that's shown as the tightest needs the largest share, and has the right figures, against thousands of samples of the move;
 - the model of the winding, which follows 200 moments in each phase, is within 0.02% of a motor that's simulated in far smaller steps;
 - the formula for the heat that endless repeats settle at is right, against a motor that's simulated move by move;
 - a longer rest is never hotter, which is the two `tested claim`s on the heating verdict;
 - the move in which the motor first overheats, the RMS figures, and the advice for when no rest helps are right;
-- an acceleration is offered whenever one would pass, and is the highest that does.
+- a speed or an acceleration is offered whenever one would pass, and is the highest that does.
+
+### An offered cycle passes both verdicts, never raises a limit, and never shortens the rest
+
+That's **checked on every call,** on the very form that the button loads, and a search that broke it would show an error and no offer. It's proved that no offer gets past that check, and that an offer changes no field but those three.
+
+The rest is only tested: that the limits have three digits, that the rest is no longer than it has to be, that the page shows and applies the offer and drops it when a field changes, and the search itself. So "within 1%" and "no settings pass" both rest on these:
+
+- The tests compare the search with grids of the allowed limits, which are coarse over the whole range and take in every pair near the best. They use forms from anywhere in the fields' ranges, and machines that are close to their ratings. Five more cycles are held to bounds that the owner worked out.
+- The same comparison was run by hand with a finer grid, of every 45th choice and then every pair within 30 choices of the best. That covered 20,000 close machines, 4,000 forms from anywhere, and 1,000 whose continuous rating was within 3% of the least for which anything is offered. No grid beat the search by as much as 0.1%, or found settings where it found none.
+
+A grid can miss a narrow patch of good settings, as the search can. The time was only measured by hand, in Chromium on one machine: the slowest forms that were found had their answer 0.6 s after the last key, and a keystroke took 14 ms, as it did before there was a search.
 
 ### The answers are for what's been typed
 
-It's proved that setting a field changes no other, that each field's number goes to its own place in the calculation, that a form can be used just when no field has a problem, and that the numbers which the answers use are the ones typed now unless some field is named as unusable. It's also proved that if a link names any field, each one that it names gets the link's text, and every other is blank and unusable. It's only tested that the page finds the fields in its address, passes on what's typed and marks stale answers, that a number is read rightly from its text, and that the form outlasts a reload, a link, Back and Forward.
+It's proved that setting a field changes no other, that each field's number goes to its own place in the calculation, that a form can be used just when no field has a problem, and that the numbers which the answers use are the ones typed now unless some field is named as unusable. It's also proved that if a link names any field, each one that it names gets the link's text, and every other is blank and unusable, unless it's one of a curve that's wholly blank. So is the order of a link's fields: all three of a curve's come before any other. It's only tested that they're written out in that order, that the page finds the fields in its address, passes on what's typed and marks stale answers, that a number is read rightly from its text, and that the form outlasts a reload, a link, Back and Forward.
 
 ### What's drawn
 
@@ -106,8 +122,10 @@ Nothing about the drawing is proved, and that includes which of these answers a 
 - **The rest needed** is rounded up to a whole millisecond, and percentages are rounded up too.
 - **A distance between two counts** goes to the nearest, and the move is planned for that. One under half a count is refused.
 - **The distance at which a phase is dropped** is given as the last whole count without that phase, and a speed is rounded down, so either can be typed in.
+- **Past its highest speed,** a motor is drawn as having no torque. A move that's too fast has no tightest moment, so the plot and the equations give its top speed. Both are left out when there's no curve.
+- **The best cycle** is looked for a quarter of a second after the last change, on another thread. A limit that makes no difference to its move is left as typed. Its Undo restores just the three settings, and keeps anything else that's been typed since.
 - **The table** has a row for each tick, up to the first at which the move is over. The limits hold for the exact curve, so a step between rounded rows can be a count more or less.
-- **While a field can't be used,** the last answers stay in place, grayed out, and can't be downloaded or shared. A reload keeps the mistake too, or a blank if it's over 100 bytes, and the grayed answers are then the first example's. A comma is read as a decimal point, except in a number such as 1,500, which is refused.
+- **While a field can't be used,** the last answers stay in place, grayed out, and can't be downloaded or shared. A reload keeps the mistake too, and the grayed answers are then the first example's. One that's over 100 bytes comes back as a blank, or as `...` in a curve's field, where a blank could pass for no curve. A comma is read as a decimal point, except in a number such as 1,500, which is refused.
 
 ## The code
 
@@ -116,11 +134,12 @@ It's all in site/src, with each file's tests and styles beside it.
 | Files | What they do |
 |-|-|
 | profile, motion, positions | Plan the move, lay it out in time, and sample it into counts |
-| torque, heating, advice, report | Work out what it asks of the motor, and the verdicts |
+| torque, torque_curve, heating, advice, report | Work out what it asks of the motor, and the verdicts |
+| cycle_search, cycle | Find the best cycle, and check it |
 | form, worksheet, link, examples, slider | Read and keep the inputs |
-| formula, equations, cases, plot, warm_up, listing, figures | Turn answers into formulas, words, points and files |
+| formula, equations, cases, plot, torque_speed, warm_up, listing, figures | Turn answers into formulas, words, points and files |
 | calculator, playhead | Hold the page's state |
 | app, and the files that end in _view | Draw it |
 | proofs/ | Hold the lemmas that follow the rounding. None of them runs, and the claims are beside the code |
 
-The page uses Stet's look, data_table, code_view, tabs, menus, toasts, tooltips and icons. Stet has no part for charts or formulas, so those are drawn here. It leaves out extra/zoomable, which would magnify the plots' lines without rescaling their axes, extra/panes, since the form has one useful width, and extra/undo, since only an example replaces what was typed, and its toast's Undo or the browser's Back brings that back.
+The page uses Stet's look, data_table, code_view, tabs, menus, toasts, tooltips and icons. Stet has no part for charts or formulas, so those are drawn here. It leaves out extra/zoomable, which would magnify the plots' lines without rescaling their axes, extra/panes, since the form has one useful width, and extra/undo, since only an example or the best cycle replaces several fields at once, and its toast's Undo or the browser's Back brings that back.

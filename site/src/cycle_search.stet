@@ -176,6 +176,8 @@ fn best_among(bottom: Int, top: Int, try_out: fn(Int) -> (Score, F64)) -> Score 
     stops.push((at, score))
     if score.grade == :will_do { shortest = min(shortest, score.value) }
     if at == bottom or floor >= shortest { break }
+
+    // Both limits' choices have the same digits, so halving either takes the same steps.
     half = count_while(at, index => Limit.speed.choice(index) < Limit.speed.choice(at) / 2.0)
     at = max(half, bottom)
   }

@@ -130,7 +130,8 @@ fn TorqueCurve.lead_of_least_spare(self, axis: Axis, easing: Segment) -> F64 {
   min(inertia / (drag + loss), easing.duration)
 }
 
-// The torque and the line are both quadratics in the lead, and their ratio has just one maximum.
+// The torque and the line are both quadratics in the lead. Their ratio is highest at the positive
+// root of 1 − linear × lead − loss × |jerk| × lead² / (2 × line).
 fn TorqueCurve.lead_of_largest_share(self, axis: Axis, easing: Segment) -> F64 {
   (inertia, drag, loss) = @rates(axis)
   top = State { speed: easing.exit().speed }
