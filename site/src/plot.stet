@@ -87,7 +87,8 @@ pub fn Plot.new(quantity: Quantity, answers: Report) -> Plot {
   }
 
   var top = highest
-  for level in guides.map(guide => guide.level) + available.map(((_, torque)) => torque) {
+  least_available = available.map(((_, torque)) => torque).min() else 0.0
+  for level in guides.map(guide => guide.level) + [least_available] {
     if level <= highest * 3.0 { top = max(top, level) }
   }
 

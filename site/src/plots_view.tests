@@ -128,3 +128,10 @@ test "the peak lines drop to nothing past the highest speed, and not at it" {
   expect (try peak_line_at(tab, "pushing", 0.25)).is_near(0.95, 0.0005)
   expect tab.texts(css("#plot-torque .legend"))[0] == "peak 0.95"
 }
+
+test "peak lines that start far above the move only stretch the plot to their lowest" {
+  tab = open_belt(curve_of("500", "1800", "0.95") + [(:peak_torque, "9")])
+  expect tab.texts(css("#plot-torque .legend"))[0] == "peak 9 to 0.95 ↑"
+  expect (try peak_line_at(tab, "pushing", 0.25)).is_near(0.95, 0.0005)
+  expect style_of(tab, "#plot-torque .level", "0.7267").contains("top: 11.75")
+}
