@@ -10,7 +10,7 @@ Type in the distance, the limits, the load and the motor's ratings, or pick one 
 - for a motor with a torque curve, a plot of torque against rpm, with the move's tightest moment;
 - the equations for that case, with your numbers put in, and the cubic that each phase follows;
 - a plot of the motor warming up, and the move in which it would overheat;
-- a table of positions in encoder counts, to read, or to download as a C header, or as CSV with the speed and acceleration too.
+- a table of positions in encoder counts, to read, or to download as a C header, as a small C header of each tick's step, or as CSV with the speed and acceleration too.
 
 What's typed is kept in the address, so a reload keeps it and a link shares it. There is no server. The page is written in Stet, whose pages are experimental, and it has only been tried in Chromium.
 
@@ -36,8 +36,15 @@ What's typed is kept in the address, so a reload keeps it and a link shares it. 
 
 - **A link that names some of the fields but not all** leaves the others blank. They're then like any field that can't be used: the page names them, the answers are grayed and can't be downloaded or shared, and a reload keeps the blanks. An address that names no field opens the first example, and parameters that aren't fields are ignored. A cut inside a number can't be told from a shorter number, so it's taken as it stands. That goes unflagged if it's in the last field, the table tick.
 - **A link gives its curve first,** so one that's cut short is grayed, and still has its curve if it has any other field. A link that names none of the curve's fields has no curve, so those made before there were curves open as they did. A link that's cut before its first field's name ends names no field, and can't be told from the page's own address.
-- **Both files can be downloaded for up to 1,000,000 ticks,** and the page shows the rows and the C array for up to 50,000. Between the two, it gives the target and the last tick, says that the table is too long to show, and offers both downloads and a longer tick that can be shown. Such a table is only made when it's downloaded, so it doesn't slow typing. The longest CSV holds the page for about 3 seconds, and can be over 60 MB. Past 1,000,000 ticks there are no downloads, and the page gives that limit and offers the longer tick.
+- **All three files can be downloaded for up to 1,000,000 ticks,** and the page shows the rows and the C array for up to 50,000. Between the two, it gives the target and the last tick, says that the table is too long to show, and offers the downloads and a longer tick that can be shown. Such a table is only made when it's downloaded, so it doesn't slow typing. The longest CSV holds the page for about 3 seconds, and can be over 60 MB. Past 1,000,000 ticks there are no downloads, and the page gives that limit and offers the longer tick.
 - **The CSV gives the curve's own speed and acceleration,** in `speed_mm_s` and `acceleration_mm_s2`, to within 1 part in 10⁸ of the move's top speed and top acceleration, but for one extreme case that's given below. Take feedforward from those. The positions are the nearest counts, so their differences can break the acceleration and jerk limits, which only apply to the curve. The two columns are written with a point, and no commas or exponents. Braking is negative, a speed or a zero never has a minus sign, and both are exactly 0 in the first row and the last.
+
+## The header of steps
+
+- **"Download steps" saves `move_steps.h`,** a C header with one byte for each tick: `static const uint8_t move_steps[MOVE_STEP_COUNT]`. The entries are the CSV's `step_counts`, in order, from tick 1 to the last tick, so they add up to the target. Tick 0 has no entry, and steps of 0 are kept.
+- **It opens with a comment** that gives the move, the counts per mm, the tick and the limits. It compiles by itself, and in the same source as `move.h`.
+- **It's offered whenever the other two files are,** whatever the verdicts. The page doesn't show its array.
+- **If a step is over 255 counts, the entries are wider than a byte,** since a step that was cut to fit would leave the carriage short of its target. They're then the narrowest of `uint16_t`, `uint32_t` and `uint64_t` that holds the largest step. The file's comment says so, and so does the page as it saves the file. A shorter tick makes the steps smaller. The pick-and-place, gantry and ball screw examples all need two bytes.
 
 ## The rules that it keeps
 
