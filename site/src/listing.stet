@@ -47,22 +47,80 @@ pub fn csv(table: Positions, answers: Report) -> Text {
 }
 
 pub fn c_header(table: Positions, setup: Setup) -> Text {
-  exact = figures.plain(_, 12)
-  limits = setup.limits
   count_type = if table.target <= Int(i32.max_value()) { "int32_t" } else { "int64_t" }
-  lines =
-    table.counts.chunks(counts_per_line).map(line => "  " + line.map(count => "{count},").join(" "))
   """
-    // A move of {exact(setup.travel())} mm, at {exact(setup.counts_per_mm)} counts/mm, with a position every {exact(setup.period * 1000.0)} ms.
-    // Limits: {exact(limits.speed)} mm/s, {exact(limits.acceleration)} mm/s^2, {exact(limits.jerk)} mm/s^3.
+    {opening_comment(setup, "position")}
     #pragma once
     #include <stdint.h>
 
     #define MOVE_LENGTH {table.counts.size}
 
     static const {count_type} move_counts[MOVE_LENGTH] = \{
-    {lines.join("\n")}
+    {array_lines(table.counts)}
     };
 
     """
+}
+
+// The C types that a step can be kept in.
+pub table StepType | bytes: Int {
+  uint8_t          | 1
+  uint16_t         | 2
+  uint32_t         | 4
+  uint64_t         | 8
+}
+
+// How far to go in each tick from the first, and the type to keep that in.
+pub type Steps { entries: List<Int>, entry_type: StepType }
+
+// C would cut a step that's too large for its type, and the carriage would stop short. So an entry
+// is only a byte if every step fits in one.
+pub fn Steps.new(table: Positions) -> Steps {
+  entries = List.filled_by(table.last_tick(), before => table.step_to(before + 1))
+  largest = entries.max() else panic("a table has at least one tick")
+  Steps { entries, entry_type: narrowest_type(largest) }
+}
+
+table narrowest_type(step: Int) -> StepType {
+  0..=255           => :uint8_t
+  0..=65_535        => :uint16_t
+  0..=4_294_967_295 => :uint32_t
+  else              => :uint64_t
+}
+
+// Firmware that expects bytes has to be told if it isn't getting them.
+pub fn Steps.warning(self) -> Text? {
+  if @entry_type == :uint8_t { return none }
+  "A step is over 255 counts, so each entry is a {@entry_type.name} of {@entry_type.bytes} bytes. A shorter tick makes smaller steps."
+}
+
+pub fn steps_header(steps: Steps, setup: Setup) -> Text {
+  warning_line = if steps.warning() is some(warning) { "\n// {warning}" } else { "" }
+  """
+    {opening_comment(setup, "step")}{warning_line}
+    #pragma once
+    #include <stdint.h>
+
+    #define MOVE_STEP_COUNT {steps.entries.size}
+
+    static const {steps.entry_type.name} move_steps[MOVE_STEP_COUNT] = \{
+    {array_lines(steps.entries)}
+    };
+
+    """
+}
+
+fn opening_comment(setup: Setup, entry: Str) -> Text {
+  exact = figures.plain(_, 12)
+  limits = setup.limits
+  """
+    // A move of {exact(setup.travel())} mm, at {exact(setup.counts_per_mm)} counts/mm, with a {entry} every {exact(setup.period * 1000.0)} ms.
+    // Limits: {exact(limits.speed)} mm/s, {exact(limits.acceleration)} mm/s^2, {exact(limits.jerk)} mm/s^3.
+    """
+}
+
+fn array_lines(counts: [Int]) -> Text {
+  counts.chunks(counts_per_line)
+    .map(line => "  " + line.map(count => "{count},").join(" "))
+    .join("\n")
 }

@@ -1,3 +1,5 @@
+import ./examples { Example }
+import ./form { Form }
 import ./helpers { PlainMove, any_setup }
 
 fn array_in(header: Str) -> List<Int> {
@@ -5,7 +7,7 @@ fn array_in(header: Str) -> List<Int> {
   body.words().map(word => word.strip_suffix(",")?.to_int() else panic("that isn't a count"))
 }
 
-test "in any form, both files read back as the table, row for row" (seed: u32, ticks: u8) {
+test "in any form, all three files read back as the table, row for row" (seed: u32, ticks: u8) {
   drawn = any_setup(seed)
   period = (Report(drawn).motion.duration / (F64(ticks) + 0.5)).clamp(1e-6, 1e5)
   setup = Setup { ..drawn, period }
@@ -13,10 +15,11 @@ test "in any form, both files read back as the table, row for row" (seed: u32, t
 
   lines = csv(table, Report(setup)).lines()
   expect lines.size == table.counts.size + 1
-  var position = 0
+  var position = 0, step_column = List<Int>()
   for tick, line in lines[1..] {
     cells = line.split(',').list()
-    position += try cells[3].to_int()
+    step_column.push(try cells[3].to_int())
+    position += step_column[tick]
     expect cells[0] == "{tick}" and cells[2] == "{table.counts[tick]}" and cells[2] == "{position}"
     expect helpers.is_close(try cells[1].to_float(), F64(tick) * period * 1000.0, within: 1e-11)
   }
@@ -24,6 +27,12 @@ test "in any form, both files read back as the table, row for row" (seed: u32, t
   header = c_header(table, setup)
   expect array_in(header) == table.counts
   expect header.contains("#define MOVE_LENGTH {lines.size - 1}\n")
+
+  of_steps = steps_header(Steps(table), setup)
+  expect array_in(of_steps) == step_column[1..]
+  expect of_steps.contains("#define MOVE_STEP_COUNT {lines.size - 2}\n")
+  bits = [8, 16, 32].first_where(width => step_column.all(step => step >> width == 0)) else 64
+  expect of_steps.contains("static const uint{bits}_t move_steps[")
 }
 
 // Digits, with perhaps a point among them, and a minus sign only if the number is below zero.
@@ -100,4 +109,60 @@ test "the C array is 32 bits wide just as long as its target fits" {
   setup = try form.filled([]).setup()
   expect c_header(Positions(2_147_483_647, []), setup).contains("const int32_t")
   expect c_header(Positions(2_147_483_648, []), setup).contains("const int64_t")
+}
+
+fn steps_file(typed: Form) -> Text {
+  setup = typed.setup() else panic("the form has a problem")
+  steps_header(Steps(Report(setup).positions() else panic("there's no table")), setup)
+}
+
+const byte_array = "\nstatic const uint8_t move_steps[MOVE_STEP_COUNT] = \{\n"
+
+test "the belt example has a byte for each of its 504 ticks, and keeps its steps of 0" {
+  header = steps_file(Example.belt.form())
+  expect header.contains("\n#define MOVE_STEP_COUNT 504\n{byte_array}")
+  entries = array_in(header)
+  expect entries.size == 504 and entries.max() == 120
+  expect entries[..12] == [0, 0, 0, 0, 0, 1, 0, 1, 0, 1, 1, 2]
+}
+
+test "a short move keeps its last step of 0, and a move of one tick has one entry" {
+  expect steps_file(form.filled([(:distance, "1"), (:period, "10")])) == """
+    // A move of 1 mm, at 100 counts/mm, with a step every 10 ms.
+    // Limits: 1200 mm/s, 10000 mm/s^2, 200000 mm/s^3.
+    #pragma once
+    #include <stdint.h>
+
+    #define MOVE_STEP_COUNT 6
+
+    static const uint8_t move_steps[MOVE_STEP_COUNT] = \{
+      3, 22, 35, 30, 10, 0,
+    };
+
+    """
+  expect array_in(steps_file(form.filled([(:distance, "1"), (:period, "100")]))) == [100]
+}
+
+test "the liquid handler has 340 steps, of up to 64 counts" {
+  header = steps_file(Example.liquid_handler.form())
+  expect array_in(header).size == 340 and array_in(header).max() == 64
+  expect header.contains(byte_array)
+}
+
+test "the steps are only as wide as the largest one needs, wherever it comes" {
+  (largest, entry_type) = each(
+    (255, "uint8_t"),
+    (256, "uint16_t"),
+    (65_535, "uint16_t"),
+    (65_536, "uint32_t"),
+    (4_294_967_295, "uint32_t"),
+    (4_294_967_296, "uint64_t"),
+  )
+
+  steps = each([largest, 1, 1], [1, largest, 1], [1, 1, largest])
+  table = Positions(largest + 2, [steps[0], steps[0] + steps[1]])
+  header = steps_header(Steps(table), try form.filled([]).setup())
+  expect array_in(header) == steps and header.contains("static const {entry_type} move_steps[")
+  expect header.contains("// A step is over 255 counts, so each entry is a {entry_type} ")
+    == (largest > 255)
 }
