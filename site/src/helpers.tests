@@ -157,3 +157,9 @@ pub fn plain_torque(curve: TorqueCurve, rpm: F64) -> F64 {
   along = min((rpm - curve.full_rpm) / (curve.highest_rpm - curve.full_rpm), 1.0)
   curve.peak_torque * (1.0 - along) + curve.last_torque * along
 }
+
+// The entries of a C header's array.
+pub fn array_in(header: Str) -> List<Int> {
+  body = header.cut('{').1?.cut('}').0 else ""
+  body.words().map(word => word.strip_suffix(",")?.to_int() else panic("that isn't a count"))
+}

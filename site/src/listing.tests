@@ -1,11 +1,6 @@
 import ./examples { Example }
 import ./form { Form }
-import ./helpers { PlainMove, any_setup }
-
-fn array_in(header: Str) -> List<Int> {
-  body = header.cut('{').1?.cut('}').0 else ""
-  body.words().map(word => word.strip_suffix(",")?.to_int() else panic("that isn't a count"))
-}
+import ./helpers { PlainMove, any_setup, array_in }
 
 test "in any form, all three files read back as the table, row for row" (seed: u32, ticks: u8) {
   drawn = any_setup(seed)

@@ -4,6 +4,7 @@ import icons { Icon }
 import extra/code_view
 import extra/data_table
 import widgets/tabs
+import widgets/toasts
 import ./calculator
 import ./figures
 import ./listing
@@ -66,18 +67,29 @@ view Downloads(answers: Report) {
     answers.positions() else panic("the table is too long to offer")
   }
 
-  <button
-    class="small"
-    on.click={Files.download(File([listing.csv(whole_table(), answers)], "move.csv"))}
-  >
-    <Icon name={icons.download}/>"Download CSV"
-  </button>
-  <button
-    class="small"
-    on.click={Files.download(File([listing.c_header(whole_table(), answers.setup)], "move.h"))}
-  >
-    <Icon name={icons.download}/>"Download C header"
-  </button>
+  fn download_steps() {
+    steps = listing.Steps(whole_table())
+    Files.download(File([listing.steps_header(steps, answers.setup)], "move_steps.h"))
+    if steps.warning() is some(warning) { toasts.show(warning, kind: :warning, duration: 15s) }
+  }
+
+  <div class="downloads">
+    <button
+      class="small"
+      on.click={Files.download(File([listing.csv(whole_table(), answers)], "move.csv"))}
+    >
+      <Icon name={icons.download}/>"Download CSV"
+    </button>
+    <button
+      class="small"
+      on.click={Files.download(File([listing.c_header(whole_table(), answers.setup)], "move.h"))}
+    >
+      <Icon name={icons.download}/>"Download C header"
+    </button>
+    <button class="small" on.click={download_steps()}>
+      <Icon name={icons.download}/>"Download steps"
+    </button>
+  </div>
 }
 
 const columns = [
@@ -125,7 +137,7 @@ view TooLong(answers: Report, has_table: Bool) {
   <div class="empty">
     <p>
       if has_table {
-        "A table of over {positions.max_shown_ticks.with_commas()} ticks is too long to show, but both downloads have all of it."
+        "A table of over {positions.max_shown_ticks.with_commas()} ticks is too long to show, but the downloads have all of it."
       } else {
         "This move takes {answers.last_tick().with_commas()} ticks, and a table can have {positions.max_ticks.with_commas()}."
       }

@@ -1,4 +1,5 @@
 import test_tabs { BrowserTab, css, open_tab, role }
+import ./helpers { array_in }
 import ./page_helpers { open_belt }
 
 with test_tabs
@@ -109,7 +110,7 @@ test "a table that gets shorter while its last page is open still shows its end"
 }
 
 const too_long_to_show =
-  "A table of over 50,000 ticks is too long to show, but both downloads have all of it."
+  "A table of over 50,000 ticks is too long to show, but the downloads have all of it."
 
 test "a table that's too long to show is still offered, and so is a tick that fits" {
   tab = open_tab("/")
@@ -119,7 +120,7 @@ test "a table that's too long to show is still offered, and so is a tick that fi
     too_long_to_show,
   ]
   expect tab.texts(css("#positions button"))
-    == ["Download CSV", "Download C header", "Use a tick of 0.02 ms"]
+    == ["Download CSV", "Download C header", "Download steps", "Use a tick of 0.02 ms"]
   tab.click("Use a tick of 0.02 ms")
   expect tab.has_text(css("#positions"), "40,000 counts, at tick 25,167,")
     and tab.is_visible("Download CSV")
@@ -174,9 +175,12 @@ test "a two-minute move downloads whole, with the numbers that were typed last" 
 
 test "a move of a million ticks downloads whole" {
   set_time_limit(5m)
-  (lines, header) = download_both(open_belt([(:distance, "4999.95"), (:speed, "5")]))
+  tab = open_belt([(:distance, "4999.95"), (:speed, "5")])
+  (lines, header) = download_both(tab)
   expect lines.size == 1 + 1_000_001 and header.contains("#define MOVE_LENGTH 1000001\n")
   expect lines.last() == "1000000,1000000,499995,0,0,0" and header.ends_with("\n  499995,\n};\n")
+  steps = array_in(download_steps(tab))
+  expect steps.size == 1_000_000 and steps.sum() == 499_995
 }
 
 test "a longer move has no downloads, until it takes the tick that's offered" {
@@ -187,4 +191,90 @@ test "a longer move has no downloads, until it takes the tick that's offered" {
   tab.click("Use a tick of 50 ms")
   expect tab.has_text(css("#positions"), "499,996 counts, at tick 20,001,")
     and tab.is_visible("Download CSV")
+}
+
+fn download_steps(tab: BrowserTab) -> Text {
+  tab.click("Download steps")
+  file = tab.downloads().last() else panic("nothing was downloaded")
+  expect file.name == "move_steps.h"
+  file.text()
+}
+
+const warning = css("[data-kind=warning]")
+
+test "the steps are the CSV's from tick 1 on, in bytes, and a failing verdict doesn't change them" {
+  tab = open_tab("/")
+  (lines, _) = download_both(tab)
+  header = download_steps(tab)
+  expect array_in(header).map(step => "{step}")
+    == lines[2..].map(line => "{line.split(',').list()[3]}")
+  expect header.contains("static const uint8_t move_steps[") and tab.count(warning) == 0
+
+  tab.type("Peak rating", "0.5")
+  expect tab.texts(css(".fails h2")) == ["Peak torque"]
+  expect download_steps(tab) == header and tab.downloads().size == 4
+}
+
+test "steps that don't fit in a byte are saved whole, and the page and the file both say so" {
+  tab = open_short_move()
+  wider = "A step is over 255 counts, so each entry is a uint16_t of 2 bytes. A shorter tick makes smaller steps."
+  expect download_steps(tab) == """
+    // A move of 12.8 mm, at 100 counts/mm, with a step every 25 ms.
+    // Limits: 1200 mm/s, 10000 mm/s^2, 100000 mm/s^3.
+    // {wider}
+    #pragma once
+    #include <stdint.h>
+
+    #define MOVE_STEP_COUNT 7
+
+    static const uint16_t move_steps[MOVE_STEP_COUNT] = \{
+      26, 179, 355, 387, 262, 69, 2,
+    };
+
+    """
+  expect tab.count(warning) == 1 and tab.has_text(warning, wider)
+}
+
+test "the page writes a step that's too large for 32 bits in full" {
+  tab = open_belt([
+    (:distance, "100000"), (:travel_per_turn, "0.01"), (:counts_per_turn, "1e8"), (:period, "1e7"),
+  ])
+  expect download_steps(tab)
+    .ends_with("uint64_t move_steps[MOVE_STEP_COUNT] = \{\n  1000000000000000,\n};\n")
+}
+
+test "a table that's too long to show has all of its steps" {
+  set_time_limit(120s)
+  tab = open_tab("/")
+  tab.type("Table tick", "0.005")
+  expect tab.is_visible(too_long_to_show)
+  header = download_steps(tab)
+  steps = array_in(header)
+  expect header.contains("#define MOVE_STEP_COUNT 100667\n") and steps.size == 100_667
+  expect steps.all(step => step is 0 | 1) and steps.sum() == 40_000
+}
+
+test "the steps aren't offered past a million ticks, or while the answers are grayed" {
+  expect open_belt([(:distance, "4000"), (:period, "0.001")]).texts(css("#positions button"))
+    == ["Use a tick of 0.1 ms"]
+
+  tab = open_tab("/")
+  out_of_reach = css("[inert] button", text: "Download steps")
+  tab.type("Moving mass", "")
+  expect tab.count(out_of_reach) == 1
+  tab.type("Moving mass", "9")
+  expect tab.count(out_of_reach) == 0 and array_in(download_steps(tab)).size == 504
+}
+
+test "the three downloads fit inside their panel on a phone" {
+  tab = open_belt([(:period, each("1", "0.005"))])
+  for width in [320, 360, 390] {
+    tab.resize(width, 800)
+    panel = tab.bounding_box(css("#positions"))
+    expect panel.x + panel.width <= F64(width)
+    for label in ["Download CSV", "Download C header", "Download steps"] {
+      button = tab.bounding_box(label)
+      expect panel.x <= button.x and button.x + button.width <= panel.x + panel.width
+    }
+  }
 }
