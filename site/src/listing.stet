@@ -70,13 +70,35 @@ pub table StepType | bytes: Int {
   uint64_t         | 8
 }
 
-// How far to go in each tick from the first, and the type to keep that in.
-pub type Steps { entries: List<Int>, entry_type: StepType }
+// C keeps this number in this type without cutting it.
+spec fn StepType.holds(self, number: Int) -> Bool { 0 <= number < 1 << (8 * @bytes) }
 
-// C would cut a step that's too large for its type, and the carriage would stop short. So an entry
-// is only a byte if every step fits in one.
+// How far to go in each tick from the first, and the type to keep that in. A step that was cut to
+// fit would leave the carriage short, so an entry is only a byte if every step fits in one.
+pub type Steps { entries: List<Int>, entry_type: StepType }
+  claim every step in @entries { @entry_type.holds(step) }
+
 pub fn Steps.new(table: Positions) -> Steps {
-  entries = List.filled_by(table.last_tick(), before => table.step_to(before + 1))
+  claim result.entries.size == table.last_tick()
+  claim every before, step in result.entries {
+    step == table.counts[before + 1] - table.counts[before]
+  }
+
+  // Firmware that plays them all stops on the target.
+  claim result.entries.sum() == table.target
+
+  // No narrower type would do.
+  claim every other: StepType {
+    other.bytes >= result.entry_type.bytes or any step in result.entries { not other.holds(step) }
+  }
+
+  var entries = List<Int>()
+  for tick in 1..table.counts.size {
+    invariant entries.sum() == table.counts[tick - 1]
+
+    entries.push(table.step_to(tick))
+  }
+
   largest = entries.max() else panic("a table has at least one tick")
   Steps { entries, entry_type: narrowest_type(largest) }
 }
@@ -90,6 +112,8 @@ table narrowest_type(step: Int) -> StepType {
 
 // Firmware that expects bytes has to be told if it isn't getting them.
 pub fn Steps.warning(self) -> Text? {
+  claim (result is none) == (@entry_type.bytes == 1)
+
   if @entry_type == :uint8_t { return none }
   "A step is over 255 counts, so each entry is a {@entry_type.name} of {@entry_type.bytes} bytes. A shorter tick makes smaller steps."
 }
