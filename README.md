@@ -16,7 +16,7 @@ What's typed is kept in the address, so a reload keeps it and a link shares it. 
 
     stet run --watch                 # serves it at http://127.0.0.1:8080
     stet prove --thorough            # proves the claims
-    stet test --thorough --scripts   # runs the tests, some of them in Chromium
+    stet test --thorough --scripts   # runs the tests, which need Chromium and cc
     stet release                     # writes the site to site/dist
 
 ## The motor's torque curve
@@ -59,8 +59,9 @@ Proved:
 - No step is longer than the typed speed limit allows in a tick, plus a count and 1 part in 10⁹ of the target.
 - The table stops at the first tick at which the move is over, and is only refused if that's past tick 1,000,000. The table to show is that same one up to 50,000 ticks, and past that, asking for it makes none.
 - The rows handed to the page and the CSV are that table's, and their steps add up to their positions. The compiler checks that `Positions.new` is called in no other way.
+- The steps handed to `move_steps.h` are that table's, one for each tick from tick 1, and add up to the target. Every one fits the type that's chosen for them, and no narrower type would hold them all.
 
-Only tested: that the page and the two files print the rows and their times correctly, that the page offers the downloads at the right sizes, and that the longer tick which is offered fits. The speed of typing was only measured by hand.
+Only tested: that the page and the three files print the rows, their times and the steps' type correctly, that both headers compile, which is tried with `cc` as C99, that the page offers the downloads at the right sizes, and that the longer tick which is offered fits. The speed of typing was only measured by hand.
 
 ### The CSV's speed and acceleration are the curve's, and keep to the limits
 
@@ -136,7 +137,7 @@ Nothing about the drawing is proved, and that includes which of these answers a 
 
 ## The code
 
-It's all in site/src, with each file's tests and styles beside it.
+It's all in site/src, with each file's tests and styles beside it. The script in test/ compiles the headers.
 
 | Files | What they do |
 |-|-|
