@@ -48,7 +48,13 @@ What's typed is kept in the address, so a reload keeps it and a link shares it. 
 
 ## The rules that it keeps
 
-The proofs are about the floating-point numbers that the page really uses, so most leave a little room for rounding, which is given below. They're about calls that return. The prover can't follow `cbrt`, `exp` or `log`, so three things are **checked on every call** instead, and would stop the page rather than show a wrong answer: the cube root for a short move, the range of each step of heat, and the logarithm for the rest. The ranges in a type's `where` are checked in the same way wherever they aren't proved. That no form trips them is only tested.
+Three things apply to all of the proofs below:
+
+- **They cover the numbers that the page works out.** It's only tested that those are then shown, written to a file or put into a field by a button correctly.
+- **They allow a little for rounding,** since they're about the floating-point numbers that the page really uses. Each rule says how much.
+- **They don't promise that there's always an answer.** The prover can't follow cube roots, exponentials or logarithms. So the cube root for a short move, the range of each step of heat and the logarithm for the rest are **checked on every call,** as are some other numbers' ranges. A check that failed would stop the page rather than show a wrong answer. It's only tested that no form fails one.
+
+"The curve" by itself means the exact move, before it's rounded to counts.
 
 ### The position table ends exactly on the target, in whole counts, and never moves backward
 
@@ -57,42 +63,51 @@ Proved:
 - Every table starts at 0, ends on its target, never steps back and never overshoots. The target is the count nearest to the distance that was typed.
 - Every row, the last one too, is within half a count of the curve, plus 4 parts in 10¹¹ of the target.
 - No step is longer than the typed speed limit allows in a tick, plus a count and 1 part in 10⁹ of the target.
-- The table stops at the first tick at which the move is over, and is only refused if that's past tick 1,000,000. The table to show is that same one up to 50,000 ticks, and past that, asking for it makes none.
-- The rows handed to the page and the CSV are that table's, and their steps add up to their positions. The compiler checks that `Positions.new` is called in no other way.
-- The steps handed to `move_steps.h` are that table's, one for each tick from tick 1, and add up to the target. Every one fits the type that's chosen for them, and no narrower type would hold them all.
+- The table stops at the first tick at which the move is over, or is within 2 parts in 10¹² of being over. It's only refused if that's past tick 1,000,000.
+- Up to 50,000 ticks, the table to show is the same as the one to download. A longer one is never made just to be shown.
+- These rules cover every table that the page can make. The rows for the screen and the CSV are that table's, and their steps add up to their positions.
+- The steps for `move_steps.h` are that table's, one for each tick from tick 1, and add up to the target. Every one fits the type that's chosen for them, and no narrower type would hold them all.
 
-Only tested: that the page and the three files print the rows, their times and the steps' type correctly, that both headers compile, which is tried with `cc` as C99, that the page offers the downloads at the right sizes, and that the longer tick which is offered fits. The speed of typing was only measured by hand.
+It's only tested that the rows' times are right, that the type in `move.h` is wide enough for its positions, that both headers compile as C99, that the downloads are offered at the right sizes, and that the longer tick which is offered fits. The speed of typing was only measured by hand.
 
 ### The CSV's speed and acceleration are the curve's, and keep to the limits
 
 Proved, of the numbers before they're written:
 
-- Both are 0 in the first row and the last, whose tick can be up to 2 parts in 10¹² before the move's end. In any other row, they're the curve's at that row's time, or at the start of a phase that's within 2 parts in 10¹⁵ of that time. A speed that rounding took below zero is 0.
+- Both are 0 in the first row and the last.
+- In any other row, they're the curve's at that row's time. A row that's within 2 parts in 10¹⁵ of a phase's start may get the figures for that start, and a speed that rounding took below zero is 0.
 - Neither passes the limit that was typed by more than 3 parts in 10¹² of it, and the speed is never negative.
 
-It's only tested that the file writes each in its own row and column, to enough places and with the right sign, and that they're within 1 part in 10⁸ of the textbook's curve. That precision has one gap, since a float holds a time to about 16 digits. If a move's ramps are under a millionth of its time, a row's figures are only tested to be the textbook's at some moment within 4 parts in 10¹⁵ of the row's time. That can show in a row that falls partway through such a ramp, or through braking that's as brief. A row on the start of such a ramp, where round numbers put it, is tested to 1 part in 10⁸.
+It's only tested that the file writes each in its own row and column, to enough places and with the right sign, and that they're within 1 part in 10⁸ of the textbook's curve.
+
+They can be further off in one extreme case: a row that falls partway through a ramp, or through braking, that takes under a millionth of the move's time. A float can't place so brief a moment exactly. So in such a move, a row's figures are only tested to be the textbook's at some moment within 4 parts in 10¹⁵ of the row's time. A row just on the start of such a ramp is still tested to 1 part in 10⁸.
 
 ### Short moves drop the phases that they have no room for, without breaking any limit
 
 Proved, given the check on the cube root:
 
-- At no moment does the speed, acceleration or jerk pass the limit that was typed, or the speed go below zero, by more than 3 parts in 10¹² of that limit.
+- At no moment does the curve's speed, acceleration or jerk pass the limit that was typed, or its speed go below zero, by more than 3 parts in 10¹² of that limit. The table's rows are rounded, so their differences can be far over the acceleration and jerk limits.
 - The curve starts from rest, has no jump in position, speed or acceleration, and comes to rest on the target, to 1 part in 10¹¹.
 - A move only holds its acceleration if that's at the limit, and only cruises if its speed is. It has just the phases whose time isn't zero, in order.
 
-The proofs take the cubic in `State.after` on trust, so it's only tested that the position follows from that speed, acceleration and jerk. So is turning the target's counts back into millimeters. It's also only tested that no other move is quicker, which is tried against the textbook's four cases and against a search, and that the page names the case and its thresholds correctly.
+It's only tested that:
+
+- no other move is quicker, which is tried against the textbook's four cases and against a search;
+- the formulas that get the position, speed and acceleration from the jerk are right, and so is turning the target's counts back into millimeters;
+- the page names the case, and the distance or speed at which it changes, correctly.
 
 ### Peak torque and sustained heating get separate verdicts
 
 Proved:
 
 - The peak verdict doesn't depend on the planned rest, the continuous rating or the time constant. The move, its table, the rest needed and the heating verdict don't depend on the peak rating or the torque curve.
-- If the peak verdict passes, no moment of the move needs more than the rating, pushing or braking, to 1 part in 10¹⁰. With a torque curve, no moment is past the highest speed by more than 1 part in 10¹¹, or over the sloping line once both of its axes are stretched by 1 part in 10¹⁰.
-- "Over rating" only comes if some moment needs more than the rating, or more than the sloping line, to 1 part in 10¹⁴ in the same way. "Too fast" comes just when the top speed is past the highest by more than 2 parts in 10¹², and never with a speed limit that's no more than the highest speed.
-- A speed or an acceleration that's offered as a mend is lower, and passes the peak verdict.
-- Heating passes just when a rest needed was found and the planned rest is at least that long. "No rest helps" comes just when one move from cold reaches the rating.
-- Given the check on the logarithm, the model's hottest moment with the rest needed is within the rating, and is at the rating unless no rest is needed, both to 1 part in 10⁹.
-- The rest needed in whole milliseconds is never less than that. It fits its field and passes when it's planned, and a millisecond less fails.
+- If the peak verdict passes, no moment of the move needs more than the peak rating, pushing or braking. With a torque curve, no moment is past the highest speed or over the sloping line either. That's to 1 part in 10¹⁰, in both torque and speed.
+- "Over rating" only comes if some moment needs more than the peak rating, or is over the sloping line, to 1 part in 10¹⁴.
+- "Too fast" comes just when the top speed is past the highest by more than 2 parts in 10¹², and never with a speed limit that's no more than the highest speed.
+- A speed or an acceleration that's offered as a mend is lower than the one typed, and passes the peak verdict. The heating verdict can still fail with it.
+- Heating passes just when the planned rest is at least the rest needed. "No rest helps" comes just when one move from cold takes the page's model of the winding to its rated heat, and then heating fails.
+- With exactly the rest needed, that model settles within its rated heat, and has nothing to spare unless no rest is needed. That's to 1 part in 10⁹, and rests on the check on the logarithm.
+- The rest needed is rounded up to a whole millisecond, never down. That figure fits the planned rest's field and passes the heating verdict, and a millisecond less fails.
 
 The proofs take the physics on trust, so it's only tested that:
 
@@ -100,15 +115,15 @@ The proofs take the physics on trust, so it's only tested that:
 - the moment that's shown as the tightest needs the largest share, and has the right figures, against thousands of samples of the move;
 - the model of the winding, which follows 200 moments in each phase, is within 0.02% of a motor that's simulated in far smaller steps;
 - the formula for the heat that endless repeats settle at is right, against a motor that's simulated move by move;
-- a longer rest is never hotter, which is the two `tested claim`s on the heating verdict;
+- a longer rest is never hotter, so that any rest which passes keeps the motor within its rated heat, and any which fails doesn't;
 - the move in which the motor first overheats, the RMS figures, and the advice for when no rest helps are right;
 - a speed or an acceleration is offered whenever one would pass, and is the highest that does.
 
 ### An offered cycle passes both verdicts, never raises a limit, and never shortens the rest
 
-That's **checked on every call,** on the very form that the button loads, and a search that broke it would show an error and no offer. It's proved that no offer gets past that check, and that an offer changes no field but those three.
+That's **checked on every call,** on the very form that the button loads, and a search that broke it would show an error and no offer. It's proved that no offer skips that check, and that an offer changes no field but those three.
 
-The rest is only tested: that the limits have three digits, that the rest is no longer than it has to be, that the page shows and applies the offer and drops it when a field changes, and the search itself. So "within 1%" and "no settings pass" both rest on these:
+It's only tested that the limits have three digits, that the rest is no longer than it has to be, and that the offer goes when a field changes. The search itself isn't proved either, so "within 1%" and "no settings pass" both depend on these:
 
 - The tests compare the search with grids of the allowed limits, which are coarse over the whole range and take in every pair near the best. They use forms from anywhere in the fields' ranges, and machines that are close to their ratings. Five more cycles are held to bounds that the owner worked out.
 - The same comparison was run by hand with a finer grid, of every 45th choice and then every pair within 30 choices of the best. That covered 20,000 close machines, 4,000 forms from anywhere, and 1,000 whose continuous rating was within 3% of the least for which anything is offered. No grid beat the search by as much as 0.1%, or found settings where it found none.
@@ -117,7 +132,14 @@ A grid can miss a narrow patch of good settings, as the search can. The time was
 
 ### The answers are for what's been typed
 
-It's proved that setting a field changes no other, that each field's number goes to its own place in the calculation, that a form can be used just when no field has a problem, and that the numbers which the answers use are the ones typed now unless some field is named as unusable. It's also proved that if a link names any field, each one that it names gets the link's text, and every other is blank and unusable, unless it's one of a curve that's wholly blank. So is the order of a link's fields: all three of a curve's come before any other. It's only tested that they're written out in that order, that the page finds the fields in its address, passes on what's typed and marks stale answers, that a number is read rightly from its text, and that the form outlasts a reload, a link, Back and Forward.
+Proved:
+
+- Setting a field changes no other, and each field's number goes to its own place in the calculation.
+- The answers use the numbers that are typed now, unless some field is named as unusable. A form with no unusable field is never refused.
+- If a link names any field, each one that it names gets the link's text. Every other is blank and unusable, except that a torque curve may be wholly blank.
+- A torque curve's three fields come first in the list that a link is written from.
+
+It's only tested that a number is read rightly from its text, that the right fields are called unusable, that links are written and read correctly, that the page passes on what's typed and grays stale answers, and that the form outlasts a reload, a link, Back and Forward.
 
 ### What's drawn
 
