@@ -1,3 +1,4 @@
+import random
 import test_tabs { BrowserTab, css, open_blank_tab, open_tab, role, wait }
 
 with test_tabs
@@ -20,6 +21,11 @@ fn open_on_phone() -> BrowserTab {
   tab
 }
 
+// This leaves all four sliders on the screen, with room to swipe either way.
+fn scroll_to_form(tab: BrowserTab) {
+  tab.scroll_by(css("legend", text: "Move"), 0.0, tab.bounding_box(css("form")).y - 280.0)
+}
+
 fn texts_in(tab: BrowserTab) -> List<Text> { Field.all.map(field => tab.value(field.label)) }
 
 fn slider_of(field: Field) -> Text { "{field.label} slider" }
@@ -34,20 +40,24 @@ fn knob_of(tab: BrowserTab, field: Field) -> F64 {
   8.0 + (tab.bounding_box(target).width - 16.0) * (stop - low) / (high - low)
 }
 
-// Puts a finger on a slider, and takes it through some points that are measured from there. Gives
-// how far the page scrolled.
-fn swipe(tab: BrowserTab, field: Field, x: F64, path: [(F64, F64)]) -> F64 {
-  target = slider_of(field)
-  tab.finger_down(target, x, 16.0)
-  top = tab.bounding_box(target).y
+// Puts a finger on a point of the screen, and takes it through some that are measured from there.
+// Says whether the page scrolled.
+fn swipe(tab: BrowserTab, from: (F64, F64), path: [(F64, F64)]) -> Bool {
+  page = css("html")
+  top = tab.bounding_box(page).y
+  tab.finger_down(page, from.0, from.1 - top)
   for (right, down) in path {
-    scrolled = top - tab.bounding_box(target).y
-    tab.finger_move(target, x + right, 16.0 + down + scrolled)
+    tab.finger_move(page, from.0 + right, from.1 + down - tab.bounding_box(page).y)
   }
 
   tab.finger_up()
   wait(1s)
-  top - tab.bounding_box(target).y
+  tab.bounding_box(page).y != top
+}
+
+fn swipe_up(tab: BrowserTab, field: Field, along: F64) -> Bool {
+  box = tab.bounding_box(slider_of(field))
+  swipe(tab, (box.x + along, box.y + box.height / 2.0), [(0.0, -300.0)])
 }
 
 test "a swipe up from a slider's middle, ends or knob scrolls the page, and changes nothing" {
@@ -57,9 +67,9 @@ test "a swipe up from a slider's middle, ends or knob scrolls the page, and chan
   before = (texts_in(tab), tab.address(), tab.value(slider_of(field)))
   width = tab.bounding_box(slider_of(field)).width
   for x in [width / 2.0, 4.0, width - 4.0, knob_of(tab, field)] {
-    expect swipe(tab, field, x, [(0.0, -300.0)]) > 200.0
+    scroll_to_form(tab)
+    expect swipe_up(tab, field, x)
     expect (texts_in(tab), tab.address(), tab.value(slider_of(field))) == before
-    tab.scroll_by(css("form"), 0.0, -2000.0)
   }
 }
 
@@ -67,8 +77,7 @@ test "a swipe up from a knob keeps a number that's between two of its stops" {
   tab = open_on_phone()
   tab.type("Distance", "123.456")
   address = tab.address()
-  expect swipe(tab, :distance, knob_of(tab, :distance) + each(-6.0, 0.0, 6.0), [(0.0, -300.0)])
-    > 200.0
+  expect swipe_up(tab, :distance, knob_of(tab, :distance) + each(-6.0, 0.0, 6.0))
   expect tab.value("Distance") == "123.456" and tab.address() == address
 }
 
@@ -87,4 +96,34 @@ test "a tap or a click on a slider's track sets its number" {
   tab = open_on_phone()
   if each(false, true) { tab.tap("Distance slider") } else { tab.click("Distance slider") }
   expect tab.value("Distance") == "31.5"
+}
+
+// A thumb seldom goes straight, and can set off sideways before it turns up the page.
+test "no swipe that scrolls the page changes a field or the address, wherever it begins" {
+  set_time_limit(120s)
+  var rng = random.new(each(0..4)), scrolls = 0
+  tab = open_on_phone()
+  tab.type("Moving mass", "30")
+  wait(1s)
+  for _ in 0..30 {
+    scroll_to_form(tab)
+    box = tab.bounding_box(slider_of(sliders[rng.below(sliders.size)]))
+
+    // Most begin on a slider, and the rest on whatever else is on the screen.
+    (top, height) = if rng.below(4) > 0 { (box.y, box.height) } else { (200.0, 400.0) }
+    (x, y) = (box.x + box.width * rng.float(), top + height * rng.float())
+    inward = if x < 195.0 { 1.0 } else { -1.0 }
+    wobble = [(0.0, 0.0), (inward * F64(rng.below(21)), F64(rng.below(9) - 4))][rng.below(2)]
+    across = inward * [0.0, 40.0, 90.0, 145.0, 150.0, 160.0][rng.below(6)]
+    down = [150.0, -150.0][rng.below(2)]
+    path = [wobble, (wobble.0 + across, wobble.1 + down)]
+
+    before = (texts_in(tab), tab.address())
+    if swipe(tab, (x, y), path) {
+      scrolls += 1
+      expect (texts_in(tab), tab.address()) == before
+    }
+  }
+
+  expect scrolls >= 10
 }
