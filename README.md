@@ -19,6 +19,10 @@ What's typed is kept in the address, so a reload keeps it and a link shares it. 
     stet test --thorough --scripts   # runs the tests, which need Chromium and cc
     stet release                     # writes the site to site/dist
 
+## Changing a field
+
+- **A swipe that scrolls the page changes no field,** wherever it begins, and nor does a touch that stops the page gliding. A finger sets a slider's number by dragging sideways, or by a tap as it lifts.
+
 ## The motor's torque curve
 
 - **Three fields give the curve:** the speed that full torque lasts up to, the highest speed, and the torque there. With all three blank there's no curve, the peak rating holds at any speed, and the page says to check that. Otherwise each one that's blank or out of range is unusable. The first has to be below the second, and the third no more than the peak rating.
@@ -140,6 +144,8 @@ Proved:
 - A torque curve's three fields come first in the list that a link is written from.
 
 It's only tested that a number is read rightly from its text, that the right fields are called unusable, that links are written and read correctly, that the page passes on what's typed and grays stale answers, and that the form outlasts a reload, a link, Back and Forward.
+
+It's only tested that a swipe changes no field, with touch emulated in Chromium and not on a real phone. A touch that stops a glide was only tried by hand, in the same way.
 
 ### What's drawn
 

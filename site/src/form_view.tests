@@ -26,7 +26,10 @@ fn scroll_to_form(tab: BrowserTab) {
   tab.scroll_by(css("legend", text: "Move"), 0.0, tab.bounding_box(css("form")).y - 280.0)
 }
 
-fn texts_in(tab: BrowserTab) -> List<Text> { Field.all.map(field => tab.value(field.label)) }
+// One change to any field writes them all to the address, so only the sliders' are read too.
+fn state_of(tab: BrowserTab) -> (List<Text>, Text) {
+  (sliders.map(field => tab.value(field.label)), tab.address())
+}
 
 fn slider_of(field: Field) -> Text { "{field.label} slider" }
 
@@ -51,7 +54,7 @@ fn swipe(tab: BrowserTab, from: (F64, F64), path: [(F64, F64)]) -> Bool {
   }
 
   tab.finger_up()
-  wait(1s)
+  wait(400ms)
   tab.bounding_box(page).y != top
 }
 
@@ -64,12 +67,12 @@ test "a swipe up from a slider's middle, ends or knob scrolls the page, and chan
   set_time_limit(120s)
   field = each(sliders)
   tab = open_on_phone()
-  before = (texts_in(tab), tab.address(), tab.value(slider_of(field)))
+  before = (state_of(tab), tab.value(slider_of(field)))
   width = tab.bounding_box(slider_of(field)).width
   for x in [width / 2.0, 4.0, width - 4.0, knob_of(tab, field)] {
     scroll_to_form(tab)
     expect swipe_up(tab, field, x)
-    expect (texts_in(tab), tab.address(), tab.value(slider_of(field))) == before
+    expect (state_of(tab), tab.value(slider_of(field))) == before
   }
 }
 
@@ -118,12 +121,28 @@ test "no swipe that scrolls the page changes a field or the address, wherever it
     down = [150.0, -150.0][rng.below(2)]
     path = [wobble, (wobble.0 + across, wobble.1 + down)]
 
-    before = (texts_in(tab), tab.address())
+    before = state_of(tab)
     if swipe(tab, (x, y), path) {
       scrolls += 1
-      expect (texts_in(tab), tab.address()) == before
+      expect state_of(tab) == before
     }
   }
 
   expect scrolls >= 10
+}
+
+test "after a swipe or a touch that's interrupted, the keys and the mouse move a slider at once" {
+  tab = open_on_phone()
+  if each(false, true) {
+    expect swipe_up(tab, :distance, 100.0)
+  } else {
+    tab.finger_down("Distance slider", 100.0, 16.0)
+    tab.cancel_touch()
+  }
+
+  tab.press_in("Distance slider", "right")
+  expect tab.value("Distance") == "450"
+  tab.hover("Distance slider")
+  tab.pointer_down()
+  expect tab.value("Distance") == "31.5"
 }
