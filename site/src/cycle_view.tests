@@ -3,7 +3,7 @@ import test_tabs { BrowserTab, css, open_tab, wait }
 import ./examples { Example }
 import ./helpers { curve_of }
 import ./link
-import ./page_helpers { open_belt }
+import ./page_helpers { open_belt, pick }
 
 with test_tabs
 
@@ -92,4 +92,31 @@ test "typing that overtakes a search gets the offer for the last form" {
   }
 
   expect offer_in(tab)[..3] == ["925 mm/s", "4360 mm/s²", "682 ms"]
+}
+
+fn apply_with_mass_60() -> BrowserTab {
+  tab = open_belt([(:mass, "60")])
+  wait(2s)
+  tab.click(button)
+  expect tab.has_text(css(".toasts"), "Applied the best cycle.")
+  tab
+}
+
+test "an example withdraws the best cycle's Undo, and its own brings back the whole belt" {
+  tab = apply_with_mass_60()
+  applied = settings_in(tab)
+  pick(tab, :focus_stage)
+  wait(1s)
+  expect not tab.has_text(css(".toasts"), "Applied the best cycle.")
+  expect settings_in(tab) == ["20", "800", "50"]
+  tab.click("Undo")
+  expect tab.value("Moving mass") == "60" and settings_in(tab) == applied
+  expect applied != ["1200", "10000", "400"]
+}
+
+test "the best cycle's Undo outlasts typing" {
+  tab = apply_with_mass_60()
+  tab.type("Friction", "13")
+  tab.click("Undo")
+  expect settings_in(tab) == ["1200", "10000", "400"] and tab.value("Friction") == "13"
 }

@@ -1,14 +1,9 @@
 import test_tabs { BrowserTab, css, open_tab, wait }
 import ./form
 import ./helpers { curve_of }
-import ./page_helpers { open_belt }
+import ./page_helpers { open_belt, pick }
 
 with test_tabs
-
-fn pick(tab: BrowserTab, example: Example) {
-  tab.click("Examples")
-  tab.click("{example.title} {example.lesson}")
-}
 
 test "each example shows what the menu says that it does" {
   tab = open_tab("/")
