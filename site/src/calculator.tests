@@ -1,6 +1,8 @@
 import random
-import test_tabs { BrowserTab, open_tab, wait }
+import test_tabs { BrowserTab, css, open_tab, wait }
+import ./cycle
 import ./examples { Example }
+import ./page_helpers { open_belt, pick }
 
 with test_tabs
 
@@ -75,5 +77,69 @@ test "examples that are picked from the keyboard are separate steps too" {
   for mass in ["22", "11"] {
     tab.back()
     expect tab.value("Moving mass") == mass
+  }
+}
+
+type Step = type_mass | use_best_cycle | pick_example | undo | back | forward
+
+// What an Undo puts back. One that leaves any field out only makes sense on its own machine.
+data Undo { fields: List<Field>, texts: List<Text> }
+
+fn Undo.is_whole(self) -> Bool { @fields.size == Field.all.size }
+
+test "whatever has happened since, an Undo restores a whole form or stays on its own machine" {
+  set_time_limit(120s)
+  var rng = random.new(each(0..12)), undos = List<Undo>(), behind = 0, ahead = 0
+  tab = open_belt([(:mass, "60")])
+
+  // All of this takes less time than a toast lasts.
+  for _ in 0..20 {
+    wait(400ms)
+    expect tab.texts(css(".toast")).map(text => text.starts_with("Loaded"))
+      == undos.map(undo => undo.is_whole())
+
+    before = texts_in(tab)
+    step = if tab.count(css("#best-cycle button")) == 1 and rng.below(2) == 0 {
+      Step.use_best_cycle
+    } else {
+      Step.all[rng.below(Step.all.size)]
+    }
+
+    var is_replaced = true
+    match step {
+      :type_mass => {
+        tab.type("Moving mass", "{60 + rng.below(40)}")
+        continue
+      }
+      :use_best_cycle if tab.count(css("#best-cycle button")) == 1 => {
+        tab.click("Use these settings")
+        undos.push(Undo { fields: cycle.settings.list(), texts: before })
+        is_replaced = false
+      }
+      :pick_example => {
+        pick(tab, Example.all[rng.below(Example.all.size)])
+        undos.push(Undo { fields: Field.all.list(), texts: before })
+      }
+      :undo if not undos.is_empty() => {
+        index = rng.below(undos.size)
+        undo = undos.remove(index)
+        tab.click(css(".toast:nth-child({index + 1}) button", text: "Undo"))
+        expect texts_in(tab) == Field.all.map(field => {
+          if undo.fields.has(field) { undo.texts[Int(field)] } else { before[Int(field)] }
+        })
+
+        is_replaced = undo.is_whole()
+      }
+      :back if behind > 0 => tab.back()
+      :forward if ahead > 0 => tab.forward()
+      else => continue
+    }
+
+    if is_replaced { undos.retain(undo => undo.is_whole()) }
+    (behind, ahead) = match step {
+      :back => (behind - 1, ahead + 1)
+      :forward => (behind + 1, ahead - 1)
+      else => if texts_in(tab) == before { (behind, 0) } else { (behind + 1, 0) }
+    }
   }
 }
