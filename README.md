@@ -22,6 +22,7 @@ What's typed is kept in the address, so a reload keeps it and a link shares it. 
 ## Changing a field
 
 - **A swipe that scrolls the page changes no field,** wherever it begins, and nor does a touch that stops the page gliding. A finger sets a slider's number by dragging sideways, or by a tap as it lifts.
+- **An Undo never mixes two machines.** An example's Undo restores the whole form. The best cycle's restores just its three settings, so it outlasts typing, and is withdrawn once an example, an example's Undo, Back or Forward replaces the form.
 
 ## The motor's torque curve
 
@@ -145,7 +146,7 @@ Proved:
 
 It's only tested that a number is read rightly from its text, that the right fields are called unusable, that links are written and read correctly, that the page passes on what's typed and grays stale answers, and that the form outlasts a reload, a link, Back and Forward.
 
-It's only tested that a swipe changes no field, with touch emulated in Chromium and not on a real phone. A touch that stops a glide was only tried by hand, in the same way.
+It's only tested that an Undo stays on its own machine, and that a swipe changes no field. Swipes are tried with touch emulated in Chromium, and not on a real phone. A touch that stops a glide was only tried by hand, in the same way.
 
 ### What's drawn
 
@@ -159,7 +160,7 @@ Nothing about the drawing is proved, and that includes which of these answers a 
 - **A distance between two counts** goes to the nearest, and the move is planned for that. One under half a count is refused.
 - **The distance at which a phase is dropped** is given as the last whole count without that phase, and a speed is rounded down, so either can be typed in.
 - **Past its highest speed,** a motor is drawn as having no torque. A move that's too fast has no tightest moment, so the plot and the equations give its top speed. Both are left out when there's no curve.
-- **The best cycle** is looked for a quarter of a second after the last change, on another thread. A limit that makes no difference to its move is left as typed. Its Undo restores just the three settings, and keeps anything else that's been typed since.
+- **The best cycle** is looked for a quarter of a second after the last change, on another thread. A limit that makes no difference to its move is left as typed.
 - **The table** has a row for each tick, up to the first at which the move is over. The limits hold for the exact curve, so a step between rounded rows can be a count more or less.
 - **While a field can't be used,** the last answers stay in place, grayed out, and can't be downloaded or shared. A reload keeps the mistake too, and the grayed answers are then the first example's. One that's over 100 bytes comes back as a blank, or as `...` in a curve's field, where a blank could pass for no curve. A comma is read as a decimal point, except in a number such as 1,500, which is refused.
 

@@ -92,7 +92,7 @@ test "whatever has happened since, an Undo restores a whole form or stays on its
   var rng = random.new(each(0..12)), undos = List<Undo>(), behind = 0, ahead = 0
   tab = open_belt([(:mass, "60")])
 
-  // All of this takes less time than a toast lasts.
+  // All of this takes less time than a toast lasts. The newest is listed first.
   for _ in 0..20 {
     wait(400ms)
     expect tab.texts(css(".toast")).map(text => text.starts_with("Loaded"))
@@ -113,12 +113,12 @@ test "whatever has happened since, an Undo restores a whole form or stays on its
       }
       :use_best_cycle if tab.count(css("#best-cycle button")) == 1 => {
         tab.click("Use these settings")
-        undos.push(Undo { fields: cycle.settings.list(), texts: before })
+        undos.insert(0, Undo { fields: cycle.settings.list(), texts: before })
         is_replaced = false
       }
       :pick_example => {
         pick(tab, Example.all[rng.below(Example.all.size)])
-        undos.push(Undo { fields: Field.all.list(), texts: before })
+        undos.insert(0, Undo { fields: Field.all.list(), texts: before })
       }
       :undo if not undos.is_empty() => {
         index = rng.below(undos.size)

@@ -68,10 +68,15 @@ action apply(offered: Form) {
   overlap if running
 
   before = calculator.typed
-  calculator.load(offered)
+  calculator.load_fields(cycle.settings, offered)
   if await toasts.show_with_button("Applied the best cycle.", "Undo") {
-    var restored = calculator.typed
-    for field in cycle.settings { restored.set(field, before.text(field)) }
-    calculator.load(restored)
+    calculator.load_fields(cycle.settings, before)
   }
+}
+
+// Those three settings mustn't reach another machine. Stopping the action takes its toast away.
+task withdraw_undo {
+  restart on calculator.replacements
+
+  apply.stop()
 }

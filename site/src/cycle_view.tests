@@ -120,3 +120,14 @@ test "the best cycle's Undo outlasts typing" {
   tab.click("Undo")
   expect settings_in(tab) == ["1200", "10000", "400"] and tab.value("Friction") == "13"
 }
+
+test "Back withdraws the best cycle's Undo, even if it leads to the same numbers" {
+  tab = apply_with_mass_60()
+  if each(false, true) {
+    for i, text in ["1200", "10000", "400"] { tab.type(cycle.settings[i].label, text) }
+  }
+
+  tab.back()
+  wait(1s)
+  expect not tab.is_visible("Undo") and settings_in(tab) == ["1200", "10000", "400"]
+}
