@@ -218,6 +218,34 @@ test "a curve that's incomplete or out of order is named, and grays the answers"
   expect tab.count(css(".stale, .note, [inert]")) == 0
 }
 
+test "a point between thousands of counts is refused, whether it's typed or in a link" {
+  text = each("4.000", "20.000")
+  tab = if each(false, true) {
+    open_tab("/{link.address(form.filled([]))}".replace("per_turn=4000", "per_turn={text}"))
+  } else {
+    typed_in = open_tab("/")
+    typed_in.type("Counts per turn", text)
+    typed_in
+  }
+
+  for _ in 0..2 {
+    expect tab.texts(css(".stale")) == ["These answers are out of date. Check: Counts per turn."]
+    expect tab.texts(css(".note")) == ["Leave out separators, as in 4000."]
+    expect tab.count(css(".answers[inert], .details[inert]")) == 2
+    expect tab.value("Counts per turn") == text
+    tab.reload()
+  }
+}
+
+test "any other point is a decimal point" {
+  tab = open_tab("/")
+  tab.type("Counts per turn", each("4000", "4000.0", "4e3"))
+  expect tab.has_text(css("#positions"), "ends on exactly 40,000 counts")
+    and tab.count(css(".stale")) == 0
+  tab.type("Jerk limit", "200.000")
+  expect tab.texts(css("#move-time .figure")) == ["4 s"] and tab.count(css(".stale")) == 0
+}
+
 test "ratings that look swapped get a warning" {
   tab = open_tab("/")
   tab.type("Continuous rating", "2")
