@@ -29,6 +29,18 @@ test "a comma is read as a point, unless it could be marking thousands" {
   expect read_number(each("1,500", "1,000,000", "1,2.5")) is none
 }
 
+test "however its thousands are marked, counts per turn is never taken for another number" (
+  thousands: u16,
+  is_round: Bool,
+) {
+  leading = Int(thousands) % 10.pow(each(1..=5)) + 1
+  counts = leading * 1000 + if is_round { 0 } else { Int(thousands) % 1000 }
+  digits = counts.with_commas().replace(",", each("", ",", ".", " ", "'", "_"))
+  typed = filled([(:counts_per_turn, each("{digits}", " {digits} ", "+{digits}"))])
+  expect typed.number(:counts_per_turn) == F64(counts) or typed.setup() is none
+  expect digits != "{counts}" or typed.problem(:counts_per_turn) is none
+}
+
 test problem_with {
   :jerk, " 2e5 "            => none
   :friction, "0"            => none
