@@ -23,6 +23,7 @@ What's typed is kept in the address, so a reload keeps it and a link shares it. 
 
 - **A swipe that scrolls the page changes no field,** wherever it begins, and nor does a touch that stops the page gliding. A finger sets a slider's number by dragging sideways, or by a tap as it lifts.
 - **An Undo never mixes two machines.** An example's Undo restores the whole form. The best cycle's restores just its three settings, so it outlasts typing, and is withdrawn once an example, an example's Undo, Back or Forward replaces the form.
+- **Counts per turn refuses one to three digits, a point and exactly three digits,** such as 4.000, whether typed or in a link, and says to leave out separators. **In every other field a point is a decimal point,** since 1.005 mm is an ordinary distance. So a jerk limit of 200.000 is taken as 200, with no warning.
 
 ## The motor's torque curve
 

@@ -85,9 +85,18 @@ fn read_number(text: Str) -> F64? {
   "{whole}.{rest}".to_float()
 }
 
+// A count is whole, so the point in 4.000 may well mark thousands. In any other field it's decimal.
+fn Form.has_thousands_point(self, field: Field) -> Bool {
+  if field != :counts_per_turn { return false }
+  text = @text(field).trim()
+  (whole, some(rest)) = (text.strip_prefix("+") else text).cut('.') else return false
+  1 <= whole.size <= 3 and rest.size == 3 and (whole + rest).bytes.all(c => c.is_digit())
+}
+
 pub fn Form.number(self, field: Field) -> F64? {
   claim if result is some(number) { field.low <= number <= field.high }
 
+  if @has_thousands_point(field) { return none }
   number = try read_number(@text(field).trim())
   if field == :counts_per_turn and number != number.floor() { return none }
   if field.low <= number <= field.high { number } else { none }
@@ -133,6 +142,7 @@ fn Form.torque_curve(self) -> TorqueCurve? {
 pub fn Form.problem(self, field: Field) -> Text? {
   if field.is_of_curve() and not @has_curve() { return none }
   if @number(field) is none {
+    if @has_thousands_point(field) { return "Leave out separators, as in 4000." }
     if @text(field).has(',') and read_number(@text(field).trim()) is none {
       return "Leave out commas, and use a point for decimals."
     }

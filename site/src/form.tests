@@ -42,17 +42,25 @@ test "however its thousands are marked, counts per turn is never taken for anoth
 }
 
 test problem_with {
-  :jerk, " 2e5 "            => none
-  :friction, "0"            => none
-  :rest, ".5"               => none
-  :speed, "0"               => "Enter a number from 0.001 to 100000."
-  :speed, ""                => "Enter a number from 0.001 to 100000."
-  :speed, "NaN"             => "Enter a number from 0.001 to 100000."
-  :speed, "1e999"           => "Enter a number from 0.001 to 100000."
-  :friction, "-1"           => "Enter a number from 0 to 1000000."
-  :mass, "1,500"            => "Leave out commas, and use a point for decimals."
-  :counts_per_turn, "100.5" => "Enter a whole number from 1 to 100000000."
-  :distance, "0.004"        => "That's under half an encoder count. One count is 0.01 mm."
+  :jerk, " 2e5 "               => none
+  :friction, "0"               => none
+  :rest, ".5"                  => none
+  :speed, "0"                  => "Enter a number from 0.001 to 100000."
+  :speed, ""                   => "Enter a number from 0.001 to 100000."
+  :speed, "NaN"                => "Enter a number from 0.001 to 100000."
+  :speed, "1e999"              => "Enter a number from 0.001 to 100000."
+  :friction, "-1"              => "Enter a number from 0 to 1000000."
+  :mass, "1,500"               => "Leave out commas, and use a point for decimals."
+  :counts_per_turn, "100.5"    => "Enter a whole number from 1 to 100000000."
+  :counts_per_turn, "1.024"    => "Leave out separators, as in 4000."
+  :counts_per_turn, "500.000"  => "Leave out separators, as in 4000."
+  :counts_per_turn, "4000.000" => none
+  :counts_per_turn, "40.00"    => none
+  :counts_per_turn, "40.0000"  => none
+  :counts_per_turn, "4.0e3"    => none
+  :counts_per_turn, "4.096e3"  => none
+  :distance, "1.005"           => none
+  :distance, "0.004"           => "That's under half an encoder count. One count is 0.01 mm."
 }
 
 test "there's a setup just when no field has a problem" {
