@@ -131,3 +131,40 @@ test "Back withdraws the best cycle's Undo, even if it leads to the same numbers
   wait(1s)
   expect not tab.is_visible("Undo") and settings_in(tab) == ["1200", "10000", "400"]
 }
+
+const crawl_advice =
+  "A crawl would overheat it too, so slower may be hotter. Try less friction or a larger motor."
+
+// A crawl overheats this one, and so does the move as it's typed, but there's a cool one between.
+const sticky_belt: List<(Field, Str)> = [
+  (:distance, "200"), (:mass, "40"), (:friction, "55"), (:peak_torque, "5"), (:time_constant, "5"),
+]
+
+fn advice_in(tab: BrowserTab) -> Text { tab.texts(css("#rest-needed .detail")).join("") }
+
+// Each different advice that shows until the search is over.
+fn advice_while_searching(tab: BrowserTab) -> List<Text> {
+  var shown = List<Text>()
+  while tab.has_text(css("#best-cycle"), "Looking for") {
+    if not shown.has(advice_in(tab)) { shown.push(advice_in(tab)) }
+    wait(50ms)
+  }
+
+  shown
+}
+
+test "when no rest helps, the advice waits for the best cycle, and then agrees with it" {
+  waiting: List<Text> = ["Even a cold motor overheats in one move."]
+  tab = open_belt(sticky_belt)
+  expect advice_while_searching(tab) == waiting
+  expect tab.texts(css("#rest-needed p"))
+    == ["No rest helps", "A gentler move will do, such as the best cycle below."]
+  expect offer_in(tab)[4].starts_with("1.73")
+
+  tab.type("Friction", "200")
+  expect advice_while_searching(tab) == waiting
+  expect advice_in(tab) == crawl_advice and offer_in(tab) == []
+
+  tab.type("Friction", "55")
+  expect advice_while_searching(tab) == waiting and advice_in(tab).contains("gentler move will do")
+}
