@@ -1,9 +1,11 @@
 // Each offer here is at least as short as the ticket's own, and its move time is D/V + V/A + A/J.
+import random
 import test_tabs { BrowserTab, css, open_tab, wait }
 import ./examples { Example }
-import ./helpers { curve_of }
+import ./helpers { curve_of, spread }
 import ./link
 import ./page_helpers { open_belt, pick }
+import ./report
 
 with test_tabs
 
@@ -167,4 +169,41 @@ test "when no rest helps, the advice waits for the best cycle, and then agrees w
 
   tab.type("Friction", "55")
   expect advice_while_searching(tab) == waiting and advice_in(tab).contains("gentler move will do")
+}
+
+// Friction takes from half of the continuous rating to twice it, so both outcomes are common.
+fn belt_that_no_rest_helps(edit rng: random.Rng) -> Form {
+  ranges = [
+    (Field.distance, 50.0, 1000.0), (Field.mass, 10.0, 100.0), (Field.friction, 25.0, 100.0),
+    (Field.peak_torque, 0.2, 10.0), (Field.time_constant, 0.2, 20.0),
+  ]
+
+  var typed = form.filled([])
+  loop {
+    for (field, low, high) in ranges {
+      typed.set(field, figures.plain(spread(u8(rng.below(256)), low, high)))
+    }
+
+    if typed.setup() is some(setup) and report.Report(setup).rest_needed is none { return typed }
+  }
+}
+
+test "at no moment does the page advise what the search's result contradicts" {
+  set_time_limit(120s)
+  var rng = random.new(each(0..24))
+  typed = belt_that_no_rest_helps(edit rng)
+  tab = open_tab("/{link.address(typed)}")
+  for early in advice_while_searching(tab) {
+    expect ["gentler", "slower", "friction", "larger"].all(word => not early.contains(word))
+  }
+
+  if tab.count(css("#best-cycle button")) == 1 {
+    expect advice_in(tab).contains("gentler move will do")
+    expect ["hotter", "less friction", "larger motor"].all(
+      words => not tab.has_text(css(".answers"), words)
+    )
+  } else {
+    expect advice_in(tab) == crawl_advice
+      or advice_in(tab) == "It takes a gentler move or a larger motor."
+  }
 }
