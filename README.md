@@ -37,6 +37,7 @@ What's typed is kept in the address, so a reload keeps it and a link shares it. 
 - **Whenever either verdict fails,** the page offers the speed limit, acceleration limit and planned rest that pass both with the shortest cycle, to within 1%. A cycle is the move time plus the rest. If no settings pass, it says so.
 - **Each limit is as typed, or lower with three significant digits.** The rest is the planned one or the new move's rest needed in whole milliseconds, whichever is longer.
 - **One button applies all three,** and one Undo or Back restores them. The search takes at most 2 seconds, doesn't slow typing, and its offer goes as soon as any field changes.
+- **When no rest helps, the advice waits for the search.** Until then, or while a field can't be used, it only says that one move overheats a cold motor. If a cycle is offered, it says that a gentler move will do. If no settings pass, it advises a gentler move or a larger motor where the lowest limits would be cool enough, and otherwise less friction or a larger motor.
 
 ## Links and tables
 
@@ -129,7 +130,7 @@ The proofs take the physics on trust, so it's only tested that:
 
 That's **checked on every call,** on the very form that the button loads, and a search that broke it would show an error and no offer. It's proved that no offer skips that check, and that an offer changes no field but those three.
 
-It's only tested that the limits have three digits, that the rest is no longer than it has to be, and that the offer goes when a field changes. The search itself isn't proved either, so "within 1%" and "no settings pass" both depend on these:
+It's only tested that the limits have three digits, that the rest is no longer than it has to be, that the offer goes when a field changes, and that the advice agrees with it. The search itself isn't proved either, so "within 1%" and "no settings pass" both depend on these:
 
 - The tests compare the search with grids of the allowed limits, which are coarse over the whole range and take in every pair near the best. They use forms from anywhere in the fields' ranges, and machines that are close to their ratings. Five more cycles are held to bounds that the owner worked out.
 - The same comparison was run by hand with a finer grid, of every 45th choice and then every pair within 30 choices of the best. That covered 20,000 close machines, 4,000 forms from anywhere, and 1,000 whose continuous rating was within 3% of the least for which anything is offered. No grid beat the search by as much as 0.1%, or found settings where it found none.
@@ -156,7 +157,7 @@ Nothing about the drawing is proved, and that includes which of these answers a 
 ## What was decided where the brief is silent
 
 - **The drive** is a rotary motor on a screw or a belt, with a level rail. So the form also asks for the travel and the counts in one turn, and for the rotor's inertia. Losses in the drive go in with the friction.
-- **Heating** treats the winding as one body with one time constant, warmed by the square of the torque. The rest needed keeps its hottest moment within the rating, however often the move repeats. That's never shorter than the usual RMS rule's rest, which is shown beside it. If one move overheats a cold motor, the page says that no rest helps, and only advises a gentler move if the lowest limits would be cool enough.
+- **Heating** treats the winding as one body with one time constant, warmed by the square of the torque. The rest needed keeps its hottest moment within the rating, however often the move repeats. That's never shorter than the usual RMS rule's rest, which is shown beside it. If one move overheats a cold motor, the page says that no rest helps.
 - **The rest needed** is rounded up to a whole millisecond, and percentages are rounded up too.
 - **A distance between two counts** goes to the nearest, and the move is planned for that. One under half a count is refused.
 - **The distance at which a phase is dropped** is given as the last whole count without that phase, and a speed is rounded down, so either can be typed in.
@@ -176,7 +177,7 @@ It's all in site/src, with each file's tests and styles beside it. The script in
 | cycle_search, cycle | Find the best cycle, and check it |
 | form, worksheet, link, examples, slider | Read and keep the inputs |
 | formula, equations, cases, plot, torque_speed, warm_up, listing, figures | Turn answers into formulas, words, points and files |
-| calculator, playhead | Hold the page's state |
+| calculator, cycle_finder, playhead | Hold the page's state |
 | app, and the files that end in _view | Draw it |
 | proofs/ | Hold the lemmas that follow the rounding. None of them runs, and the claims are beside the code |
 

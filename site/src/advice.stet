@@ -1,4 +1,5 @@
 // What to change when a move asks for too much of the motor.
+import ./cycle { Outcome }
 import ./form { Field, Setup }
 import ./motion { Motion }
 import ./profile { Limits }
@@ -76,11 +77,14 @@ const crawl = Limits {
 }
 
 // For a move that overheats a cold motor. Friction heats it for as long as the move lasts, so a
-// gentler move isn't always a cooler one.
-pub fn when_no_rest_helps(setup: Setup) -> Str {
-  if Report(Setup { ..setup, limits: crawl }).rest_needed is none {
-    "A crawl would overheat it too, so slower may be hotter. Try less friction or a larger motor."
-  } else {
-    "It takes a gentler move or a larger motor."
+// gentler move isn't always a cooler one. Even if a crawl overheats it, a move in between may not,
+// and only the search for the best cycle can tell.
+pub fn when_no_rest_helps(setup: Setup, search: Outcome) -> Str {
+  match search {
+    :unknown => "Even a cold motor overheats in one move."
+    :offered(_) => "A gentler move will do, such as the best cycle below."
+    :no_settings if Report(Setup { ..setup, limits: crawl }).rest_needed is none =>
+      "A crawl would overheat it too, so slower may be hotter. Try less friction or a larger motor."
+    :no_settings => "It takes a gentler move or a larger motor."
   }
 }

@@ -66,7 +66,7 @@ test "in any form, each limit that's offered passes, and no higher choice does" 
   }
 }
 
-test "in any form, a gentler move is advised just when the lowest limits leave a rest that helps" (
+test "with no offer, a gentler move is advised just when the lowest limits leave a rest that helps" (
   seed: u32,
 ) {
   var typed = any_form(seed)
@@ -74,6 +74,6 @@ test "in any form, a gentler move is advised just when the lowest limits leave a
   if answers.rest_needed is not none { return }
   for field in [Field.speed, Field.acceleration, Field.jerk] { typed.set(field, "{field.low}") }
 
-  expect when_no_rest_helps(answers.setup).contains("gentler")
+  expect when_no_rest_helps(answers.setup, :no_settings).contains("gentler")
     == (Report(try typed.setup()).rest_needed is not none)
 }

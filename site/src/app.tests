@@ -1,6 +1,6 @@
 // The figures in the page tests come from a separate program that integrates the move in tiny
 // steps.
-import test_tabs { css, open_tab }
+import test_tabs { css, open_tab, wait }
 import ./figures
 import ./form { Field }
 import ./helpers { any_form, curve_of }
@@ -158,6 +158,7 @@ test "no rest is offered for a move that overheats a cold motor" {
 test "a gentler move is only advised if one would help" {
   // Friction alone takes 0.382 N·m, of a continuous rating of 0.32 N·m.
   tab = open_belt([(:friction, "60"), (:speed, "2")])
+  wait(2s)
   expect tab.texts(css("#rest-needed p")) == [
     "No rest helps",
     "A crawl would overheat it too, so slower may be hotter. Try less friction or a larger motor.",
@@ -166,6 +167,13 @@ test "a gentler move is only advised if one would help" {
   tab.type("Friction", "1")
   tab.type("Speed limit", "1200")
   tab.type("Continuous rating", "0.02")
+  wait(2s)
+  expect tab.texts(css("#rest-needed p"))
+    == ["No rest helps", "A gentler move will do, such as the best cycle below."]
+
+  // A crawl is cool enough, but no settings pass, since friction alone takes 0.0064 N·m.
+  tab.type("Peak rating", "0.005")
+  wait(2s)
   expect tab.texts(css("#rest-needed p"))
     == ["No rest helps", "It takes a gentler move or a larger motor."]
 }

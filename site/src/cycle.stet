@@ -13,6 +13,9 @@ pub data Offer { form: Form, move_time: F64, rest: F64 }
 
 pub fn Offer.cycle(self) -> F64 { @move_time + @rest }
 
+// What the search has found for the form, if it has finished.
+pub type Outcome = unknown | offered(Offer) | no_settings
+
 // It's none if the search finds no settings that pass.
 pub fn best_offer(typed: Form) -> Offer? {
   claim if result is some(offer) {

@@ -1,51 +1,30 @@
 // The offer of the best cycle, which is shown while either verdict fails.
-import worker
 import widgets/toasts
 import ./calculator
 import ./cycle { Offer }
+import ./cycle_finder
 import ./figures
 import ./form { Field, Form }
 
-const pause = 250ms
-
-// An offer is only shown while the form is the one that it was found for.
-data Finding { typed: Form, offer: Offer? }
-
 pub view BestCycle() {
-  var finding: Finding? = none
-
-  // It waits for a pause in the typing, and then runs on another thread, where the next key stops
-  // it.
-  task search {
-    run while not calculator.is_stale
-    restart on calculator.typed
-
-    await sleep(pause)
-    typed = calculator.typed
-    @finding = await worker.run(() => find(typed)) else find(typed)
-  }
-
   <section id="best-cycle" aria-label="Best cycle">
     <h2>"Best cycle"</h2>
     <div class="outcome" role="status">
-      if @finding is some(finding) and finding.typed == calculator.typed {
-        if finding.offer is some(offer) {
-          <Settings offer={offer}/>
-        } else {
-          <p>
-            "No settings of the speed limit, acceleration limit and rest pass both verdicts. Try less friction or a larger motor."
-          </p>
-        }
-      } else if calculator.is_stale {
-        <p class="muted">"This waits until every field can be used."</p>
-      } else {
-        <p class="muted">"Looking for the quickest settings that pass both verdicts…"</p>
+      match cycle_finder.outcome {
+        :offered(offer) => <Settings offer={offer}/>
+        :no_settings => <p>
+          "No settings of the speed limit, acceleration limit and rest pass both verdicts. Try less friction or a larger motor."
+        </p>
+        :unknown if calculator.is_stale => <p class="muted">
+          "This waits until every field can be used."
+        </p>
+        :unknown => <p class="muted">
+          "Looking for the quickest settings that pass both verdicts…"
+        </p>
       }
     </div>
   </section>
 }
-
-fn find(typed: Form) -> Finding { Finding { typed, offer: cycle.best_offer(typed) } }
 
 view Settings(offer: Offer) {
   <dl>

@@ -207,3 +207,17 @@ test "at no moment does the page advise what the search's result contradicts" {
       or advice_in(tab) == "It takes a gentler move or a larger motor."
   }
 }
+
+test "nothing below the advice jumps as the search ends" {
+  set_time_limit(120s)
+  tab = open_belt(sticky_belt)
+  for width in [360, 390, 600, 1024, 1440] {
+    tab.resize(width, 800)
+    for friction in ["200", "55"] {
+      tab.type("Friction", friction)
+      height = tab.bounding_box(css(".summary")).height
+      expect advice_while_searching(tab) != [advice_in(tab)]
+      expect tab.bounding_box(css(".summary")).height == height
+    }
+  }
+}

@@ -62,3 +62,8 @@ button { align-self: start; margin-top: 0.2rem }
   .figure:not(.verdict) { font-size: 1.4rem }
   .verdict { font-size: 1rem }
 }
+
+/* The advice changes as a search ends. It has room for its longest, so that nothing below jumps. */
+.advice { min-height: 3lh; line-height: 1.125rem }
+@media (max-width: 30rem) { .advice { min-height: 4lh } }
+@media (max-width: 23rem) { .advice { min-height: 5lh } }

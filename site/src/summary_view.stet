@@ -2,6 +2,7 @@
 import icons { Icon }
 import ./advice
 import ./calculator
+import ./cycle_finder
 import ./figures
 import ./report { Report }
 
@@ -45,7 +46,7 @@ view RestNeeded(answers: Report) {
       </p>
     } else {
       <p class="figure">"No rest helps"</p>
-      <p class="detail">{advice.when_no_rest_helps(answers.setup)}</p>
+      <p class="detail advice">{advice.when_no_rest_helps(answers.setup, cycle_finder.outcome)}</p>
     }
   </article>
 }
