@@ -1,3 +1,4 @@
+import random
 import ./helpers { curve_of }
 
 fn problem_with(field: Field, text: Str) -> Text? { filled([(field, text)]).problem(field) }
@@ -22,6 +23,36 @@ test "the distance goes to the nearest whole count" {
   setup = try filled([(:distance, "12.3456")]).setup()
   expect setup.target == 1235 and setup.travel() == 12.35
   expect (try filled([(:distance, "0.006")]).setup()).target == 1
+}
+
+// A whole number with anything from one digit to `most` of them.
+fn any_digits(edit rng: random.Rng, most: Int) -> Int {
+  rng.below(10.pow(rng.below(most) + 1) - 1) + 1
+}
+
+// The texts are built from whole numbers, so the answer is known without any rounding.
+test "on any drive, a tie goes up, and a change in its fifteenth digit goes to the nearest" (
+  seed: u32,
+) {
+  var rng = random.new(seed), tried = 0
+  while tried < 20 {
+    (half_count, exponent) = (any_digits(edit rng, 6), -rng.below(16))
+    (counts_per_turn, below) = (any_digits(edit rng, 8), any_digits(edit rng, 14) - 1)
+    tie = half_count.checked_mul(2 * below + 1) else continue
+    padding = 15 - "{tie}".size
+    if padding < 0 { continue }
+    for (nudge, expected) in [(-1, below), (0, below + 1), (1, below + 1)] {
+      typed = filled([
+        (:distance, "{tie * 10.pow(padding) + nudge}e{exponent - padding}"),
+        (:travel_per_turn, "{2 * half_count * counts_per_turn}e{exponent}"),
+        (:counts_per_turn, "{counts_per_turn}"),
+      ])
+
+      if typed.number(:distance) is none or typed.number(:travel_per_turn) is none { continue }
+      expect (typed.setup()?.target else 0) == expected
+      tried += 1
+    }
+  }
 }
 
 test "a comma is read as a point, unless it could be marking thousands" {
