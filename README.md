@@ -67,7 +67,7 @@ Three things apply to all of the proofs below:
 
 Proved:
 
-- Every table starts at 0, ends on its target, never steps back and never overshoots. The target is the count nearest to the distance that was typed.
+- Every table starts at 0, ends on its target, never steps back and never overshoots. The target is within half a count of the distance that was typed, plus 1 part in 10¹⁵.
 - Every row, the last one too, is within half a count of the curve, plus 4 parts in 10¹¹ of the target.
 - No step is longer than the typed speed limit allows in a tick, plus a count and 1 part in 10⁹ of the target.
 - The table stops at the first tick at which the move is over, or is within 2 parts in 10¹² of being over. It's only refused if that's past tick 1,000,000.
@@ -75,7 +75,7 @@ Proved:
 - These rules cover every table that the page can make. The rows for the screen and the CSV are that table's, and their steps add up to their positions.
 - The steps for `move_steps.h` are that table's, one for each tick from tick 1, and add up to the target. Every one fits the type that's chosen for them, and no narrower type would hold them all.
 
-It's only tested that the rows' times are right, that the type in `move.h` is wide enough for its positions, that both headers compile as C99, that the downloads are offered at the right sizes, and that the longer tick which is offered fits. The speed of typing was only measured by hand.
+It's only tested that a distance on or just beside a half goes to the right count, that the rows' times are right, that the type in `move.h` is wide enough for its positions, that both headers compile as C99, that the downloads are offered at the right sizes, and that the longer tick which is offered fits. The speed of typing was only measured by hand.
 
 ### The CSV's speed and acceleration are the curve's, and keep to the limits
 
@@ -159,7 +159,7 @@ Nothing about the drawing is proved, and that includes which of these answers a 
 - **The drive** is a rotary motor on a screw or a belt, with a level rail. So the form also asks for the travel and the counts in one turn, and for the rotor's inertia. Losses in the drive go in with the friction.
 - **Heating** treats the winding as one body with one time constant, warmed by the square of the torque. The rest needed keeps its hottest moment within the rating, however often the move repeats. That's never shorter than the usual RMS rule's rest, which is shown beside it. If one move overheats a cold motor, the page says that no rest helps.
 - **The rest needed** is rounded up to a whole millisecond, and percentages are rounded up too.
-- **A distance between two counts** goes to the nearest, and the move is planned for that. One under half a count is refused.
+- **A distance between two counts** goes to the nearest, and the move is planned for that. One that's exactly halfway goes to the higher, so half a count is a move of one count, and anything less is refused. That's by the numbers as typed, so long as the distance and the travel per turn each have no more than 15 significant digits. A longer number is first rounded to a float, so 1.00499999999999999 counts as 1.005.
 - **The distance at which a phase is dropped** is given as the last whole count without that phase, and a speed is rounded down, so either can be typed in.
 - **Past its highest speed,** a motor is drawn as having no torque. A move that's too fast has no tightest moment, so the plot and the equations give its top speed. Both are left out when there's no curve.
 - **The best cycle** is looked for a quarter of a second after the last change, on another thread. A limit that makes no difference to its move is left as typed.

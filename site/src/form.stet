@@ -111,14 +111,50 @@ fn Form.counts_per_mm(self) -> F64? {
 fn Form.nearest_count(self) -> Int? {
   claim (result is none) == (@number(:distance) is none or @counts_per_mm() is none)
 
-  count_nearest_to(try @number(:distance), try @counts_per_mm())
+  distance = try @number(:distance)
+  (counts_per_turn, travel) = (try @number(:counts_per_turn), try @number(:travel_per_turn))
+  count_nearest_to(distance, try @counts_per_mm(), counts_per_turn, travel)
 }
 
-fn count_nearest_to(distance: F64, counts_per_mm: F64) -> Int {
+// In floats, 1.005 × 100 is less than 100.5. The product can be out by 4.5 parts in 10¹⁶, so where
+// that could put it on the wrong side of a half, the digits decide.
+fn count_nearest_to(distance: F64, counts_per_mm: F64, counts_per_turn: F64, travel: F64) -> Int {
   require 0.001 <= distance <= 1e5 and 1e-5 <= counts_per_mm <= 2e10
+  require 1.0 <= counts_per_turn <= 1e8 and 0.01 <= travel <= 1e4
   claim 0 <= result <= 4_000_000_000_000_000 and is_nearest(result, distance, counts_per_mm)
+  claim never panics
 
-  (distance * counts_per_mm).round().to_int_clamped()
+  counts = distance * counts_per_mm
+  below = counts.floor().to_int_clamped()
+  prove 0 <= below <= 3_000_000_000_000_000
+  if (counts - F64(below) - 0.5).abs() <= counts * 6e-16
+      and reaches_half(below, distance, counts_per_turn, travel) is some(reaches) {
+    prove F64(below) <= counts
+    prove F64(below + 1) == F64(below) + 1.0
+    prove counts <= F64(below + 1)
+    prove is_nearest(below, distance, counts_per_mm)
+    prove is_nearest(below + 1, distance, counts_per_mm)
+    return if reaches { below + 1 } else { below }
+  }
+
+  counts.round().to_int_clamped()
+}
+
+// Whether the distance is at least half a count past this one, exactly. A float's digits are the
+// ones that were typed, if those were no more than 15. Only an infinity or a NaN has none.
+fn reaches_half(count: Int, distance: F64, counts_per_turn: F64, travel: F64) -> Bool? {
+  require 0 <= count <= 4_000_000_000_000_000 and 1.0 <= counts_per_turn <= 1e8
+  claim never panics
+
+  (distance_digits, distance_power) = try distance.decimal_digits()
+  (travel_digits, travel_power) = try travel.decimal_digits()
+  var reached = i128(distance_digits) * 2 * counts_per_turn.to_int_clamped()
+  var needed = i128(travel_digits) * (2 * count + 1)
+
+  // The side with more places drops them, and is rounded the way that can't change the answer.
+  for _ in distance_power..travel_power { reached = reached.div_round(10, :floor) else never }
+  for _ in travel_power..distance_power { needed = needed.div_round(10, :ceiling) else never }
+  reached >= needed
 }
 
 spec fn is_nearest(count: Int, distance: F64, counts_per_mm: F64) -> Bool {

@@ -1,5 +1,5 @@
 import random
-import ./helpers { curve_of }
+import ./helpers { any_form, curve_of }
 
 fn problem_with(field: Field, text: Str) -> Text? { filled([(field, text)]).problem(field) }
 
@@ -51,6 +51,30 @@ test "on any drive, a tie goes up, and a change in its fifteenth digit goes to t
       if typed.number(:distance) is none or typed.number(:travel_per_turn) is none { continue }
       expect (typed.setup()?.target else 0) == expected
       tried += 1
+    }
+  }
+}
+
+// A number as it prints, in units of 10⁻¹⁹, which holds all 17 digits of the shortest length.
+fn exact_length(number: F64) -> i128 {
+  (whole, places) = number.without_exponent().cut('.')
+  i128.parse(whole + (places else "").pad_end(19, '0'))
+}
+
+// These come closest to where the floats are trusted, on drives from anywhere in the ranges.
+test "the floats around any tie go to the count that exact division gives" (seed: u32) {
+  var typed = any_form(seed)
+  setup = try typed.setup()
+  counts_per_turn = try (try typed.number(:counts_per_turn)).to_int()
+  travel = exact_length(setup.axis.travel_per_turn)
+  for below in [0, 1, setup.target - 1] {
+    var distance = (F64(below) + 0.5) / setup.counts_per_mm
+    for _ in 0..10 { distance = distance.nextafter(0.0) }
+    for _ in 0..20 {
+      distance = distance.nextafter(1e9)
+      typed.set(:distance, "{distance}")
+      count = typed.nearest_count() else continue
+      expect count == (2 * exact_length(distance) * counts_per_turn + travel) / (2 * travel)
     }
   }
 }
