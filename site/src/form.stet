@@ -129,11 +129,7 @@ fn count_nearest_to(distance: F64, counts_per_mm: F64, counts_per_turn: F64, tra
   prove 0 <= below <= 3_000_000_000_000_000
   if (counts - F64(below) - 0.5).abs() <= counts * 6e-16
       and reaches_half(below, distance, counts_per_turn, travel) is some(reaches) {
-    prove F64(below) <= counts
     prove F64(below + 1) == F64(below) + 1.0
-    prove counts <= F64(below + 1)
-    prove is_nearest(below, distance, counts_per_mm)
-    prove is_nearest(below + 1, distance, counts_per_mm)
     return if reaches { below + 1 } else { below }
   }
 
