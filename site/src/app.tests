@@ -5,7 +5,7 @@ import ./figures
 import ./form { Field }
 import ./helpers { any_form, curve_of }
 import ./link
-import ./page_helpers { open_belt }
+import ./page_helpers { expect_grayed, open_belt, open_form, style_of }
 
 with test_tabs
 
@@ -23,10 +23,10 @@ test "the first screen answers for the belt axis" {
 
 test "each gauge is filled to its share of the rating" {
   tab = open_tab("/")
-  expect (try tab.attribute(css("#peak-verdict .gauge div"), "style")).contains("width: 76.4")
-  expect (try tab.attribute(css("#heat-verdict .gauge div"), "style")).contains("width: 91.9")
+  expect style_of(tab, "#peak-verdict .gauge div").contains("width: 76.4")
+  expect style_of(tab, "#heat-verdict .gauge div").contains("width: 91.9")
   tab.type("Peak rating", "0.5")
-  expect (try tab.attribute(css("#peak-verdict .gauge div"), "style")).contains("width: 100%")
+  expect style_of(tab, "#peak-verdict .gauge div").contains("width: 100%")
 }
 
 test "a short move is slower than the speed limit, and needs no rest" {
@@ -183,8 +183,7 @@ test "a mistake is explained, and the answers are marked as stale until it's men
   tab.type("Jerk limit", "")
   tab.type("Distance", "20")
   expect tab.texts(css(".note")) == ["Enter a number from 0.01 to 1000000000."]
-  expect tab.texts(css(".stale")) == ["These answers are out of date. Check: Jerk limit."]
-  expect tab.count(css(".answers[inert], .details[inert]")) == 2
+  expect_grayed(tab, "Jerk limit")
   tab.type("Jerk limit", "2e5")
   expect tab.count(css(".stale, .note, [inert]")) == 0
   expect tab.texts(css("#move-time .figure")) == ["147.36 ms"]
@@ -197,29 +196,25 @@ test "stale answers are the last usable ones, and a distance under half a count 
   expect tab.texts(css("#move-time .figure")) == ["147.36 ms"]
   tab.type("Distance", "10")
   tab.type("Counts per turn", "1")
-  expect tab.texts(css(".stale")) == ["These answers are out of date. Check: Distance."]
-  expect tab.count(css(".answers[inert], .details[inert]")) == 2
+  expect_grayed(tab, "Distance")
   expect tab.address().contains("distance=10&") and tab.is_disabled("Copy link")
 }
 
 test "a curve that's incomplete or out of order is named, and grays the answers" {
   tab = open_tab("/")
   tab.type("Highest speed", "5000")
-  expect tab.texts(css(".stale"))
-    == ["These answers are out of date. Check: Full torque up to, Torque at highest speed."]
+  expect_grayed(tab, "Full torque up to, Torque at highest speed")
   expect tab.texts(css(".note"))
     == ["Enter a number from 0 to 1000000.", "Enter a number from 0.0001 to the peak rating."]
-  expect tab.count(css(".answers[inert], .details[inert]")) == 2
 
   tab.type("Full torque up to", "5000")
   tab.type("Torque at highest speed", "0.5")
-  expect tab.texts(css(".stale")) == ["These answers are out of date. Check: Full torque up to."]
+  expect_grayed(tab, "Full torque up to")
   expect tab.texts(css(".note")) == ["Enter a speed below the highest speed."]
 
   tab.type("Full torque up to", "3000")
   tab.type("Torque at highest speed", "1")
-  expect tab.texts(css(".stale"))
-    == ["These answers are out of date. Check: Torque at highest speed."]
+  expect_grayed(tab, "Torque at highest speed")
   expect tab.texts(css(".note")) == ["Enter a torque that isn't above the peak rating."]
 
   tab.type("Peak rating", "1")
@@ -237,9 +232,8 @@ test "a point between thousands of counts is refused, whether it's typed or in a
   }
 
   for _ in 0..2 {
-    expect tab.texts(css(".stale")) == ["These answers are out of date. Check: Counts per turn."]
+    expect_grayed(tab, "Counts per turn")
     expect tab.texts(css(".note")) == ["Leave out separators, as in 4000."]
-    expect tab.count(css(".answers[inert], .details[inert]")) == 2
     expect tab.value("Counts per turn") == text
     tab.reload()
   }
@@ -310,7 +304,7 @@ test "the page gives a report's answers for forms from anywhere in the fields' r
   set_time_limit(120s)
   typed = any_form(u32(each(0..24)))
   answers = report.Report(try typed.setup())
-  tab = open_tab("/{link.address(typed)}")
+  tab = open_form(typed)
   expect (tab.count(css(".panel")), tab.count(css("polyline")))
     == if typed.has_curve() { (5, 9) } else { (4, 6) }
   expect tab.texts(css("#move-time .figure")) == [figures.time(answers.motion.duration)]

@@ -40,9 +40,7 @@ test "Back and Forward reach every form that an example or Undo has replaced" {
   for _ in 0..3 {
     type_anything(tab, edit rng)
     forms.push(texts_in(tab))
-    example = Example.all[rng.below(Example.all.size)]
-    tab.click("Examples")
-    tab.click("{example.title} {example.lesson}")
+    pick(tab, Example.all[rng.below(Example.all.size)])
     if rng.below(2) == 0 {
       type_anything(tab, edit rng)
       forms.push(texts_in(tab))

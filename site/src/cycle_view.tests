@@ -3,8 +3,7 @@ import random
 import test_tabs { BrowserTab, css, open_tab, wait }
 import ./examples { Example }
 import ./helpers { curve_of, spread }
-import ./link
-import ./page_helpers { open_belt, pick }
+import ./page_helpers { open_belt, open_form, pick }
 import ./report
 
 with test_tabs
@@ -52,7 +51,7 @@ test "an offer can lengthen the rest, and Undo keeps what else was typed since" 
 }
 
 test "the pick-and-place head gets 228 moves a minute, where resting longer gives 133" {
-  tab = open_tab("/{link.address(Example.pick_and_place.form())}")
+  tab = open_form(Example.pick_and_place.form())
   expect tab.has_text(css("#rest-needed"), "about 133 moves a minute")
   expect offer_in(tab) == ["1360 mm/s", "32000 mm/s²", "120 ms", "143.54 ms", "263.54 ms", "228"]
 }
@@ -192,7 +191,7 @@ test "at no moment does the page advise what the search's result contradicts" {
   set_time_limit(120s)
   var rng = random.new(each(0..24))
   typed = belt_that_no_rest_helps(edit rng)
-  tab = open_tab("/{link.address(typed)}")
+  tab = open_form(typed)
   for early in advice_while_searching(tab) {
     expect ["gentler", "slower", "friction", "larger"].all(word => not early.contains(word))
   }

@@ -1,5 +1,6 @@
 import random
 import test_tabs { BrowserTab, css, open_blank_tab, open_tab, role, wait }
+import ./helpers { number_in }
 
 with test_tabs
 
@@ -32,8 +33,6 @@ fn state_of(tab: BrowserTab) -> (List<Text>, Text) {
 }
 
 fn slider_of(field: Field) -> Text { "{field.label} slider" }
-
-fn number_in(text: Text?) -> F64 { text?.to_float() else panic("that isn't a number") }
 
 // How far along its slider a field's knob is, in pixels. The knob is 16 wide.
 fn knob_of(tab: BrowserTab, field: Field) -> F64 {

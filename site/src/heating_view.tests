@@ -1,5 +1,6 @@
 import test_tabs { css, open_tab }
-import ./page_helpers { equations_in }
+import ./helpers { number_in }
+import ./page_helpers { equations_in, points_of, style_of }
 
 with test_tabs
 
@@ -25,13 +26,12 @@ test "with too little rest, the plot crosses the rating at the move that's named
   expect tab.texts(css("#heating .move")) == ["0", "100", "200", "300", "400"]
 
   // The plot spans 498 moves, and its top is 151% of the rating.
-  rated = try (try tab.attribute(css("#heating line"), "y1")).to_float()
-  points = (try tab.attribute(css("#heating polyline"), "points")).words().list()
-  crossing = try points.first_where(point => (point.cut(',').1?.to_float() else 100.0) < rated)
+  rated = number_in(tab.attribute(css("#heating line"), "y1"))
+  crossing = try points_of(tab, "#heating polyline").first_where(point => point.y < rated)
   expect rated.is_near(33.89, 0.01)
-  expect 130.0 <= (try crossing.cut(',').0.to_float()) * 4.98 <= 137.0
-  expect (try tab.attribute(css("#heating .crossing"), "style")).contains("left: 26.1")
-  expect (try tab.attribute(css("#heating .move", text: "300"), "style")).contains("left: 60.2")
+  expect 130.0 <= crossing.x * 4.98 <= 137.0
+  expect style_of(tab, "#heating .crossing").contains("left: 26.1")
+  expect style_of(tab, "#heating .move", text: "300").contains("left: 60.2")
 }
 
 test "no rest is worked out if none is needed, or if none would do" {

@@ -163,3 +163,5 @@ pub fn array_in(header: Str) -> List<Int> {
   body = header.cut('{').1?.cut('}').0 else ""
   body.words().map(word => word.strip_suffix(",")?.to_int() else panic("that isn't a count"))
 }
+
+pub fn number_in(text: Text?) -> F64 { text?.to_float() else panic("that isn't a number") }

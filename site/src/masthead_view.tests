@@ -1,7 +1,7 @@
 import test_tabs { BrowserTab, css, open_tab, wait }
 import ./form
 import ./helpers { curve_of }
-import ./page_helpers { open_belt, pick }
+import ./page_helpers { expect_grayed, is_grayed, open_belt, pick }
 
 with test_tabs
 
@@ -71,7 +71,7 @@ test "a reload doesn't pass off half of a mistake as the number" {
   tab.type("Moving mass", "1,500")
   tab.reload()
   expect tab.value("Moving mass") == "1,500"
-  expect tab.texts(css(".stale")) == ["These answers are out of date. Check: Moving mass."]
+  expect_grayed(tab, "Moving mass")
 }
 
 test "a copied link gives someone else the same page" {
@@ -87,7 +87,7 @@ test "a copied link gives someone else the same page" {
 test "a damaged link says which field is wrong, and can't be passed on" {
   tab = open_tab("/{link.address(form.filled([(:distance, "100"), (:speed, "fast")]))}&colour=red")
   expect tab.value("Distance") == "100" and tab.is_disabled("Copy link")
-  expect tab.texts(css(".stale")) == ["These answers are out of date. Check: Speed limit."]
+  expect_grayed(tab, "Speed limit")
   tab.type("Speed limit", "1200")
   expect tab.texts(css("#move-time .figure")) == ["256.16 ms"]
 }
@@ -106,10 +106,10 @@ test "a link that's cut short gives no verdict until the ratings have been typed
 
   if each(false, true) { tab.reload() }
   expect missing.all(((label, _)) => tab.value(label) == "") and tab.value("Rotor inertia") == "0.3"
-  expect tab.count(css(".answers[inert], .details[inert]")) == 2 and tab.is_disabled("Copy link")
+  expect is_grayed(tab) and tab.is_disabled("Copy link")
   for typed, (label, text) in missing {
     names = missing[typed..].map(((name, _)) => name).join(", ")
-    expect tab.texts(css(".stale")) == ["These answers are out of date. Check: {names}."]
+    expect_grayed(tab, "{names}")
     tab.type(label, text)
   }
 
@@ -167,7 +167,7 @@ test "a copied link keeps its curve, and opens grayed if it's cut off before any
   expect pairs.size == 18
   for kept in 1..pairs.size {
     tab.visit("/?{pairs[..kept].join("&")}")
-    expect tab.count(css(".answers[inert], .details[inert]")) == 2
+    expect is_grayed(tab)
   }
 
   tab.visit("/?{pairs.join("&")}")

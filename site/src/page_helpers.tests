@@ -1,12 +1,14 @@
 import test_tabs { BrowserTab, css, open_tab }
 import ./examples { Example }
-import ./form { Field }
+import ./form { Field, Form }
+import ./helpers { number_in }
 import ./link
+import ./plot { Point }
+
+pub fn open_form(typed: Form) -> BrowserTab { open_tab("/{link.address(typed)}") }
 
 // Opens a whole link to the belt example, with some of its fields changed.
-pub fn open_belt(changes: [(Field, Str)]) -> BrowserTab {
-  open_tab("/{link.address(form.filled(changes))}")
-}
+pub fn open_belt(changes: [(Field, Str)]) -> BrowserTab { open_form(form.filled(changes)) }
 
 pub fn pick(tab: BrowserTab, example: Example) {
   tab.click("Examples")
@@ -23,5 +25,28 @@ pub fn equations_in(tab: BrowserTab, selector: Str) -> List<Text> {
     }
 
     text
+  })
+}
+
+pub fn is_grayed(tab: BrowserTab) -> Bool {
+  tab.count(css(".answers[inert], .details[inert]")) == 2
+}
+
+// The answers are grayed, and the notice names just these fields.
+pub fn expect_grayed(tab: BrowserTab, labels: Str) {
+  expect is_grayed(tab)
+  expect tab.texts(css(".stale")) == ["These answers are out of date. Check: {labels}."]
+}
+
+pub fn style_of(tab: BrowserTab, selector: Str, text: Str? = none) -> Text {
+  tab.attribute(css(selector, text: text), "style") else panic("it has no style")
+}
+
+// A polyline's or a polygon's points, in its box of 100 by 100, with y downward.
+pub fn points_of(tab: BrowserTab, selector: Str) -> List<Point> {
+  points = tab.attribute(css(selector), "points") else panic("it has no points")
+  points.words().map(pair => {
+    (x, some(y)) = pair.cut(',') else panic("that isn't a point")
+    Point { x: number_in(x), y: number_in(y) }
   })
 }

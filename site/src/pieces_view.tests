@@ -1,5 +1,5 @@
 import test_tabs { css, open_tab }
-import ./helpers { PlainMove, any_setup }
+import ./helpers { PlainMove, any_setup, number_in }
 import ./page_helpers { open_belt }
 
 with test_tabs
@@ -32,18 +32,14 @@ test "short ramps at the end of a long move start at different times" {
     == ["0", "0.0001", "0.0002", "10000", "10000.0001"]
 }
 
-fn number_in(cell: Str) -> F64 {
-  cell.replace("−", "-").to_float() else panic("that's no number")
-}
-
 test "in any form, the cubics as they're printed are within half a count of the curve" (seed: u32) {
   setup = any_setup(seed)
   (answers, plain) = (Report(setup), PlainMove(setup))
   for i, piece in pieces(answers) {
     segment = answers.motion.segments[i]
-    (x0, v0) = (number_in(piece.position), number_in(piece.speed))
-    (a0, j) = (number_in(piece.acceleration), number_in(piece.jerk))
-    late = segment.start - number_in(piece.start)
+    printed = [piece.start, piece.position, piece.speed, piece.acceleration, piece.jerk]
+    [start, x0, v0, a0, j] = printed.map(cell => number_in(cell.replace("−", "-"))) else never
+    late = segment.start - start
 
     // Fifteen digits can't place a ramp that's under a trillionth of the move.
     if plain.ramp < plain.duration * 1e-12 and late != 0.0 { continue }

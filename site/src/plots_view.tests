@@ -1,6 +1,6 @@
 import test_tabs { BrowserTab, css, open_tab }
-import ./helpers { curve_of }
-import ./page_helpers { open_belt }
+import ./helpers { curve_of, number_in }
+import ./page_helpers { open_belt, points_of, style_of }
 
 with test_tabs
 
@@ -8,18 +8,10 @@ with test_tabs
 // move.
 fn height_at(tab: BrowserTab, name: Str, time: F64, line: Str = "polyline") -> F64? {
   x = time / 0.503333 * 100.0
-  var last = (0.0, 0.0)
-  for pair in (try tab.attribute(css("#plot-{name} {line}"), "points")).words() {
-    (across, down) = pair.cut(',')
-    point = (try across.to_float(), 100.0 - (try (try down).to_float()))
-    if point.0 > x {
-      return last.1 + (point.1 - last.1) * (x - last.0) / (point.0 - last.0)
-    }
-
-    last = point
-  }
-
-  none
+  points = points_of(tab, "#plot-{name} {line}")
+  next = try points.find_where(point => point.x > x)
+  (before, after) = (points[next - 1], points[next])
+  100.0 - (before.y + (after.y - before.y) * (x - before.x) / (after.x - before.x))
 }
 
 test "each curve is drawn at its true height in the ramp, the cruise and the braking" {
@@ -63,35 +55,27 @@ test "pointing at one plot reads all five at that moment" {
   tab.point_at(plot, box.width / 2.0, 10.0)
   readings = tab.texts(css(".reading"))
   expect readings[1..] == ["1200 mm/s", "0 mm/s²", "0 mm/s³", "0.1146 N·m"]
-  expect (try readings[0].cut(' ').0.to_float()).is_near(200.0, 1.0)
-}
-
-fn number_in(tab: BrowserTab, selector: Str, attribute: Str) -> F64? {
-  (try tab.attribute(css(selector), attribute)).to_float()
+  expect number_in(readings[0].cut(' ').0).is_near(200.0, 1.0)
 }
 
 test "the cruise's band and the playhead's dot are where they belong" {
   tab = open_tab("/")
-  expect (try number_in(tab, "#plot-speed rect.phase-4", "x")).is_near(33.77, 0.01)
-  expect (try number_in(tab, "#plot-speed rect.phase-4", "width")).is_near(32.45, 0.01)
+  expect number_in(tab.attribute(css("#plot-speed rect.phase-4"), "x")).is_near(33.77, 0.01)
+  expect number_in(tab.attribute(css("#plot-speed rect.phase-4"), "width")).is_near(32.45, 0.01)
 
   // A quarter of the way through, the speed is 1005 mm/s, which is 16% below the plot's top.
-  expect (try tab.attribute(css("#plot-speed .playhead"), "style")).contains("left: 25%")
-  expect (try tab.attribute(css("#plot-speed .dot"), "style")).contains("top: 16.2")
-}
-
-fn style_of(tab: BrowserTab, selector: Str, text: Str) -> Text {
-  tab.attribute(css(selector, text: text), "style") else ""
+  expect style_of(tab, "#plot-speed .playhead").contains("left: 25%")
+  expect style_of(tab, "#plot-speed .dot").contains("top: 16.2")
 }
 
 test "each label is beside what it names, and a limit is marked in both directions" {
   tab = open_tab("/")
-  expect style_of(tab, ".times span", "400 ms").contains("left: 79.47")
-  expect style_of(tab, ".numbers span", "4").contains("width: 32.45")
+  expect style_of(tab, ".times span", text: "400 ms").contains("left: 79.47")
+  expect style_of(tab, ".numbers span", text: "4").contains("width: 32.45")
 
   // The torque's plot runs from 0.95 down to −0.95.
-  expect style_of(tab, "#plot-torque .level", "0.7267").contains("top: 11.75")
-  expect style_of(tab, "#plot-torque .level", "−0.5357").contains("top: 78.19")
+  expect style_of(tab, "#plot-torque .level", text: "0.7267").contains("top: 11.75")
+  expect style_of(tab, "#plot-torque .level", text: "−0.5357").contains("top: 78.19")
   expect tab.count(css("#plot-torque .guide")) == 4
   expect tab.count(css(`#plot-acceleration .guide[y1="0"]`)) == 1
   expect tab.count(css(`#plot-acceleration .guide[y1="100"]`)) == 1
@@ -133,5 +117,5 @@ test "peak lines that start far above the move only stretch the plot to their lo
   tab = open_belt(curve_of("500", "1800", "0.95") + [(:peak_torque, "9")])
   expect tab.texts(css("#plot-torque .legend"))[0] == "peak 9 to 0.95 ↑"
   expect (try peak_line_at(tab, "pushing", 0.25)).is_near(0.95, 0.0005)
-  expect style_of(tab, "#plot-torque .level", "0.7267").contains("top: 11.75")
+  expect style_of(tab, "#plot-torque .level", text: "0.7267").contains("top: 11.75")
 }

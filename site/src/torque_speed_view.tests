@@ -1,24 +1,17 @@
 import test_tabs { BrowserTab, css, open_tab }
 import ./helpers { curve_of }
-import ./page_helpers { open_belt }
+import ./page_helpers { open_belt, points_of, style_of }
 
 with test_tabs
 
 // Reads a shape back as rpm and N·m, given where the plot's axes end.
 fn shape_in(tab: BrowserTab, tag: Str, end_rpm: F64, top: F64) -> List<(F64, F64)> {
-  points = tab.attribute(css("#torque-speed {tag}"), "points") else ""
-  points.words().list().filter_map(pair => {
-    (x, y) = pair.cut(',')
-    ((try x.to_float()) / 100.0 * end_rpm, (50.0 - (try (try y).to_float())) / 50.0 * top)
-  })
+  points_of(tab, "#torque-speed {tag}")
+    .map(point => (point.x / 100.0 * end_rpm, (50.0 - point.y) / 50.0 * top))
 }
 
 fn has_point(shape: [(F64, F64)], rpm: F64, torque: F64) -> Bool {
   shape.any(point => point.0.is_near(rpm, 0.1) and point.1.is_near(torque, 0.0005))
-}
-
-fn style_of(tab: BrowserTab, selector: Str, text: Str) -> Text {
-  tab.attribute(css("#torque-speed {selector}", text: text), "style") else ""
 }
 
 test "the plot has the motor's curve, the move and its tightest moment" {
@@ -37,20 +30,20 @@ test "the plot has the motor's curve, the move and its tightest moment" {
     expect has_point(path, rpm, torque)
   }
 
-  mark = try tab.attribute(css("#torque-speed .fails .mark"), "style")
+  mark = style_of(tab, "#torque-speed .fails .mark")
   expect mark.contains("left: 84.04") and mark.contains("top: 27.62")
   expect tab.is_visible("Tightest moment: 0.4676 N·m at 1677 rpm")
   expect tab.texts(css(".rpm-label")) == ["0", "500", "1000", "1500"]
   expect tab.texts(css(".torque-label")) == ["0", "0.95", "−0.95", "0.7267"]
-  expect style_of(tab, ".rpm-label", "1500").contains("left: 75.18")
-  expect style_of(tab, ".torque-label", "0.7267").contains("top: 15.22")
+  expect style_of(tab, "#torque-speed .rpm-label", text: "1500").contains("left: 75.18")
+  expect style_of(tab, "#torque-speed .torque-label", text: "0.7267").contains("top: 15.22")
 }
 
 test "a move that's too fast is drawn whole, and marked at its top speed" {
   tab = open_belt(curve_of("500", "900", "0.1"))
   expect has_point(shape_in(tab, "polyline", 1890.0, 1.045), 1800.0, 0.1146)
   expect has_point(shape_in(tab, "polygon", 1890.0, 1.045), 900.0, 0.1)
-  mark = try tab.attribute(css("#torque-speed .fails .mark"), "style")
+  mark = style_of(tab, "#torque-speed .fails .mark")
   expect mark.contains("left: 95.23") and mark.contains("top: 44.51")
   expect tab.is_visible("Top speed: 1800 rpm")
 }
