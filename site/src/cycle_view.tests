@@ -1,10 +1,8 @@
 // Each offer here is at least as short as the ticket's own, and its move time is D/V + V/A + A/J.
-import random
 import test_tabs { BrowserTab, css, open_tab, wait }
 import ./examples { Example }
-import ./helpers { curve_of, spread }
-import ./page_helpers { open_belt, open_form, pick }
-import ./report
+import ./helpers { curve_of }
+import ./page_helpers { offer_in, open_belt, open_form, pick }
 
 with test_tabs
 
@@ -12,11 +10,6 @@ const button = "Use these settings"
 
 fn settings_in(tab: BrowserTab) -> List<Text> {
   cycle.settings.map(field => tab.value(field.label))
-}
-
-fn offer_in(tab: BrowserTab) -> List<Text> {
-  wait(2s)
-  tab.texts(css("#best-cycle dd"))
 }
 
 test "no cycle is offered while both verdicts pass" {
@@ -131,92 +124,4 @@ test "Back withdraws the best cycle's Undo, even if it leads to the same numbers
   tab.back()
   wait(1s)
   expect not tab.is_visible("Undo") and settings_in(tab) == ["1200", "10000", "400"]
-}
-
-const crawl_advice =
-  "A crawl would overheat it too, so slower may be hotter. Try less friction or a larger motor."
-
-// A crawl overheats this one, and so does the move as it's typed, but there's a cool one between.
-const sticky_belt: List<(Field, Str)> = [
-  (:distance, "200"), (:mass, "40"), (:friction, "55"), (:peak_torque, "5"), (:time_constant, "5"),
-]
-
-fn advice_in(tab: BrowserTab) -> Text { tab.texts(css("#rest-needed .detail")).join("") }
-
-// Each different advice that shows until the search is over.
-fn advice_while_searching(tab: BrowserTab) -> List<Text> {
-  var shown = List<Text>()
-  while tab.has_text(css("#best-cycle"), "Looking for") {
-    if not shown.has(advice_in(tab)) { shown.push(advice_in(tab)) }
-    wait(50ms)
-  }
-
-  shown
-}
-
-test "when no rest helps, the advice waits for the best cycle, and then agrees with it" {
-  waiting: List<Text> = ["Even a cold motor overheats in one move."]
-  tab = open_belt(sticky_belt)
-  expect advice_while_searching(tab) == waiting
-  expect tab.texts(css("#rest-needed p"))
-    == ["No rest helps", "A gentler move will do, such as the best cycle below."]
-  expect offer_in(tab)[4].starts_with("1.73")
-
-  tab.type("Friction", "200")
-  expect advice_while_searching(tab) == waiting
-  expect advice_in(tab) == crawl_advice and offer_in(tab) == []
-
-  tab.type("Friction", "55")
-  expect advice_while_searching(tab) == waiting and advice_in(tab).contains("gentler move will do")
-}
-
-// Friction takes from half of the continuous rating to twice it, so both outcomes are common.
-fn belt_that_no_rest_helps(edit rng: random.Rng) -> Form {
-  ranges = [
-    (Field.distance, 50.0, 1000.0), (Field.mass, 10.0, 100.0), (Field.friction, 25.0, 100.0),
-    (Field.peak_torque, 0.2, 10.0), (Field.time_constant, 0.2, 20.0),
-  ]
-
-  var typed = form.filled([])
-  loop {
-    for (field, low, high) in ranges {
-      typed.set(field, figures.plain(spread(u8(rng.below(256)), low, high)))
-    }
-
-    if typed.setup() is some(setup) and report.Report(setup).rest_needed is none { return typed }
-  }
-}
-
-test "at no moment does the page advise what the search's result contradicts" {
-  set_time_limit(120s)
-  var rng = random.new(each(0..24))
-  typed = belt_that_no_rest_helps(edit rng)
-  tab = open_form(typed)
-  for early in advice_while_searching(tab) {
-    expect ["gentler", "slower", "friction", "larger"].all(word => not early.contains(word))
-  }
-
-  if tab.count(css("#best-cycle button")) == 1 {
-    expect advice_in(tab).contains("gentler move will do")
-    expect ["hotter", "less friction", "larger motor"].all(
-      words => not tab.has_text(css(".answers"), words)
-    )
-  } else {
-    expect advice_in(tab) == crawl_advice
-      or advice_in(tab) == "It takes a gentler move or a larger motor."
-  }
-}
-
-test "nothing below the advice jumps as the search ends" {
-  set_time_limit(120s)
-  tab = open_belt(sticky_belt)
-  for width in [360, 390, 600, 1024, 1440] {
-    tab.resize(width, 800)
-    for friction in ["200", "55"] {
-      tab.type("Friction", friction)
-      height = tab.bounding_box(css(".summary")).height
-      expect advice_while_searching(tab) != [advice_in(tab)]
-      expect tab.bounding_box(css(".summary")).height == height
-    }
-  }
 }

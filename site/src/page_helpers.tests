@@ -1,4 +1,4 @@
-import test_tabs { BrowserTab, css, open_tab }
+import test_tabs { BrowserTab, css, open_tab, wait }
 import ./examples { Example }
 import ./form { Field, Form }
 import ./helpers { number_in }
@@ -49,4 +49,10 @@ pub fn points_of(tab: BrowserTab, selector: Str) -> List<Point> {
     (x, some(y)) = pair.cut(',') else panic("that isn't a point")
     Point { x: number_in(x), y: number_in(y) }
   })
+}
+
+// Waits for the search, and then reads the best cycle's figures.
+pub fn offer_in(tab: BrowserTab) -> List<Text> {
+  wait(2s)
+  tab.texts(css("#best-cycle dd"))
 }
