@@ -1,36 +1,39 @@
+// Undo, Back and Forward.
 import random
 import test_tabs { BrowserTab, css, open_tab, wait }
 import ./cycle
 import ./examples { Example }
-import ./page_helpers { open_belt, pick }
+import ./page_helpers { open_belt, pick, settings_in, texts_in, type_anything }
 
 with test_tabs
 
-// The numbers are written as the address writes them, so that a reload changes no text at all.
-table Entry | text: Str {
-  small     | "0.004"
-  usual     | "25"
-  too_large | "20000000000"
-  blank     | ""
-  thousands | "1,500"
-  garbled   | "5&mass=1 +#%"
-}
-
-fn texts_in(tab: BrowserTab) -> List<Text> { Field.all.map(field => tab.value(field.label)) }
-
-fn type_anything(tab: BrowserTab, edit rng: random.Rng) {
-  field = Field.all[rng.below(Field.all.size)]
-  tab.type(field.label, Entry.all[rng.below(Entry.all.size)].text)
-}
-
-test "whatever has been typed, a reload shows the same form" {
-  set_time_limit(120s)
-  var rng = random.new(each(0..20))
+test "Undo brings back what an example replaced" {
   tab = open_tab("/")
-  for _ in 0..3 { type_anything(tab, edit rng) }
-  shown = texts_in(tab)
-  tab.reload()
-  expect texts_in(tab) == shown
+  tab.type("Distance", "100")
+  pick(tab, :gantry)
+  expect tab.value("Distance") == "1800"
+  tab.click("Undo")
+  expect tab.value("Distance") == "100" and tab.value("Moving mass") == "9"
+  expect tab.texts(css("#move-time .figure")) == ["256.16 ms"]
+}
+
+test "Back brings back what an example replaced, once Undo has gone" {
+  tab = open_tab("/")
+  tab.type("Distance", "100")
+  pick(tab, :gantry)
+  wait(1m)
+  expect not tab.is_visible("Undo")
+  tab.back()
+  expect tab.value("Distance") == "100" and tab.texts(css("#move-time .figure")) == ["256.16 ms"]
+}
+
+test "Back brings back what Undo replaced" {
+  tab = open_tab("/")
+  pick(tab, :gantry)
+  tab.type("Moving mass", "150")
+  tab.click("Undo")
+  tab.back()
+  expect tab.value("Distance") == "1800" and tab.value("Moving mass") == "150"
 }
 
 test "Back and Forward reach every form that an example or Undo has replaced" {
@@ -76,6 +79,44 @@ test "examples that are picked from the keyboard are separate steps too" {
     tab.back()
     expect tab.value("Moving mass") == mass
   }
+}
+
+fn apply_with_mass_60() -> BrowserTab {
+  tab = open_belt([(:mass, "60")])
+  wait(2s)
+  tab.click("Use these settings")
+  expect tab.has_text(css(".toasts"), "Applied the best cycle.")
+  tab
+}
+
+test "an example withdraws the best cycle's Undo, and its own brings back the whole belt" {
+  tab = apply_with_mass_60()
+  applied = settings_in(tab)
+  pick(tab, :focus_stage)
+  wait(1s)
+  expect not tab.has_text(css(".toasts"), "Applied the best cycle.")
+  expect settings_in(tab) == ["20", "800", "50"]
+  tab.click("Undo")
+  expect tab.value("Moving mass") == "60" and settings_in(tab) == applied
+  expect applied != ["1200", "10000", "400"]
+}
+
+test "the best cycle's Undo outlasts typing" {
+  tab = apply_with_mass_60()
+  tab.type("Friction", "13")
+  tab.click("Undo")
+  expect settings_in(tab) == ["1200", "10000", "400"] and tab.value("Friction") == "13"
+}
+
+test "Back withdraws the best cycle's Undo, even if it leads to the same numbers" {
+  tab = apply_with_mass_60()
+  if each(false, true) {
+    for i, text in ["1200", "10000", "400"] { tab.type(cycle.settings[i].label, text) }
+  }
+
+  tab.back()
+  wait(1s)
+  expect not tab.is_visible("Undo") and settings_in(tab) == ["1200", "10000", "400"]
 }
 
 type Step = type_mass | use_best_cycle | pick_example | undo | back | forward

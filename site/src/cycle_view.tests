@@ -1,16 +1,12 @@
 // Each offer here is at least as short as the ticket's own, and its move time is D/V + V/A + A/J.
-import test_tabs { BrowserTab, css, open_tab, wait }
+import test_tabs { css, wait }
 import ./examples { Example }
 import ./helpers { curve_of }
-import ./page_helpers { offer_in, open_belt, open_form, pick }
+import ./page_helpers { offer_in, open_belt, open_form, settings_in }
 
 with test_tabs
 
 const button = "Use these settings"
-
-fn settings_in(tab: BrowserTab) -> List<Text> {
-  cycle.settings.map(field => tab.value(field.label))
-}
 
 test "no cycle is offered while both verdicts pass" {
   tab = open_belt(curve_of("3000", "5000", "0.5"))
@@ -86,42 +82,4 @@ test "typing that overtakes a search gets the offer for the last form" {
   }
 
   expect offer_in(tab)[..3] == ["925 mm/s", "4360 mm/s²", "682 ms"]
-}
-
-fn apply_with_mass_60() -> BrowserTab {
-  tab = open_belt([(:mass, "60")])
-  wait(2s)
-  tab.click(button)
-  expect tab.has_text(css(".toasts"), "Applied the best cycle.")
-  tab
-}
-
-test "an example withdraws the best cycle's Undo, and its own brings back the whole belt" {
-  tab = apply_with_mass_60()
-  applied = settings_in(tab)
-  pick(tab, :focus_stage)
-  wait(1s)
-  expect not tab.has_text(css(".toasts"), "Applied the best cycle.")
-  expect settings_in(tab) == ["20", "800", "50"]
-  tab.click("Undo")
-  expect tab.value("Moving mass") == "60" and settings_in(tab) == applied
-  expect applied != ["1200", "10000", "400"]
-}
-
-test "the best cycle's Undo outlasts typing" {
-  tab = apply_with_mass_60()
-  tab.type("Friction", "13")
-  tab.click("Undo")
-  expect settings_in(tab) == ["1200", "10000", "400"] and tab.value("Friction") == "13"
-}
-
-test "Back withdraws the best cycle's Undo, even if it leads to the same numbers" {
-  tab = apply_with_mass_60()
-  if each(false, true) {
-    for i, text in ["1200", "10000", "400"] { tab.type(cycle.settings[i].label, text) }
-  }
-
-  tab.back()
-  wait(1s)
-  expect not tab.is_visible("Undo") and settings_in(tab) == ["1200", "10000", "400"]
 }

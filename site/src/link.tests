@@ -1,4 +1,7 @@
+import random
+import test_tabs { BrowserTab, css, open_tab }
 import ./helpers { any_form, curve_of }
+import ./page_helpers { expect_grayed, is_grayed, open_belt, pick, texts_in, type_anything }
 
 fn pairs_for(typed: Form) -> List<Text> { "{address(typed)}"[1..].split('&').map(pair => "{pair}") }
 
@@ -70,4 +73,131 @@ test "a link that's cut anywhere is unusable until its last number, and its curv
       expect curve_of("1000", "1900", "0.15").all(((field, text)) => shared.text(field) == text)
     }
   }
+}
+
+test "a reload keeps the numbers, and the answers for them" with test_tabs {
+  tab = open_tab("/")
+  tab.type("Distance", "1e2")
+  tab.reload()
+  expect tab.value("Distance") == "100" and tab.value("Friction") == "12"
+  expect tab.texts(css("#move-time .figure")) == ["256.16 ms"]
+}
+
+test "a reload keeps what was typed while another field was blank" with test_tabs {
+  tab = open_tab("/")
+  tab.type("Jerk limit", "")
+  tab.type("Moving mass", "25")
+  tab.reload()
+  expect tab.value("Moving mass") == "25" and tab.value("Jerk limit") == ""
+}
+
+test "a reload doesn't pass off half of a mistake as the number" with test_tabs {
+  tab = open_tab("/")
+  tab.type("Moving mass", "1,500")
+  tab.reload()
+  expect tab.value("Moving mass") == "1,500"
+  expect_grayed(tab, "Moving mass")
+}
+
+test "whatever has been typed, a reload shows the same form" with test_tabs {
+  set_time_limit(120s)
+  var rng = random.new(each(0..20))
+  tab = open_tab("/")
+  for _ in 0..3 { type_anything(tab, edit rng) }
+  shown = texts_in(tab)
+  tab.reload()
+  expect texts_in(tab) == shown
+}
+
+test "a copied link gives someone else the same page" with test_tabs {
+  tab = open_tab("/")
+  pick(tab, :focus_stage)
+  tab.click("Copy link")
+  query = try (try tab.copied()).cut('?').1
+  other = open_tab("/?{query}", browser: "another")
+  expect other.value("Jerk limit") == "50000"
+  expect other.texts(css(".summary, .details")) == tab.texts(css(".summary, .details"))
+}
+
+test "a damaged link says which field is wrong, and can't be passed on" with test_tabs {
+  tab = open_tab("/{address(form.filled([(:distance, "100"), (:speed, "fast")]))}&colour=red")
+  expect tab.value("Distance") == "100" and tab.is_disabled("Copy link")
+  expect_grayed(tab, "Speed limit")
+  tab.type("Speed limit", "1200")
+  expect tab.texts(css("#move-time .figure")) == ["256.16 ms"]
+}
+
+test "a link that's cut short gives no verdict until the ratings have been typed again"
+    with test_tabs {
+  tab = open_tab(
+    "/?distance=400&speed=1200&acceleration=10000&jerk=200000&mass=9&friction=12&drag=5&travel_per_turn=40&counts_per_turn=4000&rotor_inertia=0.3"
+  )
+  missing = [
+    ("Peak rating", "0.5"),
+    ("Continuous rating", "0.16"),
+    ("Thermal time constant", "60"),
+    ("Planned rest", "400"),
+    ("Table tick", "1"),
+  ]
+
+  if each(false, true) { tab.reload() }
+  expect missing.all(((label, _)) => tab.value(label) == "") and tab.value("Rotor inertia") == "0.3"
+  expect is_grayed(tab) and tab.is_disabled("Copy link")
+  for typed, (label, text) in missing {
+    names = missing[typed..].map(((name, _)) => name).join(", ")
+    expect_grayed(tab, "{names}")
+    tab.type(label, text)
+  }
+
+  expect tab.count(css(".stale, [inert]")) == 0
+  expect tab.texts(css(".verdict")) == ["Over rating", "Overheats"]
+  expect tab.texts(css("#rest-needed .figure")) == ["2.886 s"]
+}
+
+test "a parameter that isn't a field is ignored" with test_tabs {
+  tab = open_tab("/?from=mail")
+  expect tab.count(css(".stale, [inert]")) == 0
+  expect tab.texts(css("#move-time .figure")) == ["503.33 ms"]
+
+  tab.visit("/?from=mail&speed=5")
+  expect tab.value("Speed limit") == "5"
+  expect Field.all.count(field => tab.value(field.label) == "") == 17
+}
+
+fn curve_in(tab: BrowserTab) -> List<Text> {
+  ["Full torque up to", "Highest speed", "Torque at highest speed"].map(label => tab.value(label))
+}
+
+test "a reload keeps the curve, an example clears it, and Undo brings it back" with test_tabs {
+  tab = open_tab("/")
+  for (field, text) in curve_of("1000", "1900", "0.1") { tab.type(field.label, text) }
+  tab.reload()
+  expect curve_in(tab) == ["1000", "1900", "0.1"] and tab.count(css(".stale")) == 0
+  pick(tab, :gantry)
+  expect curve_in(tab) == ["", "", ""] and tab.count(css(".stale")) == 0
+  tab.click("Undo")
+  expect curve_in(tab) == ["1000", "1900", "0.1"]
+}
+
+test "a link from before there were curves opens with none, and nothing grayed" with test_tabs {
+  old_link = "/?distance=100&speed=1200&acceleration=10000&jerk=200000&mass=9&friction=12&drag=5&travel_per_turn=40&counts_per_turn=4000&rotor_inertia=0.3&peak_torque=0.95&continuous_torque=0.32&time_constant=60&rest=400&period=1"
+  tab = open_tab(old_link)
+  expect curve_in(tab) == ["", "", ""] and tab.count(css(".stale, [inert]")) == 0
+  expect tab.texts(css("#move-time .figure")) == ["256.16 ms"]
+  expect "/{address(form.filled([(:distance, "100")]))}" == old_link
+}
+
+test "a copied link keeps its curve, and opens grayed if it's cut off before any &" with test_tabs {
+  set_time_limit(120s)
+  tab = open_belt(curve_of("1000", "1900", "0.1"))
+  tab.click("Copy link")
+  pairs = (try (try tab.copied()).cut('?').1).split('&').map(pair => "{pair}")
+  expect pairs.size == 18
+  for kept in 1..pairs.size {
+    tab.visit("/?{pairs[..kept].join("&")}")
+    expect is_grayed(tab)
+  }
+
+  tab.visit("/?{pairs.join("&")}")
+  expect curve_in(tab) == ["1000", "1900", "0.1"] and tab.count(css(".stale, [inert]")) == 0
 }

@@ -1,4 +1,6 @@
+import random
 import test_tabs { BrowserTab, css, open_tab, wait }
+import ./cycle
 import ./examples { Example }
 import ./form { Field, Form }
 import ./helpers { number_in }
@@ -55,4 +57,25 @@ pub fn points_of(tab: BrowserTab, selector: Str) -> List<Point> {
 pub fn offer_in(tab: BrowserTab) -> List<Text> {
   wait(2s)
   tab.texts(css("#best-cycle dd"))
+}
+
+pub fn texts_in(tab: BrowserTab) -> List<Text> { Field.all.map(field => tab.value(field.label)) }
+
+// The numbers are written as the address writes them, so that a reload changes no text at all.
+table Entry | text: Str {
+  small     | "0.004"
+  usual     | "25"
+  too_large | "20000000000"
+  blank     | ""
+  thousands | "1,500"
+  garbled   | "5&mass=1 +#%"
+}
+
+pub fn type_anything(tab: BrowserTab, edit rng: random.Rng) {
+  field = Field.all[rng.below(Field.all.size)]
+  tab.type(field.label, Entry.all[rng.below(Entry.all.size)].text)
+}
+
+pub fn settings_in(tab: BrowserTab) -> List<Text> {
+  cycle.settings.map(field => tab.value(field.label))
 }
