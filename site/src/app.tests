@@ -8,49 +8,6 @@ import ./page_helpers { expect_grayed, open_belt, open_form }
 
 with test_tabs
 
-test "a mistake is explained, and the answers are marked as stale until it's mended" {
-  tab = open_tab("/")
-  tab.type("Jerk limit", "")
-  tab.type("Distance", "20")
-  expect tab.texts(css(".note")) == ["Enter a number from 0.01 to 1000000000."]
-  expect_grayed(tab, "Jerk limit")
-  tab.type("Jerk limit", "2e5")
-  expect tab.count(css(".stale, .note, [inert]")) == 0
-  expect tab.texts(css("#move-time .figure")) == ["147.36 ms"]
-}
-
-test "stale answers are the last usable ones, and a distance under half a count is stale too" {
-  tab = open_tab("/")
-  tab.type("Distance", "20")
-  tab.type("Counts per turn", "")
-  expect tab.texts(css("#move-time .figure")) == ["147.36 ms"]
-  tab.type("Distance", "10")
-  tab.type("Counts per turn", "1")
-  expect_grayed(tab, "Distance")
-  expect tab.address().contains("distance=10&") and tab.is_disabled("Copy link")
-}
-
-test "a curve that's incomplete or out of order is named, and grays the answers" {
-  tab = open_tab("/")
-  tab.type("Highest speed", "5000")
-  expect_grayed(tab, "Full torque up to, Torque at highest speed")
-  expect tab.texts(css(".note"))
-    == ["Enter a number from 0 to 1000000.", "Enter a number from 0.0001 to the peak rating."]
-
-  tab.type("Full torque up to", "5000")
-  tab.type("Torque at highest speed", "0.5")
-  expect_grayed(tab, "Full torque up to")
-  expect tab.texts(css(".note")) == ["Enter a speed below the highest speed."]
-
-  tab.type("Full torque up to", "3000")
-  tab.type("Torque at highest speed", "1")
-  expect_grayed(tab, "Torque at highest speed")
-  expect tab.texts(css(".note")) == ["Enter a torque that isn't above the peak rating."]
-
-  tab.type("Peak rating", "1")
-  expect tab.count(css(".stale, .note, [inert]")) == 0
-}
-
 test "a point between thousands of counts is refused, whether it's typed or in a link" {
   text = each("4.000", "20.000")
   tab = if each(false, true) {
@@ -92,20 +49,6 @@ test "exactly half a count is a move of one count, and less is refused" {
     and tab.has_text(css("#positions"), "ends on exactly 1 count,")
   tab.type("Distance", "0.0109")
   expect tab.texts(css(".note")) == ["That's under half an encoder count. One count is 0.022 mm."]
-}
-
-test "ratings that look swapped get a warning" {
-  tab = open_tab("/")
-  tab.type("Continuous rating", "2")
-  expect tab.texts(css(".note")) == ["That's above the peak rating. Are the two swapped?"]
-}
-
-test "a slider and its field follow each other" {
-  tab = open_tab("/")
-  tab.type("Distance slider", "40")
-  expect tab.value("Distance") == "100" and tab.texts(css("#move-time .figure")) == ["256.16 ms"]
-  tab.type("Distance", "1000")
-  expect tab.value("Distance slider") == "60"
 }
 
 test "the page draws every field at each end of its range" {

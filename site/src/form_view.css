@@ -40,11 +40,9 @@ legend {
 
 .unit { flex: 0 0 2.7rem; color: var(--muted-foreground); font-size: 0.72rem; white-space: nowrap }
 
-input[type="range"] { width: 100%; height: 1.1rem; min-height: 0; margin: 0 0 0.2rem }
 .help { margin: -0.2rem 0 0.1rem; color: var(--muted-foreground); font-size: 0.75rem }
 .note { margin: 0; font-size: 0.8rem }
 
 @media (pointer: coarse) {
   .entry .input { height: 2.5rem }
-  input[type="range"] { height: 2rem }
 }
