@@ -183,6 +183,18 @@ test "when no rest helps, the advice waits for the best cycle, and then agrees w
   expect advice_while_searching(tab) == waiting and advice_in(tab).contains("gentler move will do")
 }
 
+test "while a field can't be used, the advice and the best cycle both wait" with test_tabs {
+  tab = open_belt(sticky_belt)
+  offer = offer_in(tab)
+  expect offer[..3] == ["283 mm/s", "935 mm/s²", "716 ms"]
+  tab.type("Jerk limit", "")
+  expect offer_in(tab) == []
+  expect tab.texts(css("#best-cycle p")) == ["This waits until every field can be used."]
+  expect advice_in(tab) == "Even a cold motor overheats in one move."
+  tab.type("Jerk limit", "200000")
+  expect offer_in(tab) == offer
+}
+
 // Friction takes from half of the continuous rating to twice it, so both outcomes are common.
 fn belt_that_no_rest_helps(edit rng: random.Rng) -> Form {
   ranges = [

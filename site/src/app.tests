@@ -26,6 +26,17 @@ test "a point between thousands of counts is refused, whether it's typed or in a
   }
 }
 
+test "counts per turn says which separator to leave out, and takes a decimal comma" {
+  tab = open_tab("/")
+  tab.type("Counts per turn", "4,000")
+  expect tab.texts(css(".note")) == ["Leave out commas, and use a point for decimals."]
+  tab.type("Counts per turn", "+4.000")
+  expect tab.texts(css(".note")) == ["Leave out separators, as in 4000."]
+  tab.type("Counts per turn", "4000,0")
+  expect tab.count(css(".stale, .note, [inert]")) == 0
+  expect tab.has_text(css("#positions"), "ends on exactly 40,000 counts,")
+}
+
 test "any other point is a decimal point" {
   tab = open_tab("/")
   tab.type("Counts per turn", each("4000", "4000.0", "4e3"))
@@ -41,6 +52,17 @@ test "a distance that's just halfway between two counts ends on the higher" {
     tab.type("Distance", distance)
     expect tab.has_text(css("#positions"), "ends on exactly {counts} counts")
   }
+}
+
+test "a tie that's typed with a comma goes up in the table and the header, and after a reload" {
+  tab = open_tab("/")
+  tab.type("Distance", "0,145")
+  expect tab.has_text(css("#positions"), "ends on exactly 15 counts, at tick 29,")
+  tab.click("Download C header")
+  expect tab.downloads()[0].text().starts_with("// A move of 0.15 mm,")
+  tab.reload()
+  expect tab.value("Distance") == "0.145"
+  expect tab.has_text(css("#positions"), "ends on exactly 15 counts,")
 }
 
 test "exactly half a count is a move of one count, and less is refused" {

@@ -108,6 +108,14 @@ test "the best cycle's Undo outlasts typing" {
   expect settings_in(tab) == ["1200", "10000", "400"] and tab.value("Friction") == "13"
 }
 
+test "the best cycle's Undo outlasts a mend, and restores the limit that the mend changed" {
+  tab = apply_with_mass_60()
+  tab.type("Peak rating", "0.5")
+  tab.click("Use 1050 mm/s²")
+  tab.click("Undo")
+  expect settings_in(tab) == ["1200", "10000", "400"] and tab.value("Peak rating") == "0.5"
+}
+
 test "Back withdraws the best cycle's Undo, even if it leads to the same numbers" {
   tab = apply_with_mass_60()
   if each(false, true) {

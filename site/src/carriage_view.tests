@@ -1,4 +1,5 @@
 import test_tabs { BrowserTab, css, open_tab, wait }
+import ./page_helpers { open_belt }
 
 with test_tabs
 
@@ -26,6 +27,15 @@ test "playing runs from the first stop to the second, and ends by itself" {
   expect tab.texts(css(".reading")) == ["400 mm", "0 mm/s", "0 mm/s²", "0 mm/s³", "0 N·m"]
   tab.click("Play")
   expect carriage(tab) == "translate(135 0)"
+}
+
+test "a long move plays faster than life, and one of a few seconds has no pace given" {
+  tab = open_belt([(:speed, "5")])
+  expect tab.texts(css("#move-time .figure")) == ["80.01 s"]
+  expect tab.texts(css(".pace")) == ["10× faster than life"]
+  tab.type("Speed limit", "100")
+  expect tab.texts(css("#move-time .figure")) == ["4.0447 s"]
+  expect tab.texts(css(".pace")).join("") == ""
 }
 
 test "Stop and the time slider each interrupt the playback" {

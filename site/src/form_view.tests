@@ -1,6 +1,7 @@
 // What the page does about a field that can't be used, and the help beside each field.
 import test_tabs { css, open_tab, role, wait }
-import ./page_helpers { expect_grayed }
+import ./helpers { curve_of }
+import ./page_helpers { expect_grayed, open_belt }
 
 with test_tabs
 
@@ -53,6 +54,12 @@ test "a curve that's incomplete or out of order is named, and grays the answers"
 
   tab.type("Peak rating", "1")
   expect tab.count(css(".stale, .note, [inert]")) == 0
+}
+
+test "a blank peak rating is named alone, though the curve starts from it" {
+  tab = open_belt(curve_of("3000", "5000", "0.5"))
+  tab.type("Peak rating", "")
+  expect_grayed(tab, "Peak rating")
 }
 
 test "ratings that look swapped get a warning" {

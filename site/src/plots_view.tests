@@ -38,6 +38,11 @@ test "the plots name their limits, their extremes and their times" {
   expect tab.texts(css(".numbers span")) == ["1", "2", "3", "4", "5", "6", "7"]
 }
 
+test "a long move's time axis is in seconds" {
+  tab = open_belt([(:speed, "5")])
+  expect tab.texts(css(".times span")) == ["0 s", "20 s", "40 s", "60 s", "80 s"]
+}
+
 test "a limit that isn't reached is drawn above the curve, unless it's far above" {
   tab = open_tab("/")
   tab.type("Distance", "100")
@@ -99,6 +104,11 @@ test "with a curve, the peak lines follow what the motor has at each moment" {
     expect (try peak_line_at(tab, "pushing", time)).is_near(torque, 0.0005)
     expect (try peak_line_at(tab, "braking", time)).is_near(-torque, 0.0005)
   }
+}
+
+test "the legend gives the least torque that the motor has in the move, and not on its curve" {
+  tab = open_belt(curve_of("0", "3600", "0.5"))
+  expect tab.texts(css("#plot-torque .legend"))[0] == "peak 0.95 to 0.725"
 }
 
 test "the peak lines drop to nothing past the highest speed, and not at it" {

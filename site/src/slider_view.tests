@@ -12,6 +12,14 @@ test "a slider and its field follow each other" {
   expect tab.value("Distance slider") == "60"
 }
 
+test "a number past the end of its slider is kept, and the knob sits at that end" {
+  tab = open_tab("/")
+  tab.type("Distance", "50000")
+  expect tab.attribute("Distance slider", "max") == tab.value("Distance slider")
+  expect tab.value("Distance") == "50000"
+  expect tab.has_text(css("#positions"), "ends on exactly 5,000,000 counts, at tick 41,837,")
+}
+
 const sliders = [Field.distance, Field.speed, Field.acceleration, Field.jerk]
 
 fn open_on_phone() -> BrowserTab {

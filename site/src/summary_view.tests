@@ -64,6 +64,12 @@ test "with a curve, the verdict gives the tightest moment, unless the move is to
     == ["Too fast", "It reaches 14400 rpm, and the motor's highest speed is 5000 rpm."]
 }
 
+test "a curve can fall from a standstill" {
+  tab = open_belt(curve_of("0", "3600", "0.5"))
+  expect tab.texts(css("#peak-verdict p"))
+    == ["Within rating", "0.7267 N·m at 1425 rpm is 95% of the 0.7719 N·m available."]
+}
+
 test "a curve can fail a move partway through easing off, and changes no other answer" {
   others = css("#move-time, #rest-needed, #heat-verdict, #timing, #heating, #positions")
   tab = open_belt(curve_of("1000", "1900", "0.1"))
