@@ -1,9 +1,10 @@
 // What to change when a move asks for too much of the motor.
 import ./cycle { Outcome }
-import ./form { Field, Setup }
+import ./form { Field }
 import ./motion { Motion }
 import ./profile { Limits }
 import ./report { Report }
+import ./setup { Setup }
 
 // The limits that the page offers to lower.
 pub table Limit | field: Field  | lowest_power: Int {
@@ -37,8 +38,8 @@ pub fn Limit.choice(self, index: Int) -> F64 {
 
 fn is_gentle_enough(setup: Setup, limit: Limit, value: F64) -> Bool {
   changed = limit.changed(setup, value)
-  move = Motion(profile.quickest(changed.travel(), changed.limits))
-  value < limit.value_in(setup.limits) and report.judge_peak(changed, move) == :within_rating
+  verdict = report.judge_peak(changed, changed.plan_move())
+  value < limit.value_in(setup.limits) and verdict == :within_rating
 }
 
 spec fn passes_with(setup: Setup, limit: Limit, value: F64) -> Bool {

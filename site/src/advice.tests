@@ -64,7 +64,7 @@ test "in any form, each limit that's offered passes, and no higher choice does" 
     if value >= limit.value_in(setup.limits) { break }
     if index % 90 == 0 or value < (offered else 0.0) * 1.1 {
       tried = limit.changed(setup, value)
-      move = Motion(profile.quickest(tried.travel(), tried.limits))
+      move = tried.plan_move()
       expect report.judge_peak(tried, move) != :within_rating
     }
   }

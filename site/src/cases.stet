@@ -1,7 +1,7 @@
 // Says in words which of the four cases a move falls in, and what would change that.
 import ./figures
-import ./form { Setup }
 import ./profile { Limits, Shape }
+import ./setup { Setup }
 
 pub table title(shape: Shape) -> Str {
   :full       => "All seven phases"

@@ -17,7 +17,7 @@ test "each phase appears just where the page says that it will" (move: AnyMove) 
   expect profile.quickest(threshold * 2.0, slower).hold == 0.0
 }
 
-fn shape_of(setup: Setup) -> Shape { profile.quickest(setup.travel(), setup.limits).shape() }
+fn shape_of(setup: Setup) -> Shape { setup.plan_move().profile.shape() }
 
 // This is none if the form refuses the text.
 fn setup_with(typed: Form, field: form.Field, text: Str) -> Setup? {

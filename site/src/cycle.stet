@@ -2,9 +2,10 @@
 // cycle.
 import ./cycle_search
 import ./figures
-import ./form { Field, Form, Setup }
+import ./form { Field, Form }
 import ./profile { Limits }
 import ./report { Report }
+import ./setup { Setup }
 
 pub const settings = [Field.speed, Field.acceleration, Field.rest]
 

@@ -4,11 +4,12 @@
 // warm the motor that it needs more again. So there's no formula, and this is a search: over the
 // choices for one limit, and for each of those, over the other's.
 import ./advice { Limit }
-import ./form { Field, Setup }
+import ./form { Field }
 import ./heating { Heating, Rest }
 import ./motion { Motion }
 import ./profile { Limits }
 import ./report
+import ./setup { Setup }
 
 // In seconds.
 pub fn rest_to_offer(planned: F64, needed: Rest) -> F64 {
@@ -76,9 +77,7 @@ fn Search.limits(self, pair: Pair) -> Limits {
   }
 }
 
-fn Search.move(self, pair: Pair) -> Motion {
-  Motion(profile.quickest(@setup.travel(), @limits(pair)))
-}
+fn Search.move(self, pair: Pair) -> Motion { @setup.plan_move_within(@limits(pair)) }
 
 // How many choices to each side of the best are tried one by one.
 const neighbors = 4

@@ -90,7 +90,7 @@ fn tight_setup(seed: u32) -> Setup {
     jerk: between(edit rng, 1e3, 1e9),
   }
 
-  move = Motion(profile.quickest(usual.travel(), limits))
+  move = usual.plan_move_within(limits)
   force = usual.axis.effective_mass() * move.profile.top_acceleration() / 1000.0
   axis = torque.Axis {
     ..usual.axis,

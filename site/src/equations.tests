@@ -1,12 +1,13 @@
 import ./form
 import ./helpers { AnyAxis, AnyCurve, AnyMove }
+import ./setup { Setup }
 
 test "every equation gives the value that's shown beside it" (
   move: AnyMove,
   load: AnyAxis,
   motor: AnyCurve,
 ) {
-  setup = form.Setup {
+  setup = Setup {
     ..try form.filled([(:distance, "{move.length()}")]).setup(),
     limits: move.limits(),
     axis: load.axis(),

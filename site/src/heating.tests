@@ -1,6 +1,7 @@
-import ./form { Setup }
+import ./form
 import ./helpers { AnyAxis, AnyMove, any_setup, is_close, round_axis, round_limits, spread }
 import ./profile
+import ./setup { Setup }
 
 const long_move = Motion(profile.quickest(300.0, round_limits))
 
@@ -112,7 +113,7 @@ test "a sharp peak of heat isn't missed when the ramps far outlast the time cons
     (:drag, "0"),
     (:time_constant, "0.1"),
   ]).setup()
-  motion = Motion(profile.quickest(setup.travel(), setup.limits))
+  motion = setup.plan_move()
   heating = Heating(motion, setup.axis, setup.continuous_torque, setup.time_constant)
   expect is_close(
     heating.hottest_from(0.0),
@@ -127,7 +128,7 @@ test "in any form, the rest needed just keeps a simulated motor within its ratin
 ) {
   set_time_limit(120s)
   drawn = any_setup(seed)
-  motion = Motion(profile.quickest(drawn.travel(), drawn.limits))
+  motion = drawn.plan_move()
 
   // Most ratings are either far too small or need no rest, so this one is chosen to be close.
   one_move = Heating(motion, drawn.axis, 1.0, drawn.time_constant).hottest_from(0.0).sqrt()

@@ -1,7 +1,7 @@
 import random
-import ./form { Field, Form, Setup }
-import ./motion { Motion }
+import ./form { Field, Form }
 import ./profile { Limits, Profile }
+import ./setup { Setup }
 import ./torque { Axis }
 import ./torque_curve { TorqueCurve }
 
@@ -138,7 +138,7 @@ pub data AnyCurve { peak: u8, full: u8, highest: u8, last: u8 }
 
 // Most forms' motors are far too weak or too strong to tell much, so this one is close to the move.
 pub fn AnyCurve.fitted_to(self, setup: Setup) -> Setup {
-  move = Motion(profile.quickest(setup.travel(), setup.limits))
+  move = setup.plan_move()
   peak_torque = (setup.axis.peak(move).torque * spread(@peak, 0.7, 5.0)).clamp(0.0001, 1e5)
   top_rpm = setup.axis.rpm(move.profile.top_speed())
   highest_rpm = (top_rpm * spread(@highest, 0.9, 2.0)).clamp(1.0, 1e6)

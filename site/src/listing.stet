@@ -1,9 +1,9 @@
 // The position table as rows to read, and as files to take into a project.
 import fields
 import ./figures
-import ./form { Setup }
 import ./positions { Positions }
 import ./report { Report }
+import ./setup { Setup }
 
 const counts_per_line = 10
 

@@ -52,7 +52,7 @@ test "the last phase comes to rest on the target" (move: AnyMove) {
 
 test "any form's curve is the textbook's, at the ends of each phase and between them" (seed: u32) {
   setup = any_setup(seed)
-  (motion, plain) = (Motion(profile.quickest(setup.travel(), setup.limits)), PlainMove(setup))
+  (motion, plain) = (setup.plan_move(), PlainMove(setup))
   expect is_close(motion.duration, plain.duration, within: 1e-14)
   for segment in motion.segments {
     for share in [0.0, 0.3, 0.8, 1.0] {

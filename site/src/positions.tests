@@ -27,7 +27,7 @@ test "the longest table is made, and a longer one is refused" {
 test "a table of a million ticks follows the textbook's curve as closely as a short one" {
   set_time_limit(120s)
   setup = any_setup(u32(each(0..4)))
-  (motion, plain) = (Motion(profile.quickest(setup.travel(), setup.limits)), PlainMove(setup))
+  (motion, plain) = (setup.plan_move(), PlainMove(setup))
   period = plain.duration / 999_999.7
   positions = try sample(motion, setup.target, period)
   expect positions.last_tick() == 1_000_000
@@ -58,7 +58,7 @@ test "any form's table follows the textbook's curve, and no step outruns the spe
   ticks: u8,
 ) {
   setup = any_setup(seed)
-  (motion, plain) = (Motion(profile.quickest(setup.travel(), setup.limits)), PlainMove(setup))
+  (motion, plain) = (setup.plan_move(), PlainMove(setup))
 
   // The form's own tick often makes too long a table, or one of only two rows.
   period = if ticks == 0 {

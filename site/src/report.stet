@@ -1,9 +1,10 @@
 // Everything that the page says about one setup, and the two verdicts.
-import ./form { Field, Rating, Setup }
+import ./form { Field }
 import ./heating { Heating, Rest }
 import ./motion { Motion, State, is_near }
 import ./positions { Positions }
 import ./profile { Limits, Profile }
+import ./setup { Rating, Setup, starts_at }
 import ./torque { Axis, Peak, passes_through }
 import ./torque_curve { Demand, TorqueCurve }
 
@@ -33,12 +34,11 @@ pub type Report {
 pub fn Report.new(setup: Setup) -> Report {
   claim identical(result.setup, setup)
 
-  quickest = profile.quickest(setup.travel(), setup.limits)
-  move = Motion(quickest)
+  move = setup.plan_move()
   winding = Heating(move, setup.axis, setup.continuous_torque, setup.time_constant)
   Report {
     setup,
-    profile: quickest,
+    profile: move.profile,
     motion: move,
     peak: setup.axis.peak(move),
     effort: setup.axis.effort(move),
@@ -225,7 +225,7 @@ pub proof fn heat_verdict_ignores_peak(
   peak_torque: Rating,
   torque_curve: TorqueCurve?,
 ) {
-  require form.starts_at(torque_curve, peak_torque)
+  require starts_at(torque_curve, peak_torque)
 
   spec changed = Setup { ..setup, peak_torque, torque_curve }
   claim if Report(setup) returns before and Report(changed) returns after {
@@ -241,7 +241,7 @@ pub proof fn move_ignores_peak(
   torque_curve: TorqueCurve?,
   tick: Int,
 ) {
-  require form.starts_at(torque_curve, peak_torque)
+  require starts_at(torque_curve, peak_torque)
 
   spec changed = Setup { ..setup, peak_torque, torque_curve }
   claim if Report(setup) returns before and Report(changed) returns after {

@@ -46,7 +46,7 @@ test "the peak and the effort agree with dense samples" (move: AnyMove, load: An
 // turns the rotor into a mass on the rail.
 test "any form's torque turns the rotor, and pushes the carriage against its friction" (seed: u32) {
   setup = any_setup(seed)
-  (motion, axis) = (Motion(profile.quickest(setup.travel(), setup.limits)), setup.axis)
+  (motion, axis) = (setup.plan_move(), setup.axis)
   radians_per_mm = 2.0 * 3.141592653589793 / axis.travel_per_turn
   peak = axis.peak(motion)
   for state in motion.segments.map(segment => segment.exit()) + [peak.state] {

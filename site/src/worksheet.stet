@@ -1,5 +1,6 @@
 // What's been typed, and the setup that the answers are for.
-import ./form { Form, Setup }
+import ./form { Form }
+import ./setup { Setup }
 
 // While a field is half typed, the last usable setup stays in place, and the answers are stale.
 pub type Worksheet { pub readonly typed: Form, pub readonly setup: Setup }
