@@ -2,6 +2,7 @@
 // positions. The moves between them have steps of every width.
 import exec
 import io
+import /site/src/examples { belt_with }
 import /site/src/form { Field }
 import /site/src/listing
 import /site/src/report { Report }
@@ -43,7 +44,7 @@ fn run_c(source: Str, folder: Path) -> Text {
 
 // The changes are to the belt example.
 fn play_back(changes: [(Field, Str)], expected: Str) {
-  setup = form.filled(changes).setup() else panic("the form has a problem")
+  setup = belt_with(changes).setup() else panic("the form has a problem")
   table = Report(setup).positions() else panic("there's no table")
   found = io.with_temp_folder(folder => {
     io.save("{folder}/move.h", listing.c_header(table, setup), durable: false)

@@ -1,12 +1,13 @@
 import random
 import test_tabs { BrowserTab, css, open_tab, wait }
+import ./examples { belt_with }
 import ./figures
 import ./form { Form }
 import ./helpers { AnyAxis, AnyCurve, AnyMove, any_form, any_setup, curve_of, spread }
 import ./page_helpers { offer_in, open_belt, open_form }
 
 test "the advice passes once it's typed in, and 1% more wouldn't" (move: AnyMove, load: AnyAxis) {
-  usual = Setup { ..try form.filled([]).setup(), limits: move.limits(), axis: load.axis() }
+  usual = Setup { ..try belt_with([]).setup(), limits: move.limits(), axis: load.axis() }
   friction = usual.axis.friction * usual.axis.radius()
   setup = Setup { ..usual, peak_torque: (friction + Report(usual).peak.torque) / 2.0 }
   typed = try figures.plain(try gentler(setup, :acceleration)).to_float()
@@ -21,7 +22,7 @@ test "each choice is read back exactly from the text that its button types in" {
   expect limit.choice(0) == limit.field.low and limit.choice(last_choice) >= limit.field.high
   for index in 0..=last_choice {
     if limit.choice(index) > limit.field.high { break }
-    typed = form.filled([(limit.field, figures.plain(limit.choice(index)))])
+    typed = belt_with([(limit.field, figures.plain(limit.choice(index)))])
     expect typed.number(limit.field) == limit.choice(index)
   }
 }
@@ -96,7 +97,7 @@ test "a failing peak offers the highest speed and acceleration, and each changes
   expect tab.texts(css("#peak-verdict button")) == ["Use {speed} mm/s", "Use {acceleration} mm/s²"]
   (field, text) = each((Field.speed, speed), (Field.acceleration, acceleration))
   tab.click("Use {text} {field.unit}")
-  var expected = form.filled(changes)
+  var expected = belt_with(changes)
   expected.set(field, text)
   expect Field.all.all(shown => tab.value(shown.label) == expected.text(shown))
   expect tab.texts(css("#peak-verdict .verdict")) == ["Within rating"]
@@ -202,7 +203,7 @@ fn belt_that_no_rest_helps(edit rng: random.Rng) -> Form {
     (Field.peak_torque, 0.2, 10.0), (Field.time_constant, 0.2, 20.0),
   ]
 
-  var typed = form.filled([])
+  var typed = belt_with([])
   loop {
     for (field, low, high) in ranges {
       typed.set(field, figures.plain(spread(u8(rng.below(256)), low, high)))

@@ -1,5 +1,6 @@
 // These are about the page as a whole. Each other rule is tested beside the file that keeps it.
 import test_tabs { css, open_tab }
+import ./examples { belt_with }
 import ./figures
 import ./form { Field }
 import ./helpers { any_form, curve_of }
@@ -11,7 +12,7 @@ with test_tabs
 test "a point between thousands of counts is refused, whether it's typed or in a link" {
   text = each("4.000", "20.000")
   tab = if each(false, true) {
-    open_tab("/{link.address(form.filled([]))}".replace("per_turn=4000", "per_turn={text}"))
+    open_tab("/{link.address(belt_with([]))}".replace("per_turn=4000", "per_turn={text}"))
   } else {
     typed_in = open_tab("/")
     typed_in.type("Counts per turn", text)

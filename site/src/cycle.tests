@@ -1,4 +1,4 @@
-import ./examples { Example }
+import ./examples { Example, belt_with }
 import ./helpers { any_form, curve_of }
 
 fn pick_and_place(rest: Str) -> Form {
@@ -30,11 +30,11 @@ fn expect_sound(typed: Form, offer: Offer) {
 
 test "the ticket's cycles are met" {
   (typed, longest, least_rest) = each(
-    (form.filled(curve_of("600", "2000", "0.2")), 0.9755, 0.4),
+    (belt_with(curve_of("600", "2000", "0.2")), 0.9755, 0.4),
     (pick_and_place("120"), 0.2662, 0.12),
     (pick_and_place("0"), 0.1665, 0.0),
-    (form.filled([(:friction, "60"), (:rest, "0")]), 1.362, 0.001),
-    (form.filled([(:time_constant, "0.1")]), 1.092, 0.4),
+    (belt_with([(:friction, "60"), (:rest, "0")]), 1.362, 0.001),
+    (belt_with([(:time_constant, "0.1")]), 1.092, 0.4),
   )
 
   offer = try best_offer(typed)
@@ -42,11 +42,11 @@ test "the ticket's cycles are met" {
   expect_sound(typed, offer)
 }
 
-expect best_offer(form.filled([(:friction, "200"), (:rest, "0")])) is none
+expect best_offer(belt_with([(:friction, "200"), (:rest, "0")])) is none
 
 test "a limit that makes no difference is left as it was typed, and so is a rest that's long enough" {
   typed =
-    form.filled([(:distance, "100"), (:speed, "1234.5"), (:peak_torque, "0.5"), (:rest, "4.005e2")])
+    belt_with([(:distance, "100"), (:speed, "1234.5"), (:peak_torque, "0.5"), (:rest, "4.005e2")])
   offer = try best_offer(typed)
   expect settings.map(field => offer.form.text(field)) == ["1234.5", "6520", "4.005e2"]
 }

@@ -1,4 +1,5 @@
 import random
+import ./examples { belt_with }
 import ./helpers { AnyCurve, any_setup }
 import ./report { Report }
 import ./torque
@@ -82,7 +83,7 @@ fn between(edit rng: random.Rng, low: F64, high: F64) -> F64 { low * (high / low
 // A machine whose friction, drag and inertia all matter, with ratings that its move is close to.
 fn tight_setup(seed: u32) -> Setup {
   var rng = random.new(seed)
-  usual = form.filled([(:distance, "{between(edit rng, 0.02, 3000.0)}")]).setup()
+  usual = belt_with([(:distance, "{between(edit rng, 0.02, 3000.0)}")]).setup()
     else panic("it's unusable")
   limits = Limits {
     speed: between(edit rng, 10.0, 1e4),

@@ -1,4 +1,4 @@
-import ./form
+import ./examples { belt_with }
 import ./helpers { AnyAxis, AnyCurve, AnyMove }
 import ./setup { Setup }
 
@@ -8,7 +8,7 @@ test "every equation gives the value that's shown beside it" (
   motor: AnyCurve,
 ) {
   setup = Setup {
-    ..try form.filled([(:distance, "{move.length()}")]).setup(),
+    ..try belt_with([(:distance, "{move.length()}")]).setup(),
     limits: move.limits(),
     axis: load.axis(),
   }

@@ -230,32 +230,3 @@ pub fn Form.setup(self) -> Setup? {
     period: (try @number(:period)) / 1000.0,
   }
 }
-
-// The page opens on a belt axis with a 100 W servo, whose move has all seven phases.
-table first_text(field: Field) -> Str {
-  :distance          => "400"
-  :speed             => "1200"
-  :acceleration      => "10000"
-  :jerk              => "200000"
-  :mass              => "9"
-  :friction          => "12"
-  :drag              => "5"
-  :travel_per_turn   => "40"
-  :counts_per_turn   => "4000"
-  :rotor_inertia     => "0.3"
-  :peak_torque       => "0.95"
-  :continuous_torque => "0.32"
-  :time_constant     => "60"
-  :full_rpm          => ""
-  :highest_rpm       => ""
-  :last_torque       => ""
-  :rest              => "400"
-  :period            => "1"
-}
-
-// The first form, with some of its fields changed.
-pub fn filled(changes: [(Field, Str)]) -> Form {
-  var form = Form(field => first_text(field))
-  for (field, text) in changes { form.set(field, text) }
-  form
-}

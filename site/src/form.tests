@@ -1,10 +1,11 @@
 import random
+import ./examples { belt_with }
 import ./helpers { any_form, curve_of }
 
-fn problem_with(field: Field, text: Str) -> Text? { filled([(field, text)]).problem(field) }
+fn problem_with(field: Field, text: Str) -> Text? { belt_with([(field, text)]).problem(field) }
 
 test "each field goes to its own place in the setup" {
-  expect filled([]).setup() == Setup {
+  expect belt_with([]).setup() == Setup {
     distance: 400.0,
     target: 40_000,
     counts_per_mm: 100.0,
@@ -20,9 +21,9 @@ test "each field goes to its own place in the setup" {
 }
 
 test "the distance goes to the nearest whole count" {
-  setup = try filled([(:distance, "12.3456")]).setup()
+  setup = try belt_with([(:distance, "12.3456")]).setup()
   expect setup.target == 1235 and setup.travel() == 12.35
-  expect (try filled([(:distance, "0.006")]).setup()).target == 1
+  expect (try belt_with([(:distance, "0.006")]).setup()).target == 1
 }
 
 // A whole number with anything from one digit to `most` of them.
@@ -42,7 +43,7 @@ test "on any drive, a tie goes up, and a change in its fifteenth digit goes to t
     padding = 15 - "{tie}".size
     if padding < 0 { continue }
     for (nudge, expected) in [(-1, below), (0, below + 1), (1, below + 1)] {
-      typed = filled([
+      typed = belt_with([
         (:distance, "{tie * 10.pow(padding) + nudge}e{exponent - padding}"),
         (:travel_per_turn, "{2 * half_count * counts_per_turn}e{exponent}"),
         (:counts_per_turn, "{counts_per_turn}"),
@@ -91,7 +92,7 @@ test "however its thousands are marked, counts per turn is never taken for anoth
   leading = Int(thousands) % 10.pow(each(1..=5)) + 1
   counts = leading * 1000 + if is_round { 0 } else { Int(thousands) % 1000 }
   digits = counts.with_commas().replace(",", each("", ",", ".", " ", "'", "_"))
-  typed = filled([(:counts_per_turn, each("{digits}", " {digits} ", "+{digits}"))])
+  typed = belt_with([(:counts_per_turn, each("{digits}", " {digits} ", "+{digits}"))])
   expect typed.number(:counts_per_turn) == F64(counts) or typed.setup() is none
   expect digits != "{counts}" or typed.problem(:counts_per_turn) is none
 }
@@ -119,17 +120,17 @@ test problem_with {
 }
 
 test "there's a setup just when no field has a problem" {
-  form = filled([(each(Field.all), each("", "0", "0.004", "0.5", "7", "1e4", "1e12", "fast"))])
+  form = belt_with([(each(Field.all), each("", "0", "0.004", "0.5", "7", "1e4", "1e12", "fast"))])
   expect (form.setup() is none) == Field.all.any(field => form.problem(field) is not none)
 }
 
 test "a curve's fields go to their own places, and it starts at the peak rating" {
-  expect (try filled(curve_of("3000", "5000", "0.5")).setup()).torque_curve
+  expect (try belt_with(curve_of("3000", "5000", "0.5")).setup()).torque_curve
     == TorqueCurve { peak_torque: 0.95, full_rpm: 3000.0, highest_rpm: 5000.0, last_torque: 0.5 }
 }
 
 fn unusable_in_curve(full: Str, highest: Str, last: Str) -> List<Field> {
-  typed = filled(curve_of(full, highest, last))
+  typed = belt_with(curve_of(full, highest, last))
   Field.all.filter(field => typed.problem(field) is not none)
 }
 

@@ -1,4 +1,4 @@
-import ./form
+import ./examples { belt_with }
 import ./helpers { AnyAxis, AnyMove, any_setup, is_close, round_axis, round_limits, spread }
 import ./profile
 import ./setup { Setup }
@@ -106,7 +106,7 @@ fn simulate_move(motion: Motion, setup: Setup, start: F64, steps: Int) -> (F64, 
 }
 
 test "a sharp peak of heat isn't missed when the ramps far outlast the time constant" {
-  setup = try form.filled([
+  setup = try belt_with([
     (:distance, each("30", "1000", "100000")),
     (:jerk, "0.01"),
     (:friction, "0"),

@@ -1,4 +1,5 @@
 import random
+import ./examples { belt_with }
 import ./form { Field, Form }
 import ./profile { Limits, Profile }
 import ./setup { Setup }
@@ -52,7 +53,7 @@ pub fn AnyAxis.axis(self) -> Axis {
 // A usable form, from anywhere in the fields' ranges. A fifth of its numbers are at an end of
 // theirs, and half of the forms have a torque curve.
 pub fn any_form(seed: u32) -> Form {
-  var rng = random.new(seed), typed = form.filled([])
+  var rng = random.new(seed), typed = belt_with([])
   loop {
     for field in Field.all.filter(field => not field.is_of_curve()) {
       number = any_number(edit rng, field.low, field.high)

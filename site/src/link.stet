@@ -1,10 +1,11 @@
 // A form as a query string, so that a reload keeps it and a link shares it.
+import ./examples { Example }
 import ./form { Field, Form }
 
 // In bytes. A server refuses an address that's too long, and then a reload would lose every field.
 const longest_mistake = 100
 
-// Every field in use is written, so that a link gives the same answers even if the first form
+// Every field in use is written, so that a link gives the same answers even if the belt example
 // changes. A link with no curve is a whole one, so the curve comes first, where a cut can't take it
 // and leave the rest.
 fn fields_in_link(typed: Form) -> List<Field> {
@@ -45,7 +46,7 @@ pub fn read(parameter: fn(Str) -> Text?) -> Form {
 
 // A link that names only some fields may have been cut short, so the others are left blank.
 fn form_from(named: Map<Field, Text>) -> Form {
-  claim if named.is_empty() { identical(result, form.filled([])) }
+  claim if named.is_empty() { identical(result, Example.belt.form()) }
   claim named.is_empty()
     or every field in Field.all { result.text(field) == (named.get(field) else "") }
 
@@ -56,6 +57,6 @@ fn form_from(named: Map<Field, Text>) -> Form {
       or (field.is_of_curve() and not result.has_curve())
   }
 
-  if named.is_empty() { return form.filled([]) }
+  if named.is_empty() { return Example.belt.form() }
   Form(field => named.get(field) else "")
 }

@@ -1,5 +1,6 @@
 import random
 import test_tabs { BrowserTab, css, open_tab }
+import ./examples { belt_with }
 import ./helpers { any_form, curve_of }
 import ./page_helpers { expect_grayed, is_grayed, open_belt, pick, texts_in, type_anything }
 
@@ -34,7 +35,7 @@ test "a link keeps each field's number, or its mistake" (seed: u32, edits: List<
 }
 
 test "a long paste is left out of the address, and its field is still refused" {
-  typed = form.filled([(:mass, "9".repeat(20_000))])
+  typed = belt_with([(:mass, "9".repeat(20_000))])
   expect "{address(typed)}".size < 300 and through_link(typed).text(:mass) == ""
 }
 
@@ -45,7 +46,7 @@ test "a link that has lost any of its fields has problems in just those" (seed: 
   pairs = pairs_for(typed).filter(pair => kept.any(field => pair.starts_with("{field.name}=")))
   shared = read_pairs(["from=mail"] + pairs)
   if kept.is_empty() {
-    expect shared == form.filled([])
+    expect shared == belt_with([])
     return
   }
 
@@ -59,12 +60,12 @@ test "a link that has lost any of its fields has problems in just those" (seed: 
 
 test "a long paste in a curve's only field doesn't come back as no curve" {
   field = each(Field.full_rpm, Field.highest_rpm, Field.last_torque)
-  shared = through_link(form.filled([(field, "9".repeat(20_000))]))
+  shared = through_link(belt_with([(field, "9".repeat(20_000))]))
   expect shared.problem(field) is not none and shared.setup() is none
 }
 
 test "a link that's cut anywhere is unusable until its last number, and its curve is the last to go" {
-  typed = form.filled(curve_of("1000", "1900", "0.15"))
+  typed = belt_with(curve_of("1000", "1900", "0.15"))
   query = "{address(typed)}"[1..]
   for end in "full_rpm=".size..query.size {
     shared = read_pairs(query[..end].split('&').map(pair => "{pair}"))
@@ -120,7 +121,7 @@ test "a copied link gives someone else the same page" with test_tabs {
 }
 
 test "a damaged link says which field is wrong, and can't be passed on" with test_tabs {
-  tab = open_tab("/{address(form.filled([(:distance, "100"), (:speed, "fast")]))}&colour=red")
+  tab = open_tab("/{address(belt_with([(:distance, "100"), (:speed, "fast")]))}&colour=red")
   expect tab.value("Distance") == "100" and tab.is_disabled("Copy link")
   expect_grayed(tab, "Speed limit")
   tab.type("Speed limit", "1200")
@@ -184,7 +185,7 @@ test "a link from before there were curves opens with none, and nothing grayed" 
   tab = open_tab(old_link)
   expect curve_in(tab) == ["", "", ""] and tab.count(css(".stale, [inert]")) == 0
   expect tab.texts(css("#move-time .figure")) == ["256.16 ms"]
-  expect "/{address(form.filled([(:distance, "100")]))}" == old_link
+  expect "/{address(belt_with([(:distance, "100")]))}" == old_link
 }
 
 test "a copied link keeps its curve, and opens grayed if it's cut off before any &" with test_tabs {

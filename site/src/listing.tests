@@ -1,4 +1,4 @@
-import ./examples { Example }
+import ./examples { Example, belt_with }
 import ./form { Form }
 import ./helpers { PlainMove, any_setup, array_in }
 
@@ -85,14 +85,14 @@ fn compare_with_textbook(seed: u32, ticks: u8) {
 }
 
 test "a row on the start of braking, three years in, has no acceleration yet" {
-  typed = form.filled([(:distance, "100000"), (:speed, "0.001"), (:jerk, "157"), (:period, "1e7")])
+  typed = belt_with([(:distance, "100000"), (:speed, "0.001"), (:jerk, "157"), (:period, "1e7")])
   answers = Report(try typed.setup())
   expect csv(try answers.positions(), answers).lines()[1 + 10_000].ends_with(",0.001,0")
 }
 
 test "the last row is at rest, even if its tick is a rounding error before the end" {
   // The last ramp starts at 1,100 s, and takes a hundredth of a nanosecond.
-  typed = form.filled([
+  typed = belt_with([
     (:distance, "1000"), (:speed, "1"), (:acceleration, "0.01"), (:jerk, "1e9"),
     (:period, "100000"),
   ])
@@ -101,7 +101,7 @@ test "the last row is at rest, even if its tick is a rounding error before the e
 }
 
 test "the C array is 32 bits wide just as long as its target fits" {
-  setup = try form.filled([]).setup()
+  setup = try belt_with([]).setup()
   expect c_header(Positions(2_147_483_647, []), setup).contains("const int32_t")
   expect c_header(Positions(2_147_483_648, []), setup).contains("const int64_t")
 }
@@ -122,7 +122,7 @@ test "the belt example has a byte for each of its 504 ticks, and keeps its steps
 }
 
 test "a short move keeps its last step of 0, and a move of one tick has one entry" {
-  expect steps_file(form.filled([(:distance, "1"), (:period, "10")])) == """
+  expect steps_file(belt_with([(:distance, "1"), (:period, "10")])) == """
     // A move of 1 mm, at 100 counts/mm, with a step every 10 ms.
     // Limits: 1200 mm/s, 10000 mm/s^2, 200000 mm/s^3.
     #pragma once
@@ -135,7 +135,7 @@ test "a short move keeps its last step of 0, and a move of one tick has one entr
     };
 
     """
-  expect array_in(steps_file(form.filled([(:distance, "1"), (:period, "100")]))) == [100]
+  expect array_in(steps_file(belt_with([(:distance, "1"), (:period, "100")]))) == [100]
 }
 
 test "the liquid handler has 340 steps, of up to 64 counts" {
@@ -156,7 +156,7 @@ test "the steps are only as wide as the largest one needs, wherever it comes" {
 
   steps = each([largest, 1, 1], [1, largest, 1], [1, 1, largest])
   table = Positions(largest + 2, [steps[0], steps[0] + steps[1]])
-  header = steps_header(Steps(table), try form.filled([]).setup())
+  header = steps_header(Steps(table), try belt_with([]).setup())
   expect array_in(header) == steps and header.contains("static const {entry_type} move_steps[")
   expect header.contains("// A step is over 255 counts, so each entry is a {entry_type} ")
     == (largest > 255)

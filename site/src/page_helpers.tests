@@ -1,7 +1,7 @@
 import random
 import test_tabs { BrowserTab, css, open_tab, wait }
 import ./cycle
-import ./examples { Example }
+import ./examples { Example, belt_with }
 import ./form { Field, Form }
 import ./helpers { number_in }
 import ./link
@@ -10,7 +10,7 @@ import ./plot { Point }
 pub fn open_form(typed: Form) -> BrowserTab { open_tab("/{link.address(typed)}") }
 
 // Opens a whole link to the belt example, with some of its fields changed.
-pub fn open_belt(changes: [(Field, Str)]) -> BrowserTab { open_form(form.filled(changes)) }
+pub fn open_belt(changes: [(Field, Str)]) -> BrowserTab { open_form(belt_with(changes)) }
 
 pub fn pick(tab: BrowserTab, example: Example) {
   tab.click("Examples")

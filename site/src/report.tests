@@ -1,7 +1,8 @@
+import ./examples { belt_with }
 import ./helpers { AnyCurve, PlainMove, any_setup, curve_of, plain_torque, spread }
 
 fn report_with(changes: [(Field, Str)]) -> Report {
-  Report(form.filled(changes).setup() else panic("the form has a problem"))
+  Report(belt_with(changes).setup() else panic("the form has a problem"))
 }
 
 expect [0.0, 1e-9, 0.007, 0.0071, 2.5].map(whole_milliseconds) == [0, 1, 7, 8, 2500]
@@ -28,7 +29,7 @@ test "the rest that's shown passes when it's typed in, and a millisecond less fa
 type Extreme = lowest | usual | highest
 
 test "any mix of the fields' extremes gives a sound report" (extremes: [Extreme; 18]) {
-  var typed = form.filled([])
+  var typed = belt_with([])
   for i, field in Field.all {
     if extremes[i] == :lowest { typed.set(field, "{field.low}") }
     if extremes[i] == :highest { typed.set(field, "{field.high}") }
@@ -82,8 +83,7 @@ test "in any form, the verdict on heating turns at the rest that's shown" (seed:
 test "a row on the start of a very short ramp has that moment's acceleration" (extra: u16) {
   counts = 30_000 + Int(extra)
   distance = "{counts / 100}.{(counts % 100).zero_pad(2)}"
-  typed =
-    form.filled([(:distance, distance), (:speed, "5"), (:acceleration, "0.1"), (:jerk, "1e9")])
+  typed = belt_with([(:distance, distance), (:speed, "5"), (:acceleration, "0.1"), (:jerk, "1e9")])
   answers = Report(try typed.setup())
   braking = 2 * counts
   for (tick, acceleration) in [

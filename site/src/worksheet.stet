@@ -1,5 +1,6 @@
 // What's been typed, and the setup that the answers are for.
-import ./form { Form }
+import ./examples { Example }
+import ./form { Field, Form }
 import ./setup { Setup }
 
 // While a field is half typed, the last usable setup stays in place, and the answers are stale.
@@ -9,7 +10,8 @@ pub type Worksheet { pub readonly typed: Form, pub readonly setup: Setup }
 pub fn Worksheet.new(take typed: Form) -> Worksheet {
   claim identical(result.typed, typed)
 
-  setup = typed.setup() else form.filled([]).setup() else panic("the first form has a problem")
+  setup =
+    typed.setup() else Example.belt.form().setup() else panic("the belt example has a problem")
   Worksheet { typed, setup }
 }
 
@@ -21,9 +23,9 @@ pub fn Worksheet.load(edit self, take typed: Form) {
   @typed = typed
 }
 
-pub fn Worksheet.unusable_fields(self) -> List<form.Field> {
+pub fn Worksheet.unusable_fields(self) -> List<Field> {
   // Unless it names a field, the answers are for just what's been typed.
   claim result.is_empty() == identical(@typed.setup(), some(@setup))
 
-  form.Field.all.filter(field => @typed.problem(field) is not none)
+  Field.all.filter(field => @typed.problem(field) is not none)
 }
