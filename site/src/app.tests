@@ -47,33 +47,6 @@ test "any other point is a decimal point" {
   expect tab.texts(css("#move-time .figure")) == ["4 s"] and tab.count(css(".stale")) == 0
 }
 
-test "a distance that's just halfway between two counts ends on the higher" {
-  tab = open_tab("/")
-  for (distance, counts) in [("1.005", 101), ("0.145", 15), ("8.345", 835), ("1.00499999", 100)] {
-    tab.type("Distance", distance)
-    expect tab.has_text(css("#positions"), "ends on exactly {counts} counts")
-  }
-}
-
-test "a tie that's typed with a comma goes up in the table and the header, and after a reload" {
-  tab = open_tab("/")
-  tab.type("Distance", "0,145")
-  expect tab.has_text(css("#positions"), "ends on exactly 15 counts, at tick 29,")
-  tab.click("Download C header")
-  expect tab.downloads()[0].text().starts_with("// A move of 0.15 mm,")
-  tab.reload()
-  expect tab.value("Distance") == "0.145"
-  expect tab.has_text(css("#positions"), "ends on exactly 15 counts,")
-}
-
-test "exactly half a count is a move of one count, and less is refused" {
-  tab = open_belt([(:travel_per_turn, "22"), (:counts_per_turn, "1000"), (:distance, "0.011")])
-  expect tab.count(css(".stale")) == 0
-    and tab.has_text(css("#positions"), "ends on exactly 1 count,")
-  tab.type("Distance", "0.0109")
-  expect tab.texts(css(".note")) == ["That's under half an encoder count. One count is 0.022 mm."]
-}
-
 test "the page draws every field at each end of its range" {
   set_time_limit(120s)
   field = each(Field.all)

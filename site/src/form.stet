@@ -1,6 +1,6 @@
 // What the engineer has typed, and how it's read into numbers.
+import ./encoder { Encoder, is_nearest }
 import ./figures
-import ./motion { is_near }
 import ./positions { Target }
 import ./profile { Limits }
 import ./setup { Setup }
@@ -71,59 +71,11 @@ pub fn Form.number(self, field: Field) -> F64? {
   if field.low <= number <= field.high { number } else { none }
 }
 
-fn Form.counts_per_mm(self) -> F64? {
-  claim if result is some(counts) { 1e-5 <= counts <= 2e10 }
-
-  (try @number(:counts_per_turn)) / (try @number(:travel_per_turn))
-}
-
-fn Form.nearest_count(self) -> Int? {
-  claim (result is none) == (@number(:distance) is none or @counts_per_mm() is none)
-
-  distance = try @number(:distance)
-  (counts_per_turn, travel) = (try @number(:counts_per_turn), try @number(:travel_per_turn))
-  count_nearest_to(distance, try @counts_per_mm(), counts_per_turn, travel)
-}
-
-// In floats, 1.005 × 100 is less than 100.5. The product can be out by 4.5 parts in 10¹⁶, so where
-// that could put it on the wrong side of a half, the digits decide.
-fn count_nearest_to(distance: F64, counts_per_mm: F64, counts_per_turn: F64, travel: F64) -> Int {
-  require 0.001 <= distance <= 1e5 and 1e-5 <= counts_per_mm <= 2e10
-  require 1.0 <= counts_per_turn <= 1e8 and 0.01 <= travel <= 1e4
-  claim 0 <= result <= 4_000_000_000_000_000 and is_nearest(result, distance, counts_per_mm)
-  claim never panics
-
-  counts = distance * counts_per_mm
-  below = counts.floor().to_int_clamped()
-  prove 0 <= below <= 3_000_000_000_000_000
-  if (counts - F64(below) - 0.5).abs() <= counts * 6e-16
-      and reaches_half(below, distance, counts_per_turn, travel) is some(reaches) {
-    prove F64(below + 1) == F64(below) + 1.0
-    return if reaches { below + 1 } else { below }
+fn Form.encoder(self) -> Encoder? {
+  Encoder {
+    counts_per_turn: try @number(:counts_per_turn),
+    travel_per_turn: try @number(:travel_per_turn),
   }
-
-  counts.round().to_int_clamped()
-}
-
-// Whether the distance is at least half a count past this one, exactly. A float's digits are the
-// ones that were typed, if those were no more than 15. Only an infinity or a NaN has none.
-fn reaches_half(count: Int, distance: F64, counts_per_turn: F64, travel: F64) -> Bool? {
-  require 0 <= count <= 4_000_000_000_000_000 and 1.0 <= counts_per_turn <= 1e8
-  claim never panics
-
-  (distance_digits, distance_power) = try distance.decimal_digits()
-  (travel_digits, travel_power) = try travel.decimal_digits()
-  var reached = i128(distance_digits) * 2 * counts_per_turn.to_int_clamped()
-  var needed = i128(travel_digits) * (2 * count + 1)
-
-  // The side with more places drops them, and is rounded the way that can't change the answer.
-  for _ in distance_power..travel_power { reached = reached.div_round(10, :floor) else never }
-  for _ in travel_power..distance_power { needed = needed.div_round(10, :ceiling) else never }
-  reached >= needed
-}
-
-spec fn is_nearest(count: Int, distance: F64, counts_per_mm: F64) -> Bool {
-  is_near(F64(count), distance * counts_per_mm, 0.5 + F64(count) * 1e-15 + 1e-15)
 }
 
 pub fn Form.has_curve(self) -> Bool {
@@ -153,8 +105,8 @@ pub fn Form.problem(self, field: Field) -> Text? {
     return "Enter a {kind} from {figures.plain(field.low)} to {most}."
   }
 
-  if field == :distance and @nearest_count() == 0 {
-    return "That's under half an encoder count. One count is {figures.plain(1.0 / (try @counts_per_mm()))} mm."
+  if field == :distance and (try @encoder()).count_nearest_to(try @number(field)) == 0 {
+    return "That's under half an encoder count. One count is {figures.plain(1.0 / (try @encoder()).counts_per_mm())} mm."
   }
 
   if field == :full_rpm and not is_below(try @number(field), try @number(:highest_rpm)) {
@@ -206,10 +158,11 @@ pub fn Form.setup(self) -> Setup? {
     is_nearest(setup.target, setup.distance, setup.counts_per_mm)
   }
 
+  (distance, drive) = (try @number(:distance), try @encoder())
   Setup {
-    distance: try @number(:distance),
-    target: try Target.of(try @nearest_count()),
-    counts_per_mm: try @counts_per_mm(),
+    distance,
+    target: try Target.of(drive.count_nearest_to(distance)),
+    counts_per_mm: drive.counts_per_mm(),
     limits: Limits {
       speed: try @number(:speed),
       acceleration: try @number(:acceleration),

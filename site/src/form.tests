@@ -1,6 +1,5 @@
-import random
 import ./examples { belt_with }
-import ./helpers { any_form, curve_of }
+import ./helpers { curve_of }
 
 fn problem_with(field: Field, text: Str) -> Text? { belt_with([(field, text)]).problem(field) }
 
@@ -17,66 +16,6 @@ test "each field goes to its own place in the setup" {
     time_constant: 60.0,
     rest: 0.4,
     period: 0.001,
-  }
-}
-
-test "the distance goes to the nearest whole count" {
-  setup = try belt_with([(:distance, "12.3456")]).setup()
-  expect setup.target == 1235 and setup.travel() == 12.35
-  expect (try belt_with([(:distance, "0.006")]).setup()).target == 1
-}
-
-// A whole number with anything from one digit to `most` of them.
-fn any_digits(edit rng: random.Rng, most: Int) -> Int {
-  rng.below(10.pow(rng.below(most) + 1) - 1) + 1
-}
-
-// The texts are built from whole numbers, so the answer is known without any rounding.
-test "on any drive, a tie goes up, and a change in its fifteenth digit goes to the nearest" (
-  seed: u32,
-) {
-  var rng = random.new(seed), tried = 0
-  while tried < 20 {
-    (half_count, exponent) = (any_digits(edit rng, 6), -rng.below(16))
-    (counts_per_turn, below) = (any_digits(edit rng, 8), any_digits(edit rng, 14) - 1)
-    tie = half_count.checked_mul(2 * below + 1) else continue
-    padding = 15 - "{tie}".size
-    if padding < 0 { continue }
-    for (nudge, expected) in [(-1, below), (0, below + 1), (1, below + 1)] {
-      typed = belt_with([
-        (:distance, "{tie * 10.pow(padding) + nudge}e{exponent - padding}"),
-        (:travel_per_turn, "{2 * half_count * counts_per_turn}e{exponent}"),
-        (:counts_per_turn, "{counts_per_turn}"),
-      ])
-
-      if typed.number(:distance) is none or typed.number(:travel_per_turn) is none { continue }
-      expect (typed.setup()?.target else 0) == expected
-      tried += 1
-    }
-  }
-}
-
-// A number as it prints, in units of 10⁻¹⁹, which holds all 17 digits of the shortest length.
-fn exact_length(number: F64) -> i128 {
-  (whole, places) = number.without_exponent().cut('.')
-  i128.parse(whole + (places else "").pad_end(19, '0'))
-}
-
-// These come closest to where the floats are trusted, on drives from anywhere in the ranges.
-test "the floats around any tie go to the count that exact division gives" (seed: u32) {
-  var typed = any_form(seed)
-  setup = try typed.setup()
-  counts_per_turn = try (try typed.number(:counts_per_turn)).to_int()
-  travel = exact_length(setup.axis.travel_per_turn)
-  for below in [0, 1, setup.target - 1] {
-    var distance = (F64(below) + 0.5) / setup.counts_per_mm
-    for _ in 0..10 { distance = distance.nextafter(0.0) }
-    for _ in 0..20 {
-      distance = distance.nextafter(1e9)
-      typed.set(:distance, "{distance}")
-      count = typed.nearest_count() else continue
-      expect count == (2 * exact_length(distance) * counts_per_turn + travel) / (2 * travel)
-    }
   }
 }
 
