@@ -3,7 +3,7 @@
 import exec
 import io
 import /site/src/examples { belt_with }
-import /site/src/form { Field }
+import /site/src/field { Field }
 import /site/src/listing
 import /site/src/report { Report }
 

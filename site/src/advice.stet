@@ -1,6 +1,6 @@
 // What to change when a move asks for too much of the motor.
 import ./cycle { Outcome }
-import ./form { Field }
+import ./field { Field }
 import ./motion { Motion }
 import ./profile { Limits }
 import ./report { Report }

@@ -1,8 +1,8 @@
 // These are about the page as a whole. Each other rule is tested beside the file that keeps it.
 import test_tabs { css, open_tab }
 import ./examples { belt_with }
+import ./field { Field }
 import ./figures
-import ./form { Field }
 import ./helpers { any_form, curve_of }
 import ./link
 import ./page_helpers { expect_grayed, open_belt, open_form }

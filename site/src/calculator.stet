@@ -1,6 +1,7 @@
 // The page's state: what's been typed, and the report on it. The address always has the same form.
 import router
-import ./form { Field, Form }
+import ./field { Field }
+import ./form { Form }
 import ./link
 import ./report { Report }
 import ./worksheet { Worksheet }

@@ -1,3 +1,4 @@
+import ./field { Field }
 import ./form { Form }
 import ./helpers { AnyMove, any_form }
 
@@ -20,7 +21,7 @@ test "each phase appears just where the page says that it will" (move: AnyMove) 
 fn shape_of(setup: Setup) -> Shape { setup.plan_move().profile.shape() }
 
 // This is none if the form refuses the text.
-fn setup_with(typed: Form, field: form.Field, text: Str) -> Setup? {
+fn setup_with(typed: Form, field: Field, text: Str) -> Setup? {
   var changed = typed
   changed.set(field, text)
   changed.setup()

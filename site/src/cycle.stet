@@ -1,8 +1,9 @@
 // The settings that are offered when a verdict fails: the ones that pass both with the shortest
 // cycle.
 import ./cycle_search
+import ./field { Field }
 import ./figures
-import ./form { Field, Form }
+import ./form { Form }
 import ./profile { Limits }
 import ./report { Report }
 import ./setup { Setup }

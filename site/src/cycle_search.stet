@@ -4,7 +4,7 @@
 // warm the motor that it needs more again. So there's no formula, and this is a search: over the
 // choices for one limit, and for each of those, over the other's.
 import ./advice { Limit }
-import ./form { Field }
+import ./field { Field }
 import ./heating { Heating, Rest }
 import ./motion { Motion }
 import ./profile { Limits }

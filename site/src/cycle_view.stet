@@ -3,8 +3,9 @@ import widgets/toasts
 import ./calculator
 import ./cycle { Offer }
 import ./cycle_finder
+import ./field { Field }
 import ./figures
-import ./form { Field, Form }
+import ./form { Form }
 
 pub view BestCycle() {
   <section id="best-cycle" aria-label="Best cycle">

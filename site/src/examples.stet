@@ -1,5 +1,6 @@
 // Machines to start from. Between them they have each of the four cases, and fail each verdict.
-import ./form { Field, Form }
+import ./field { Field }
+import ./form { Form }
 
 pub table Example | title: Str            | lesson: Str {
   belt            | "Belt axis"           | "All seven phases"

@@ -1,5 +1,6 @@
 import ./calculator
-import ./form { Field }
+import ./field { Field }
+import ./form { Form }
 import ./slider_view { Slider }
 
 pub view Inputs() {
@@ -48,7 +49,7 @@ pub view Inputs() {
   </form>
 }
 
-fn are_ratings_swapped(typed: form.Form) -> Bool {
+fn are_ratings_swapped(typed: Form) -> Bool {
   peak = typed.number(:peak_torque) else return false
   continuous = typed.number(:continuous_torque) else return false
   continuous > peak

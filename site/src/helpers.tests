@@ -1,6 +1,7 @@
 import random
 import ./examples { belt_with }
-import ./form { Field, Form }
+import ./field { Field }
+import ./form { Form }
 import ./profile { Limits, Profile }
 import ./setup { Setup }
 import ./torque { Axis }

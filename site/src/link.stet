@@ -1,6 +1,7 @@
 // A form as a query string, so that a reload keeps it and a link shares it.
 import ./examples { Example }
-import ./form { Field, Form }
+import ./field { Field }
+import ./form { Form }
 
 // In bytes. A server refuses an address that's too long, and then a reload would lose every field.
 const longest_mistake = 100

@@ -2,7 +2,8 @@ import random
 import test_tabs { BrowserTab, css, open_tab, wait }
 import ./cycle
 import ./examples { Example, belt_with }
-import ./form { Field, Form }
+import ./field { Field }
+import ./form { Form }
 import ./helpers { number_in }
 import ./link
 import ./plot { Point }

@@ -1,5 +1,5 @@
 // Everything that the page says about one setup, and the two verdicts.
-import ./form { Field }
+import ./field { Field }
 import ./heating { Heating, Rest }
 import ./motion { Motion, State, is_near }
 import ./positions { Positions }

@@ -1,8 +1,8 @@
 // The slider under each of the move's four fields.
 import browser
 import ./calculator
+import ./field { Field }
 import ./figures
-import ./form { Field }
 import ./slider
 
 // In pixels. Until a finger has gone this far, the browser may still take it for a scroll.

@@ -1,6 +1,7 @@
 // What's been typed, and the setup that the answers are for.
 import ./examples { Example }
-import ./form { Field, Form }
+import ./field { Field }
+import ./form { Form }
 import ./setup { Setup }
 
 // While a field is half typed, the last usable setup stays in place, and the answers are stale.
