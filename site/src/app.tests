@@ -1,51 +1,11 @@
 // These are about the page as a whole. Each other rule is tested beside the file that keeps it.
 import test_tabs { css, open_tab }
-import ./examples { belt_with }
 import ./field { Field }
 import ./figures
 import ./helpers { any_form, curve_of }
-import ./link
-import ./page_helpers { expect_grayed, open_belt, open_form }
+import ./page_helpers { open_belt, open_form }
 
 with test_tabs
-
-test "a point between thousands of counts is refused, whether it's typed or in a link" {
-  text = each("4.000", "20.000")
-  tab = if each(false, true) {
-    open_tab("/{link.address(belt_with([]))}".replace("per_turn=4000", "per_turn={text}"))
-  } else {
-    typed_in = open_tab("/")
-    typed_in.type("Counts per turn", text)
-    typed_in
-  }
-
-  for _ in 0..2 {
-    expect_grayed(tab, "Counts per turn")
-    expect tab.texts(css(".note")) == ["Leave out separators, as in 4000."]
-    expect tab.value("Counts per turn") == text
-    tab.reload()
-  }
-}
-
-test "counts per turn says which separator to leave out, and takes a decimal comma" {
-  tab = open_tab("/")
-  tab.type("Counts per turn", "4,000")
-  expect tab.texts(css(".note")) == ["Leave out commas, and use a point for decimals."]
-  tab.type("Counts per turn", "+4.000")
-  expect tab.texts(css(".note")) == ["Leave out separators, as in 4000."]
-  tab.type("Counts per turn", "4000,0")
-  expect tab.count(css(".stale, .note, [inert]")) == 0
-  expect tab.has_text(css("#positions"), "ends on exactly 40,000 counts,")
-}
-
-test "any other point is a decimal point" {
-  tab = open_tab("/")
-  tab.type("Counts per turn", each("4000", "4000.0", "4e3"))
-  expect tab.has_text(css("#positions"), "ends on exactly 40,000 counts")
-    and tab.count(css(".stale")) == 0
-  tab.type("Jerk limit", "200.000")
-  expect tab.texts(css("#move-time .figure")) == ["4 s"] and tab.count(css(".stale")) == 0
-}
 
 test "the page draws every field at each end of its range" {
   set_time_limit(120s)

@@ -1,9 +1,8 @@
-// What the engineer has typed, and how it's read into numbers.
+// What the engineer has typed, and the setup that it comes to once every field can be used.
 import ./encoder { Encoder, is_nearest }
 import ./field { Field }
-import ./figures
-import ./positions { Target }
 import ./profile { Limits }
+import ./reading { Reading }
 import ./setup { Setup }
 import ./torque { Axis }
 import ./torque_curve { TorqueCurve, is_below }
@@ -23,28 +22,11 @@ pub fn Form.set(edit self, field: Field, text: Str) {
   @texts[field] = text
 }
 
-// Some phones' keypads have a comma in place of the point. But 1,500 could be meant either way.
-fn read_number(text: Str) -> F64? {
-  (whole, some(rest)) = text.cut(',') else return text.to_float()
-  if rest.size >= 3 and rest.bytes[..3].all(c => c.is_digit()) and whole != "0" { return none }
-  "{whole}.{rest}".to_float()
-}
-
-// A count is whole, so the point in 4.000 may well mark thousands. In any other field it's decimal.
-fn Form.has_thousands_point(self, field: Field) -> Bool {
-  if field != :counts_per_turn { return false }
-  text = @text(field).trim()
-  (whole, some(rest)) = (text.strip_prefix("+") else text).cut('.') else return false
-  1 <= whole.size <= 3 and rest.size == 3 and (whole + rest).bytes.all(c => c.is_digit())
-}
-
+// The field's own number, even if it doesn't go with another field's.
 pub fn Form.number(self, field: Field) -> F64? {
   claim if result is some(number) { field.low <= number <= field.high }
 
-  if @has_thousands_point(field) { return none }
-  number = try read_number(@text(field).trim())
-  if field == :counts_per_turn and number != number.floor() { return none }
-  if field.low <= number <= field.high { number } else { none }
+  reading.read(field, @text(field)).number()
 }
 
 fn Form.encoder(self) -> Encoder? {
@@ -60,40 +42,28 @@ pub fn Form.has_curve(self) -> Bool {
     and @text(:last_torque).is_blank())
 }
 
-fn Form.torque_curve(self) -> TorqueCurve? {
-  (full_rpm, highest_rpm) = (try @number(:full_rpm), try @number(:highest_rpm))
-  (last_torque, peak_torque) = (try @number(:last_torque), try @number(:peak_torque))
-  if not is_below(full_rpm, highest_rpm) or last_torque > peak_torque { return none }
-  TorqueCurve { peak_torque, full_rpm, highest_rpm, last_torque }
+// Reads a field, and holds it against the others. The setup and the problems both come from this.
+// It isn't refused for another field's mistake, since that field is named for it.
+fn Form.judge(self, field: Field) -> Reading {
+  alone = reading.read(field, @text(field))
+  number = alone.number() else return alone
+  match field {
+    :distance if @encoder() is some(drive) and drive.count_nearest_to(number) == 0 =>
+      :refused(:under_half_a_count(1.0 / drive.counts_per_mm()))
+    :full_rpm if @number(:highest_rpm) is some(highest) and not is_below(number, highest) =>
+      :refused(:not_below_highest_speed)
+    :last_torque if @number(:peak_torque) is some(peak) and number > peak =>
+      :refused(:above_peak_rating)
+    else => alone
+  }
 }
+
+fn Form.usable(self, field: Field) -> F64? { @judge(field).number() }
 
 // Says what to change in a field that can't be used.
 pub fn Form.problem(self, field: Field) -> Text? {
   if field.is_of_curve() and not @has_curve() { return none }
-  if @number(field) is none {
-    if @has_thousands_point(field) { return "Leave out separators, as in 4000." }
-    if @text(field).has(',') and read_number(@text(field).trim()) is none {
-      return "Leave out commas, and use a point for decimals."
-    }
-
-    kind = if field == :counts_per_turn { "whole number" } else { "number" }
-    most = if field == :last_torque { "the peak rating" } else { figures.plain(field.high) }
-    return "Enter a {kind} from {figures.plain(field.low)} to {most}."
-  }
-
-  if field == :distance and (try @encoder()).count_nearest_to(try @number(field)) == 0 {
-    return "That's under half an encoder count. One count is {figures.plain(1.0 / (try @encoder()).counts_per_mm())} mm."
-  }
-
-  if field == :full_rpm and not is_below(try @number(field), try @number(:highest_rpm)) {
-    return "Enter a speed below the highest speed."
-  }
-
-  if field == :last_torque and (try @number(field)) > (try @number(:peak_torque)) {
-    return "Enter a torque that isn't above the peak rating."
-  }
-
-  none
+  if @judge(field) is :refused(refusal) { refusal.message(field) } else { none }
 }
 
 // Each number in the setup is the one in its own field.
@@ -134,28 +104,37 @@ pub fn Form.setup(self) -> Setup? {
     is_nearest(setup.target, setup.distance, setup.counts_per_mm)
   }
 
-  (distance, drive) = (try @number(:distance), try @encoder())
+  (distance, drive) = (try @usable(:distance), try @encoder())
   Setup {
     distance,
-    target: try Target.of(drive.count_nearest_to(distance)),
+    target: drive.count_nearest_to(distance),
     counts_per_mm: drive.counts_per_mm(),
     limits: Limits {
-      speed: try @number(:speed),
-      acceleration: try @number(:acceleration),
-      jerk: try @number(:jerk),
+      speed: try @usable(:speed),
+      acceleration: try @usable(:acceleration),
+      jerk: try @usable(:jerk),
     },
     axis: Axis {
-      mass: try @number(:mass),
-      friction: try @number(:friction),
-      drag: try @number(:drag),
-      travel_per_turn: try @number(:travel_per_turn),
-      rotor_inertia: try @number(:rotor_inertia),
+      mass: try @usable(:mass),
+      friction: try @usable(:friction),
+      drag: try @usable(:drag),
+      travel_per_turn: try @usable(:travel_per_turn),
+      rotor_inertia: try @usable(:rotor_inertia),
     },
-    peak_torque: try @number(:peak_torque),
+    peak_torque: try @usable(:peak_torque),
     torque_curve: if @has_curve() { some(try @torque_curve()) } else { none },
-    continuous_torque: try @number(:continuous_torque),
-    time_constant: try @number(:time_constant),
-    rest: (try @number(:rest)) / 1000.0,
-    period: (try @number(:period)) / 1000.0,
+    continuous_torque: try @usable(:continuous_torque),
+    time_constant: try @usable(:time_constant),
+    rest: (try @usable(:rest)) / 1000.0,
+    period: (try @usable(:period)) / 1000.0,
+  }
+}
+
+fn Form.torque_curve(self) -> TorqueCurve? {
+  TorqueCurve {
+    peak_torque: try @usable(:peak_torque),
+    full_rpm: try @usable(:full_rpm),
+    highest_rpm: try @usable(:highest_rpm),
+    last_torque: try @usable(:last_torque),
   }
 }

@@ -1,8 +1,6 @@
 import ./examples { belt_with }
 import ./helpers { curve_of }
 
-fn problem_with(field: Field, text: Str) -> Text? { belt_with([(field, text)]).problem(field) }
-
 test "each field goes to its own place in the setup" {
   expect belt_with([]).setup() == Setup {
     distance: 400.0,
@@ -17,45 +15,6 @@ test "each field goes to its own place in the setup" {
     rest: 0.4,
     period: 0.001,
   }
-}
-
-test "a comma is read as a point, unless it could be marking thousands" {
-  expect read_number("1,5") == 1.5 and read_number("0,125") == 0.125
-  expect read_number(each("1,500", "1,000,000", "1,2.5")) is none
-}
-
-test "however its thousands are marked, counts per turn is never taken for another number" (
-  thousands: u16,
-  is_round: Bool,
-) {
-  leading = Int(thousands) % 10.pow(each(1..=5)) + 1
-  counts = leading * 1000 + if is_round { 0 } else { Int(thousands) % 1000 }
-  digits = counts.with_commas().replace(",", each("", ",", ".", " ", "'", "_"))
-  typed = belt_with([(:counts_per_turn, each("{digits}", " {digits} ", "+{digits}"))])
-  expect typed.number(:counts_per_turn) == F64(counts) or typed.setup() is none
-  expect digits != "{counts}" or typed.problem(:counts_per_turn) is none
-}
-
-test problem_with {
-  :jerk, " 2e5 "               => none
-  :friction, "0"               => none
-  :rest, ".5"                  => none
-  :speed, "0"                  => "Enter a number from 0.001 to 100000."
-  :speed, ""                   => "Enter a number from 0.001 to 100000."
-  :speed, "NaN"                => "Enter a number from 0.001 to 100000."
-  :speed, "1e999"              => "Enter a number from 0.001 to 100000."
-  :friction, "-1"              => "Enter a number from 0 to 1000000."
-  :mass, "1,500"               => "Leave out commas, and use a point for decimals."
-  :counts_per_turn, "100.5"    => "Enter a whole number from 1 to 100000000."
-  :counts_per_turn, "1.024"    => "Leave out separators, as in 4000."
-  :counts_per_turn, "500.000"  => "Leave out separators, as in 4000."
-  :counts_per_turn, "4000.000" => none
-  :counts_per_turn, "40.00"    => none
-  :counts_per_turn, "40.0000"  => none
-  :counts_per_turn, "4.0e3"    => none
-  :counts_per_turn, "4.096e3"  => none
-  :distance, "1.005"           => none
-  :distance, "0.004"           => "That's under half an encoder count. One count is 0.01 mm."
 }
 
 test "there's a setup just when no field has a problem" {
