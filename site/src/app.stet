@@ -27,8 +27,8 @@ view Page() {
       <div class="inputs"><Inputs/></div>
       <div class="details" inert={calculator.is_stale}>
         <MovePanel answers={calculator.answers}/>
-        if calculator.answers.setup.torque_curve is some(curve) {
-          <TorqueSpeedPanel answers={calculator.answers} curve={curve}/>
+        if calculator.answers.curve_fit() is some(fit) {
+          <TorqueSpeedPanel answers={calculator.answers} fit={fit}/>
         }
         <EquationsPanel answers={calculator.answers}/>
         <HeatingPanel answers={calculator.answers}/>

@@ -2,8 +2,9 @@
 import ./formula { Equation, Formula, named }
 import ./heating
 import ./motion { State }
-import ./report { Report }
+import ./report { CurveFit, Report }
 import ./torque { Axis }
+import ./torque_curve { Demand, TorqueCurve }
 
 pub fn timing(answers: Report) -> List<Equation> {
   (found, limits) = (answers.profile, answers.setup.limits)
@@ -78,16 +79,22 @@ fn torque_for(axis: Axis, state: State) -> Formula {
   named("r", "", axis.radius()).times(inertia.plus(named("F", "", axis.friction)).plus(drag))
 }
 
-// The tightest moment on the motor's torque curve, or the top speed if that's past its end.
-pub fn tightest(answers: Report) -> List<Equation> {
-  curve = answers.setup.torque_curve else return []
+pub fn against_curve(answers: Report, fit: CurveFit) -> List<Equation> {
   axis = answers.setup.axis
-  travel = named("L", "", axis.travel_per_turn / 1000.0)
-  moment = answers.tightest() else {
-    turning = named("v", "max", answers.profile.top_speed() / 1000.0).scaled(60.0).over(travel)
-    return [Equation("Top motor speed", named("n", "max", answers.top_rpm()), turning, "rpm")]
+  match fit.worst {
+    :tightest(moment) => tightest(axis, fit.curve, moment)
+    :too_fast(rpm, _) => {
+      turning = rpm_for(axis, named("v", "max", answers.profile.top_speed() / 1000.0))
+      [Equation("Top motor speed", named("n", "max", rpm), turning, "rpm")]
+    }
   }
+}
 
+fn rpm_for(axis: Axis, speed: Formula) -> Formula {
+  speed.scaled(60.0).over(named("L", "", axis.travel_per_turn / 1000.0))
+}
+
+fn tightest(axis: Axis, curve: TorqueCurve, moment: Demand) -> List<Equation> {
   rpm = named("n", "", moment.rpm)
   needed = named("τ", "", moment.torque)
   available = named("τ", "m", moment.available)
@@ -95,12 +102,7 @@ pub fn tightest(answers: Report) -> List<Equation> {
   (full, highest) = (named("n", "f", curve.full_rpm), named("n", "h", curve.highest_rpm))
   line = last.plus(peak.minus(last).times(highest.minus(rpm).over(highest.minus(full))))
   [
-    Equation(
-      "Motor speed",
-      rpm,
-      named("v", "", moment.state.speed / 1000.0).scaled(60.0).over(travel),
-      "rpm",
-    ),
+    Equation("Motor speed", rpm, rpm_for(axis, named("v", "", moment.state.speed / 1000.0)), "rpm"),
     Equation("Torque needed", needed, torque_for(axis, moment.state), "N·m"),
     Equation(
       "Torque available",

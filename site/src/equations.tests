@@ -14,7 +14,8 @@ test "every equation gives the value that's shown beside it" (
   }
 
   answers = Report(motor.fitted_to(setup))
-  for equation in timing(answers) + torque(answers) + tightest(answers) + heat(answers) {
+  on_curve = against_curve(answers, try answers.curve_fit())
+  for equation in timing(answers) + torque(answers) + on_curve + heat(answers) {
     shown = equation.subject.value()
     expect equation.formula.value().is_near(shown, shown.abs() * 1e-9 + 1e-12)
   }

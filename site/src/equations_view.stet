@@ -4,7 +4,7 @@ import ./equations
 import ./figures
 import ./formula_view { Equations }
 import ./pieces_view { Pieces }
-import ./report { Report }
+import ./report { CurveFit, Report }
 
 pub view EquationsPanel(answers: Report) {
   <section id="equations" class="panel">
@@ -37,28 +37,31 @@ pub view EquationsPanel(answers: Report) {
       </p>
       <Equations equations={equations.torque(answers)}/>
     </div>
-    if answers.setup.torque_curve is not none { <Tightest answers={answers}/> }
+    if answers.curve_fit() is some(fit) { <AgainstCurve answers={answers} fit={fit}/> }
   </section>
 }
 
-view Tightest(answers: Report) {
+view AgainstCurve(answers: Report, fit: CurveFit) {
   <div id="tightest">
     <h3>"Against the torque curve"</h3>
     <p class="key">
-      if answers.tightest() is some(moment) {
-        "The motor has its peak rating "
-        <var>"τ"<sub>"p"</sub></var>
-        " up to "
-        <var>"n"<sub>"f"</sub></var>
-        " rpm, and "
-        <var>"τ"<sub>"h"</sub></var>
-        " at its highest speed, "
-        <var>"n"<sub>"h"</sub></var>
-        ". The tightest moment comes at {figures.time(moment.time)}."
-      } else {
-        "The move goes past the motor's highest speed, where it has no torque to give."
+      match fit.worst {
+        :tightest(moment) => {
+          "The motor has its peak rating "
+          <var>"τ"<sub>"p"</sub></var>
+          " up to "
+          <var>"n"<sub>"f"</sub></var>
+          " rpm, and "
+          <var>"τ"<sub>"h"</sub></var>
+          " at its highest speed, "
+          <var>"n"<sub>"h"</sub></var>
+          ". The tightest moment comes at {figures.time(moment.time)}."
+        }
+        :too_fast(
+          _, _,
+        ) => "The move goes past the motor's highest speed, where it has no torque to give."
       }
     </p>
-    <Equations equations={equations.tightest(answers)}/>
+    <Equations equations={equations.against_curve(answers, fit)}/>
   </div>
 }

@@ -165,10 +165,25 @@ pub fn Report.peak_verdict(self) -> PeakVerdict {
 
 pub fn Report.top_rpm(self) -> F64 { @setup.axis.rpm(@profile.top_speed()) }
 
-// It's none if there's no curve, or the move goes past the end of it.
-pub fn Report.tightest(self) -> Demand? {
+// How a move stands against the motor's torque curve.
+pub data CurveFit { curve: TorqueCurve, worst: WorstMoment }
+
+// A move that's too fast has no tightest moment, so its worst is at its top speed.
+pub type WorstMoment = tightest(Demand) | too_fast(rpm: F64, torque: F64)
+
+pub fn Report.curve_fit(self) -> CurveFit? {
+  claim (result is none) == (@setup.torque_curve is none)
+  claim if result is some(fit) {
+    (fit.worst is :too_fast(_, _)) == (@peak_verdict() == :too_fast)
+  }
+
   curve = try @setup.torque_curve
-  if curve.reaches(@top_rpm()) { curve.tightest(@setup.axis, @motion, @peak) } else { none }
+  if curve.reaches(@top_rpm()) {
+    return CurveFit { curve, worst: :tightest(curve.tightest(@setup.axis, @motion, @peak)) }
+  }
+
+  torque = @setup.axis.torque(State { speed: @profile.top_speed() })
+  CurveFit { curve, worst: :too_fast(@top_rpm(), torque) }
 }
 
 pub fn Report.is_peak_within_rating(self) -> Bool {

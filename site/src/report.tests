@@ -146,7 +146,7 @@ test "in any form, the peak verdict and the tightest moment are the textbook's" 
   (answers, curve, move) = (Report(setup), try setup.torque_curve, PlainMove(setup))
   top_rpm = move.speed(move.push) / setup.axis.travel_per_turn * 60.0
   expect (answers.peak_verdict() == :too_fast) == (top_rpm > curve.highest_rpm * (1.0 + 2e-12))
-  tightest = answers.tightest() else return
+  :tightest(tightest) = (try answers.curve_fit()).worst else return
 
   // Samples can miss the top of a sharp maximum, but can't pass it.
   sampled = plain_share(setup, curve)

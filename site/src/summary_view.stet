@@ -4,7 +4,7 @@ import ./advice
 import ./calculator
 import ./cycle_finder
 import ./figures
-import ./report { Report }
+import ./report { CurveFit, Report }
 
 pub view Summary(answers: Report) {
   <section class="summary" aria-label="Answers">
@@ -58,27 +58,40 @@ table wording(verdict: report.PeakVerdict) -> Str {
 }
 
 // The share of the motor that the move needs, and a sentence that gives it.
-fn peak_use(answers: Report) -> (F64, Text) {
-  curve = answers.setup.torque_curve else {
-    (torque, rating) = (answers.peak.torque, answers.setup.peak_torque)
-    share = torque / rating
-    return (
-      share,
-      "{figures.plain(torque)} N·m is {figures.percent(share)} of the {figures.plain(rating)} N·m peak rating.",
-    )
-  }
+data PeakUse { share: F64, sentence: Text }
 
-  tightest = answers.tightest() else {
-    (top, highest) = figures.apart(answers.top_rpm(), curve.highest_rpm)
-    return (1.0, "It reaches {top} rpm, and the motor's highest speed is {highest} rpm.")
+fn peak_use(answers: Report) -> PeakUse {
+  match answers.curve_fit() {
+    none => use_of_rating(answers.peak.torque, answers.setup.peak_torque)
+    some(fit) => use_of_curve(fit)
   }
+}
 
-  needed = "{figures.plain(tightest.torque)} N·m at {figures.plain(tightest.rpm)} rpm"
-  share = tightest.share()
-  (
+fn use_of_rating(torque: F64, rating: F64) -> PeakUse {
+  share = torque / rating
+  PeakUse {
     share,
-    "{needed} is {figures.percent(share)} of the {figures.plain(tightest.available)} N·m available.",
-  )
+    sentence: "{figures.plain(torque)} N·m is {figures.percent(share)} of the {figures.plain(rating)} N·m peak rating.",
+  }
+}
+
+fn use_of_curve(fit: CurveFit) -> PeakUse {
+  match fit.worst {
+    :tightest(moment) => {
+      needed = "{figures.plain(moment.torque)} N·m at {figures.plain(moment.rpm)} rpm"
+      PeakUse {
+        share: moment.share(),
+        sentence: "{needed} is {figures.percent(moment.share())} of the {figures.plain(moment.available)} N·m available.",
+      }
+    }
+    :too_fast(rpm, _) => {
+      (top, highest) = figures.apart(rpm, fit.curve.highest_rpm)
+      PeakUse {
+        share: 1.0,
+        sentence: "It reaches {top} rpm, and the motor's highest speed is {highest} rpm.",
+      }
+    }
+  }
 }
 
 view PeakVerdict(answers: Report) {
@@ -87,8 +100,8 @@ view PeakVerdict(answers: Report) {
 
   <article id="peak-verdict" class.fails={not @passes}>
     <h2>"Peak torque"</h2>
-    <Verdict passes={@passes} text={wording(answers.peak_verdict())} share={@used.0}/>
-    <p class="detail">{@used.1}</p>
+    <Verdict passes={@passes} text={wording(answers.peak_verdict())} share={@used.share}/>
+    <p class="detail">{@used.sentence}</p>
     if not @passes {
       <div class="mends">
         for limit in advice.Limit.all { <Mend answers={answers} limit={limit}/> }

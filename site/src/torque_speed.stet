@@ -1,7 +1,6 @@
 // The geometry of the plot of torque against rpm.
-import ./motion { State }
 import ./plot { Point, Scale }
-import ./report { Report }
+import ./report { Report, WorstMoment }
 import ./torque_curve { TorqueCurve }
 
 // Pushing is above zero, and braking below.
@@ -33,8 +32,9 @@ pub fn TorqueSpeed.path(self, answers: Report) -> List<Point> {
   plot.states(answers.motion).map(((_, state)) => @point(axis.rpm(state.speed), axis.torque(state)))
 }
 
-// The tightest moment. In a move that's too fast, the motor has least at the top speed.
-pub fn TorqueSpeed.mark(self, answers: Report) -> Point {
-  if answers.tightest() is some(moment) { return @point(moment.rpm, moment.torque) }
-  @point(answers.top_rpm(), answers.setup.axis.torque(State { speed: answers.profile.top_speed() }))
+pub fn TorqueSpeed.mark(self, worst: WorstMoment) -> Point {
+  match worst {
+    :tightest(moment) => @point(moment.rpm, moment.torque)
+    :too_fast(rpm, torque) => @point(rpm, torque)
+  }
 }

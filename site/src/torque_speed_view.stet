@@ -1,11 +1,11 @@
 // The panel that shows the move against the motor's torque curve.
 import ./figures
 import ./plot
-import ./report { Report }
+import ./report { CurveFit, Report, WorstMoment }
 import ./torque_curve { TorqueCurve }
 import ./torque_speed { TorqueSpeed }
 
-pub view TorqueSpeedPanel(answers: Report, curve: TorqueCurve) {
+pub view TorqueSpeedPanel(answers: Report, fit: CurveFit) {
   <section id="torque-speed" class="panel">
     <header>
       <hgroup>
@@ -16,25 +16,28 @@ pub view TorqueSpeedPanel(answers: Report, curve: TorqueCurve) {
       </hgroup>
     </header>
     <figure class.fails={not answers.is_peak_within_rating()}>
-      <Drawing answers={answers} curve={curve}/>
+      <Drawing answers={answers} curve={fit.curve} worst={fit.worst}/>
       <figcaption>
         <span>"Torque in N·m, against rpm"</span>
         <span class="for-move">"The move"</span>
         <span class="for-motor">"The motor's curve"</span>
-        <span class="for-mark">{mark_title(answers)}</span>
+        <span class="for-mark">{mark_title(fit.worst)}</span>
       </figcaption>
     </figure>
   </section>
 }
 
-fn mark_title(answers: Report) -> Text {
-  moment = answers.tightest() else return "Top speed: {figures.plain(answers.top_rpm())} rpm"
-  "Tightest moment: {figures.plain(moment.torque)} N·m at {figures.plain(moment.rpm)} rpm"
+fn mark_title(worst: WorstMoment) -> Text {
+  match worst {
+    :tightest(moment) =>
+      "Tightest moment: {figures.plain(moment.torque)} N·m at {figures.plain(moment.rpm)} rpm"
+    :too_fast(rpm, _) => "Top speed: {figures.plain(rpm)} rpm"
+  }
 }
 
-view Drawing(answers: Report, curve: TorqueCurve) {
+view Drawing(answers: Report, curve: TorqueCurve, worst: WorstMoment) {
   live drawn = TorqueSpeed(answers, curve)
-  live mark = @drawn.mark(answers)
+  live mark = @drawn.mark(worst)
   live levels = @drawn.scale.spaced(
     [0.0, curve.peak_torque, -curve.peak_torque, answers.peak.torque, curve.last_torque],
     gap: 6.0,
@@ -45,7 +48,7 @@ view Drawing(answers: Report, curve: TorqueCurve) {
       viewBox="0 0 100 100"
       preserveAspectRatio="none"
       role="img"
-      aria-label="Torque against rpm, for the move and for the motor. {mark_title(answers)}"
+      aria-label="Torque against rpm, for the move and for the motor. {mark_title(worst)}"
     >
       <polygon points={plot.points_text(@drawn.outline(curve))}/>
       <line x2="100" y1="50" y2="50"/>
