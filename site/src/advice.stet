@@ -1,40 +1,11 @@
 // What to change when a move asks for too much of the motor.
 import ./cycle { Outcome }
 import ./field { Field }
+import ./limit { Limit, last_choice }
 import ./motion { Motion }
 import ./profile { Limits }
 import ./report { Report }
 import ./setup { Setup }
-
-// The limits that the page offers to lower.
-pub table Limit | field: Field  | lowest_power: Int {
-  speed         | :speed        | -3
-  acceleration  | :acceleration | -2
-}
-
-pub fn Limit.value_in(self, limits: Limits) -> F64 {
-  match self {
-    :speed => limits.speed
-    :acceleration => limits.acceleration
-  }
-}
-
-pub fn Limit.changed(self, setup: Setup, value: F64) -> Setup {
-  limits = match self {
-    :speed => Limits { ..setup.limits, speed: value }
-    :acceleration => Limits { ..setup.limits, acceleration: value }
-  }
-
-  Setup { ..setup, limits }
-}
-
-// The choices are the numbers with three significant digits, from the lowest that the field takes.
-// The last of them is at least its highest.
-pub const last_choice = 9 * 900
-
-pub fn Limit.choice(self, index: Int) -> F64 {
-  F64.from_decimal(100 + index % 900, index / 900 + @lowest_power - 2)
-}
 
 fn is_gentle_enough(setup: Setup, limit: Limit, value: F64) -> Bool {
   changed = limit.changed(setup, value)

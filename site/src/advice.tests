@@ -17,16 +17,6 @@ test "the advice passes once it's typed in, and 1% more wouldn't" (move: AnyMove
   }
 }
 
-test "each choice is read back exactly from the text that its button types in" {
-  limit = each(Limit.all)
-  expect limit.choice(0) == limit.field.low and limit.choice(last_choice) >= limit.field.high
-  for index in 0..=last_choice {
-    if limit.choice(index) > limit.field.high { break }
-    typed = belt_with([(limit.field, figures.plain(limit.choice(index)))])
-    expect typed.number(limit.field) == limit.choice(index)
-  }
-}
-
 test "in any form, advice is given unless the lowest acceleration limit fails too" (
   seed: u32,
   share: u8,

@@ -3,9 +3,9 @@
 // A gentler move takes longer but needs less rest, up to the point where friction has so long to
 // warm the motor that it needs more again. So there's no formula, and this is a search: over the
 // choices for one limit, and for each of those, over the other's.
-import ./advice { Limit }
 import ./field { Field }
 import ./heating { Heating, Rest }
+import ./limit { Limit, last_choice }
 import ./motion { Motion }
 import ./profile { Limits }
 import ./report
@@ -34,7 +34,7 @@ pub fn best_limits(setup: Setup) -> Limits? {
   // A limit that makes no difference to the move is left as it was typed.
   var best = try search.best
   for limit in Limit.all {
-    untouched = best.changed(limit, advice.last_choice)
+    untouched = best.changed(limit, last_choice)
     if search.move(untouched).profile == search.move(best).profile { best = untouched }
   }
 
@@ -42,7 +42,7 @@ pub fn best_limits(setup: Setup) -> Limits? {
 }
 
 // The indexes of a choice for each limit. Any that's above the typed limit stands for that.
-data Pair { speed: Int = advice.last_choice, acceleration: Int = advice.last_choice }
+data Pair { speed: Int = last_choice, acceleration: Int = last_choice }
 
 fn Pair.index(self, limit: Limit) -> Int {
   if limit == :speed { @speed } else { @acceleration }
@@ -148,7 +148,7 @@ fn Search.score(edit self, pair: Pair, move: Motion, rests: Rests) -> Score {
 // The first choice that doesn't hold this move back, but for rounding. Higher ones are no use.
 fn first_reaching(limit: Limit, move: Motion) -> Int {
   top = if limit == :speed { move.profile.top_speed() } else { move.profile.top_acceleration() }
-  count_while(advice.last_choice, index => limit.choice(index) < top * (1.0 - 1e-12))
+  count_while(last_choice, index => limit.choice(index) < top * (1.0 - 1e-12))
 }
 
 // How many of the first indexes hold, where none holds after one that doesn't.

@@ -4,6 +4,7 @@ import ./advice
 import ./calculator
 import ./cycle_finder
 import ./figures
+import ./limit { Limit }
 import ./report { CurveFit, Report }
 
 pub view Summary(answers: Report) {
@@ -104,13 +105,13 @@ view PeakVerdict(answers: Report) {
     <p class="detail">{@used.sentence}</p>
     if not @passes {
       <div class="mends">
-        for limit in advice.Limit.all { <Mend answers={answers} limit={limit}/> }
+        for limit in Limit.all { <Mend answers={answers} limit={limit}/> }
       </div>
     }
   </article>
 }
 
-view Mend(answers: Report, limit: advice.Limit) {
+view Mend(answers: Report, limit: Limit) {
   if advice.gentler(answers.setup, limit) is some(gentler) {
     <button class="small" on.click={calculator.enter(limit.field, figures.plain(gentler))}>
       "Use {figures.plain(gentler)} {limit.field.unit}"
