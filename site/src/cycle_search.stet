@@ -16,14 +16,18 @@ pub fn rest_to_offer(planned: F64, needed: Rest) -> F64 {
   max(planned, F64(report.whole_milliseconds(needed)) / 1000.0)
 }
 
+// No rounded rest makes a cycle shorter than the best with an exact one. So within this factor of
+// that, more passes could only gain a tenth of the 1% that the search is allowed.
+const close_enough = 1.001
+
 // It's none if no limits were found that pass the peak verdict, and leave a rest that helps.
 pub fn best_limits(setup: Setup) -> Limits? {
   var search = Search { setup }
-  smooth = search.explore(Rests { least: setup.rest, most: Field.rest.high / 1000.0 })
+  unrounded = search.explore(Rests { least: setup.rest, most: Field.rest.high / 1000.0 })
 
   // Rounding the rest up can spoil a short cycle. Then the best one has a rest of one of the whole
   // milliseconds on either side, and is the quickest move which that's enough for.
-  if search.shortest > smooth.value * 1.001 and smooth.rest_needed is some(needed) {
+  if unrounded is :will_do(cycle, needed) and (try search.best).cycle > cycle * close_enough {
     above = report.whole_milliseconds(needed)
     for milliseconds in max(above - 1, 0)..=above {
       rest = F64(milliseconds) / 1000.0
@@ -32,52 +36,49 @@ pub fn best_limits(setup: Setup) -> Limits? {
   }
 
   // A limit that makes no difference to the move is left as it was typed.
-  var best = try search.best
+  var best = (try search.best).limits
   for limit in Limit.all {
-    untouched = best.changed(limit, last_choice)
-    if search.move(untouched).profile == search.move(best).profile { best = untouched }
+    as_typed = limit.set_in(best, limit.value_in(setup.limits))
+    if search.move(as_typed).profile == search.move(best).profile { best = as_typed }
   }
 
-  search.limits(best)
-}
-
-// The indexes of a choice for each limit. Any that's above the typed limit stands for that.
-data Pair { speed: Int = last_choice, acceleration: Int = last_choice }
-
-fn Pair.index(self, limit: Limit) -> Int {
-  if limit == :speed { @speed } else { @acceleration }
-}
-
-fn Pair.changed(self, limit: Limit, index: Int) -> Pair {
-  if limit == :speed { Pair { ..self, speed: index } } else { Pair { ..self, acceleration: index } }
+  best
 }
 
 // One pass of the search counts every rest as at least `least`, and allows none over `most`.
 data Rests { least: F64, most: F64 }
 
-// A move that won't do still gets a score, which leads the search toward one that will. The value
-// is its cycle, its rest needed, the heat of one move from cold, or the index of the limit that's
-// too high.
-type Grade = will_do | needs_too_much_rest | overheats | over_peak
-data Score { pair: Pair, grade: Grade, value: F64, rest_needed: Rest? = none }
+// A move that won't do still gets a score, which leads the search toward one that will.
+type Score =
+  | will_do(cycle: F64, rest_needed: Rest)
+  | needs_too_much_rest(rest_needed: Rest)
+  | overheats(heat_from_cold: F64)
+  | over_peak(choice_too_high: Int)
 
-fn Score.beats(self, other: Score) -> Bool {
-  if @grade == other.grade { @value < other.value } else { Int(@grade) < Int(other.grade) }
-}
+// An earlier case beats a later one, and within a case the smaller number wins.
+fn Score.beats(self, other: Score) -> Bool { @rank() < other.rank() }
 
-// `best` has the shortest cycle of all the pairs that have been tried, with its rest as offered.
-type Search { setup: Setup, best: Pair? = none, shortest: F64 = 1e30 }
-
-fn Search.limits(self, pair: Pair) -> Limits {
-  typed = @setup.limits
-  Limits {
-    ..typed,
-    speed: min(Limit.speed.choice(pair.speed), typed.speed),
-    acceleration: min(Limit.acceleration.choice(pair.acceleration), typed.acceleration),
+fn Score.rank(self) -> (Int, F64) {
+  match self {
+    :will_do(cycle, _) => (0, cycle)
+    :needs_too_much_rest(rest_needed) => (1, rest_needed)
+    :overheats(heat_from_cold) => (2, heat_from_cold)
+    :over_peak(choice_too_high) => (3, F64(choice_too_high))
   }
 }
 
-fn Search.move(self, pair: Pair) -> Motion { @setup.plan_move_within(@limits(pair)) }
+// Its cycle has the rest that would be offered.
+data Candidate { limits: Limits, cycle: F64 }
+
+// `best` has the shortest cycle of all that any pass has tried.
+type Search { setup: Setup, best: Candidate? = none }
+
+fn Search.move(self, limits: Limits) -> Motion { @setup.plan_move_within(limits) }
+
+// A choice that's above the limit leaves it as it is.
+fn lowered(limits: Limits, limit: Limit, index: Int) -> Limits {
+  limit.set_in(limits, min(limit.choice(index), limit.value_in(limits)))
+}
 
 // How many choices to each side of the best are tried one by one.
 const neighbors = 4
@@ -91,13 +92,15 @@ fn Search.explore(edit self, rests: Rests) -> Score {
 }
 
 fn Search.explore_by(edit self, limit: Limit, rests: Rests) -> Score {
-  top = first_reaching(limit, @move(Pair {}))
-  var best = best_among(0, top, index => {
-    (@best_with(limit, index, rests), @move(Pair {}.changed(limit, index)).duration + rests.least)
+  typed = copy @setup.limits
+  top = first_reaching(limit, @move(typed))
+  valley = best_valley(0, top, index => Trial {
+    score: @best_with(limit, index, rests),
+    least_cycle: @move(lowered(typed, limit, index)).duration + rests.least,
   })
 
-  middle = best.pair.index(limit)
-  for index in max(middle - neighbors, 0)..=min(middle + neighbors, top) {
+  var best = valley.score
+  for index in max(valley.middle - neighbors, 0)..=min(valley.middle + neighbors, top) {
     found = @best_with(limit, index, rests)
     if found.beats(best) { best = found }
   }
@@ -107,42 +110,35 @@ fn Search.explore_by(edit self, limit: Limit, rests: Rests) -> Score {
 
 // The best that can be done with this choice for one limit, by lowering the other.
 fn Search.best_with(edit self, limit: Limit, index: Int, rests: Rests) -> Score {
-  pair = Pair {}.changed(limit, index)
+  chosen = lowered(@setup.limits, limit, index)
   other = if limit == :speed { Limit.acceleration } else { Limit.speed }
-  passing = count_while(first_reaching(other, @move(pair)) + 1, partner => {
-    report.judge_peak(@setup, @move(pair.changed(other, partner))) == :within_rating
+  passing = count_while(first_reaching(other, @move(chosen)) + 1, partner => {
+    report.judge_peak(@setup, @move(lowered(chosen, other, partner))) == :within_rating
   })
 
   // A move that a lower choice gives too is left to that one, since ties would hide the way down.
   repeats = count_while(
     passing,
-    partner => first_reaching(limit, @move(pair.changed(other, partner))) < index,
+    partner => first_reaching(limit, @move(lowered(chosen, other, partner))) < index,
   )
-  if repeats == passing { return Score { pair, grade: :over_peak, value: F64(index) } }
-  best_among(repeats, passing - 1, partner => {
-    tried = pair.changed(other, partner)
+  if repeats == passing { return :over_peak(index) }
+  valley = best_valley(repeats, passing - 1, partner => {
+    tried = lowered(chosen, other, partner)
     move = @move(tried)
-    (@score(tried, move, rests), move.duration + rests.least)
+    Trial { score: @score(tried, move, rests), least_cycle: move.duration + rests.least }
   })
+
+  valley.score
 }
 
-fn Search.score(edit self, pair: Pair, move: Motion, rests: Rests) -> Score {
+fn Search.score(edit self, limits: Limits, move: Motion, rests: Rests) -> Score {
   winding = Heating(move, @setup.axis, @setup.continuous_torque, @setup.time_constant)
-  needed = winding.rest_needed()
-    else return Score { pair, grade: :overheats, value: winding.hottest_from(0.0) }
+  needed = winding.rest_needed() else return :overheats(winding.hottest_from(0.0))
 
   cycle = move.duration + rest_to_offer(@setup.rest, needed)
-  if cycle < @shortest { (@best, @shortest) = (pair, cycle) }
-  if needed > rests.most {
-    return Score { pair, grade: :needs_too_much_rest, value: needed }
-  }
-
-  Score {
-    pair,
-    grade: :will_do,
-    value: move.duration + max(rests.least, needed),
-    rest_needed: needed,
-  }
+  if @best is not some(best) or cycle < best.cycle { @best = Candidate { limits, cycle } }
+  if needed > rests.most { return :needs_too_much_rest(needed) }
+  :will_do(move.duration + max(rests.least, needed), needed)
 }
 
 // The first choice that doesn't hold this move back, but for rounding. Higher ones are no use.
@@ -165,16 +161,19 @@ fn count_while(count: Int, holds: fn(Int) -> Bool) -> Int {
 // There can be one at a crawl, and another where the move is over before the motor has warmed up.
 const most_valleys = 2
 
-// The best score among the choices from `bottom` to `top`. With each score, `try_out` gives a time
-// that no cycle with that choice or a lower one can beat.
-fn best_among(bottom: Int, top: Int, try_out: fn(Int) -> (Score, F64)) -> Score {
+// What one choice scores, and a time that no cycle with that choice or a lower one can beat.
+data Trial { score: Score, least_cycle: F64 }
+
+// Its middle has the best score among the choices from `bottom` to `top`.
+fn best_valley(bottom: Int, top: Int, try_out: fn(Int) -> Trial) -> Valley {
   // First it halves the limit again and again, until the move alone takes too long.
-  var stops = List<(Int, Score)>(), at = top, shortest = 1e30
+  var stops = List<(Int, Score)>(), at = top
   loop {
-    (score, floor) = try_out(at)
-    stops.push((at, score))
-    if score.grade == :will_do { shortest = min(shortest, score.value) }
-    if at == bottom or floor >= shortest { break }
+    trial = try_out(at)
+    stops.push((at, trial.score))
+    is_too_slow =
+      stops.any(((_, score)) => score is :will_do(cycle, _) and cycle <= trial.least_cycle)
+    if at == bottom or is_too_slow { break }
 
     // Both limits' choices have the same digits, so halving either takes the same steps.
     half = count_while(at, index => Limit.speed.choice(index) < Limit.speed.choice(at) / 2.0)
@@ -193,10 +192,10 @@ fn best_among(bottom: Int, top: Int, try_out: fn(Int) -> (Score, F64)) -> Score 
 
   valleys.sort_with((first, second) => first.score.beats(second.score))
   valleys.truncate(most_valleys)
-  var best = valleys[0].score
+  var best = valleys[0]
   for edit valley in valleys {
-    valley.close_in(index => try_out(index).0)
-    if valley.score.beats(best) { best = valley.score }
+    valley.close_in(index => try_out(index).score)
+    if valley.score.beats(best.score) { best = valley }
   }
 
   best

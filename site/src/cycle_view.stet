@@ -3,7 +3,6 @@ import widgets/toasts
 import ./calculator
 import ./cycle { Offer }
 import ./cycle_finder
-import ./field { Field }
 import ./figures
 import ./form { Form }
 

@@ -15,13 +15,15 @@ pub fn Limit.value_in(self, limits: Limits) -> F64 {
   }
 }
 
-pub fn Limit.changed(self, setup: Setup, value: F64) -> Setup {
-  limits = match self {
-    :speed => Limits { ..setup.limits, speed: value }
-    :acceleration => Limits { ..setup.limits, acceleration: value }
+pub fn Limit.set_in(self, limits: Limits, value: F64) -> Limits {
+  match self {
+    :speed => Limits { ..limits, speed: value }
+    :acceleration => Limits { ..limits, acceleration: value }
   }
+}
 
-  Setup { ..setup, limits }
+pub fn Limit.changed(self, setup: Setup, value: F64) -> Setup {
+  Setup { ..setup, limits: @set_in(setup.limits, value) }
 }
 
 // The choices are the numbers with three significant digits, from the lowest that the field takes.
