@@ -14,7 +14,8 @@ fn is_three_digits(text: Str) -> Bool {
   digits.size <= 3
 }
 
-// The ticket's rules for any offer, but for how short its cycle is.
+// Each limit is as typed, or lower with three significant digits, and both verdicts pass. The rest
+// is the planned one or the rest needed, whichever is longer.
 fn expect_sound(typed: Form, offer: Offer) {
   for field in [Field.speed, Field.acceleration] {
     expect offer.form.text(field) == typed.text(field)
@@ -28,7 +29,7 @@ fn expect_sound(typed: Form, offer: Offer) {
   expect offer.form.number(:rest) == max(needed, typed.number(:rest) else 1e30)
 }
 
-test "the ticket's cycles are met" {
+test "an offer is no longer than a bound that was worked out separately, and keeps the planned rest" {
   (typed, longest, least_rest) = each(
     (belt_with(curve_of("600", "2000", "0.2")), 0.9755, 0.4),
     (pick_and_place("120"), 0.2662, 0.12),

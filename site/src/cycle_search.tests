@@ -4,7 +4,8 @@ import ./helpers { AnyCurve, any_setup }
 import ./report { Report }
 import ./torque
 
-// The ticket's rule for one pair of limits. It's none if they can't pass both verdicts.
+// A cycle is the move time plus the planned rest, or plus the rest needed in whole milliseconds if
+// that's longer. It's none if these limits can't pass both verdicts.
 fn cycle_with(setup: Setup, limits: Limits) -> F64? {
   answers = Report(Setup { ..setup, limits })
   if not answers.is_peak_within_rating() { return none }
@@ -23,6 +24,9 @@ fn allowed(field: Field, typed: F64) -> List<F64> {
 
   values
 }
+
+// Limits that can't be found count as this long, so any that a grid finds beat them.
+const no_cycle = 1e30
 
 data Rival { speed: Int, acceleration: Int, cycle: F64 }
 
@@ -61,7 +65,7 @@ fn try_grid(
 fn share_of_best(setup: Setup, step: Int, reach: Int) -> F64 {
   speeds = allowed(:speed, setup.limits.speed)
   accelerations = allowed(:acceleration, setup.limits.acceleration)
-  var rival = Rival { speed: 0, acceleration: 0, cycle: 1e30 }
+  var rival = Rival { speed: 0, acceleration: 0, cycle: no_cycle }
   if best_limits(setup) is some(limits) {
     rival = Rival {
       speed: speeds.find(limits.speed) else panic("that speed isn't allowed"),

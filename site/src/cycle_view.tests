@@ -1,4 +1,4 @@
-// Each offer here is at least as short as the ticket's own, and its move time is D/V + V/A + A/J.
+// Each offer here is within 1% of the shortest cycle, and its move time is D/V + V/A + A/J.
 import test_tabs { css, wait }
 import ./examples { Example }
 import ./helpers { curve_of }

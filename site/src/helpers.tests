@@ -153,7 +153,8 @@ pub fn AnyCurve.fitted_to(self, setup: Setup) -> Setup {
   }
 }
 
-// The ticket's words, as a slow model of what the motor has at a speed that it reaches.
+// A slow model of what the motor has at a speed that it reaches: its peak rating up to the first
+// speed, and then a straight line down to the last torque.
 pub fn plain_torque(curve: TorqueCurve, rpm: F64) -> F64 {
   if rpm <= curve.full_rpm { return curve.peak_torque }
   along = min((rpm - curve.full_rpm) / (curve.highest_rpm - curve.full_rpm), 1.0)
