@@ -32,20 +32,39 @@ pub fn Quantity.at(self, answers: Report, time: F64) -> F64 {
 
 pub type Mark = target | limit | peak | continuous
 
-// A level that's marked across a plot.
-pub data Guide { key mark: Mark, level: F64 }
+// A guide that varies has its value at each `x`.
+pub type Course = flat | varying(List<(F64, F64)>)
+
+// A line that's marked across a plot, which is never above its level or below its lowest.
+pub data Guide { key mark: Mark, level: F64, lowest: F64, course: Course }
+
+fn flat_guide(mark: Mark, level: F64) -> Guide { Guide { mark, level, lowest: level, course: :flat } }
+
+// With a torque curve, this follows what the motor has at each moment.
+fn peak_guide(answers: Report) -> Guide {
+  rating = answers.setup.peak_torque
+  curve = answers.setup.torque_curve else return flat_guide(:peak, rating)
+  available = available_torque(answers, curve)
+  lowest = available.map(((_, torque)) => torque).min() else panic("a move has samples")
+  Guide { mark: :peak, level: rating, lowest, course: :varying(available) }
+}
+
+// A legend gives a guide's lowest to three digits, which can't show a dip of under a thousandth.
+const visible_below = 0.999
+
+pub fn Guide.legend(self) -> Text {
+  level = "{@mark.name} {figures.plain(@level, 6)}"
+  if @lowest < @level * visible_below { "{level} to {figures.plain(@lowest, 3)}" } else { level }
+}
 
 fn Quantity.guides(self, answers: Report) -> List<Guide> {
   setup = answers.setup
   match self {
-    :position => [Guide { mark: :target, level: setup.travel() }]
-    :speed => [Guide { mark: :limit, level: setup.limits.speed }]
-    :acceleration => [Guide { mark: :limit, level: setup.limits.acceleration }]
-    :jerk => [Guide { mark: :limit, level: setup.limits.jerk }]
-    :torque => [
-      Guide { mark: :peak, level: setup.peak_torque },
-      Guide { mark: :continuous, level: setup.continuous_torque },
-    ]
+    :position => [flat_guide(:target, setup.travel())]
+    :speed => [flat_guide(:limit, setup.limits.speed)]
+    :acceleration => [flat_guide(:limit, setup.limits.acceleration)]
+    :jerk => [flat_guide(:limit, setup.limits.jerk)]
+    :torque => [peak_guide(answers), flat_guide(:continuous, setup.continuous_torque)]
   }
 }
 
@@ -61,16 +80,7 @@ pub fn Scale.y(self, value: F64) -> F64 { (@top - value) / (@top - @bottom) * 10
 
 pub fn Scale.has(self, value: F64) -> Bool { @bottom <= value <= @top }
 
-// With a torque curve, the peak's guide isn't level. Then `available` has what the motor has at
-// each `x`, and otherwise it's empty.
-pub data Plot {
-  points: List<Point>,
-  scale: Scale,
-  lowest: F64,
-  highest: F64,
-  guides: List<Guide>,
-  available: List<(F64, F64)>,
-}
+pub data Plot { points: List<Point>, scale: Scale, lowest: F64, highest: F64, guides: List<Guide> }
 
 pub fn Plot.new(quantity: Quantity, answers: Report) -> Plot {
   samples = sample(quantity, answers)
@@ -81,14 +91,8 @@ pub fn Plot.new(quantity: Quantity, answers: Report) -> Plot {
 
   // A limit far above the curve would flatten it, so that one is left off the scale.
   guides = quantity.guides(answers)
-  available = match answers.setup.torque_curve {
-    some(curve) if quantity == :torque => available_torque(answers, curve)
-    else => List<(F64, F64)>()
-  }
-
   var top = highest
-  least_available = available.map(((_, torque)) => torque).min() else 0.0
-  for level in guides.map(guide => guide.level) + [least_available] {
+  for level in guides.flat_map(guide => [guide.level, guide.lowest]) {
     if level <= highest * 3.0 { top = max(top, level) }
   }
 
@@ -98,7 +102,7 @@ pub fn Plot.new(quantity: Quantity, answers: Report) -> Plot {
     y: scale.y(value),
   })
 
-  Plot { points, scale, lowest, highest, guides, available }
+  Plot { points, scale, lowest, highest, guides }
 }
 
 // Where the speed passes a corner of the torque curve between two samples, that's drawn too.
@@ -125,18 +129,8 @@ fn available_torque(answers: Report, curve: TorqueCurve) -> List<(F64, F64)> {
 
 // The sign is 1 for pushing and −1 for braking. What's above the scale is cut off as it's drawn,
 // and is kept from going so far that its dashes would be slow to draw.
-pub fn Plot.available_points(self, sign: F64) -> List<Point> {
-  @available.map(((x, torque)) => Point { x, y: @scale.y(sign * min(torque, @scale.top * 20.0)) })
-}
-
-pub fn Plot.legend(self, guide: Guide) -> Text {
-  level = "{guide.mark.name} {figures.plain(guide.level, 6)}"
-  least = @available.map(((_, torque)) => torque).min() else guide.level
-  if guide.mark == :peak and least < guide.level * 0.999 {
-    "{level} to {figures.plain(least, 3)}"
-  } else {
-    level
-  }
+pub fn Scale.guide_points(self, values: [(F64, F64)], sign: F64) -> List<Point> {
+  values.map(((x, value)) => Point { x, y: @y(sign * min(value, @top * 20.0)) })
 }
 
 // Each phase is sampled at both of its ends, so that the steps in jerk and torque are upright.

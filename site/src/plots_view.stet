@@ -2,7 +2,7 @@
 import ./figures
 import ./motion { Motion }
 import ./playhead
-import ./plot { Plot, Quantity }
+import ./plot { Guide, Plot, Quantity, Scale }
 import ./report { Report }
 
 pub view Plots(answers: Report) {
@@ -55,7 +55,7 @@ view Lane(quantity: Quantity, answers: Report) {
       </p>
       for guide in @drawn.guides {
         <p class="legend" class.dotted={guide.mark == :continuous}>
-          {@drawn.legend(guide)}
+          {guide.legend()}
           if not @drawn.scale.has(guide.level) {
             tip = "Above the top of the plot"
             <span tabindex="0" role="img" aria-label={tip} data-tip={tip}>" ↑"</span>
@@ -100,22 +100,25 @@ view Curve(drawn: Plot, motion: Motion, label: Str) {
       />
     }
     <line class="zero" x2="100" y1={@zero} y2={@zero}/>
-    for guide in drawn.guides {
-      if guide.mark == :peak and not drawn.available.is_empty() {
-        <polyline class="guide pushing" points={plot.points_text(drawn.available_points(1.0))}/>
-        <polyline class="guide braking" points={plot.points_text(drawn.available_points(-1.0))}/>
-        continue
-      }
-
-      for i, level in [guide.level, -guide.level] key i {
-        if not drawn.scale.has(level) { continue }
-        y = drawn.scale.y(level)
-        <line class="guide" class.dotted={guide.mark == :continuous} x2="100" y1={y} y2={y}/>
-      }
-    }
+    for guide in drawn.guides { <GuideLines guide={guide} scale={drawn.scale}/> }
     <polygon points="{@points} 100,{@zero}"/>
     <polyline points={@points}/>
   </svg>
+}
+
+// A guide is drawn on both sides of zero.
+view GuideLines(guide: Guide, scale: Scale) {
+  match guide.course {
+    :flat => for i, level in [guide.level, -guide.level] key i {
+      if not scale.has(level) { continue }
+      y = scale.y(level)
+      <line class="guide" class.dotted={guide.mark == :continuous} x2="100" y1={y} y2={y}/>
+    }
+    :varying(values) => {
+      <polyline class="guide pushing" points={plot.points_text(scale.guide_points(values, 1.0))}/>
+      <polyline class="guide braking" points={plot.points_text(scale.guide_points(values, -1.0))}/>
+    }
+  }
 }
 
 view TimeAxis(duration: F64) {
