@@ -66,12 +66,8 @@ view WarmUpPlot(answers: Report) {
         <line x2="100" y1={@rated} y2={@rated}/>
         <polyline points={@points}/>
       </svg>
-      <span class="level" style.top="{@rated}%">"100%"</span>
-      if @rated < 88.0 { <span class="level" style.top="100%">"0"</span> }
-      if (@drawn.scale.y(@hottest) - @rated).abs() > 10.0 and @drawn.scale.y(@hottest) < 88.0 {
-        <span class="level" style.top="{@drawn.scale.y(@hottest)}%">
-          {figures.percent(@hottest)}
-        </span>
+      for i, label in @drawn.labels(@hottest) key i {
+        <span class="level" style.top="{label.y}%">{label.text}</span>
       }
       if @overheats
           and answers.heating.first_move_too_hot(answers.setup.rest) is some(first)

@@ -34,6 +34,16 @@ test "with too little rest, the plot crosses the rating at the move that's named
   expect style_of(tab, "#heating .move", text: "300").contains("left: 60.2")
 }
 
+test "a label is left out where it would crowd the one at the rating or at zero" {
+  tab = open_tab("/")
+  for (rating, labels) in [
+    ("0.32", "100% 0"), ("0.4", "100% 0 59%"), ("1", "100% 0"), ("0.1", "100% 942%"),
+  ] {
+    tab.type("Continuous rating", rating)
+    expect tab.texts(css("#heating .level")).join(" ") == labels
+  }
+}
+
 test "no rest is worked out if none is needed, or if none would do" {
   tab = open_tab("/")
   tab.type("Distance", "20")
