@@ -1,4 +1,5 @@
 @import "stet/look";
+@import "./plots.css";
 
 @palette { color: #1f62d0; gray: cool }
 

@@ -53,7 +53,7 @@ view WarmUpPlot(answers: Report) {
   live hottest = answers.heating.hottest_ever(answers.setup.rest)
   live overheats = answers.heat_verdict() != :stays_cool
 
-  <figure class.fails={@overheats}>
+  <figure class="framed" class.fails={@overheats}>
     <div class="drawing">
       <svg
         viewBox="0 0 100 100"
@@ -62,7 +62,7 @@ view WarmUpPlot(answers: Report) {
         aria-label="The heat in each move, rising toward {figures.percent(@hottest)} of the rating"
       >
         <rect width="100" height={@rated}/>
-        <polygon points="{@points} 100,100"/>
+        <polygon class="area" points="{@points} 100,100"/>
         <line x2="100" y1={@rated} y2={@rated}/>
         <polyline points={@points}/>
       </svg>
@@ -72,10 +72,10 @@ view WarmUpPlot(answers: Report) {
       if @overheats
           and answers.heating.first_move_too_hot(answers.setup.rest) is some(first)
           and first > 1 {
-        <span class="crossing" style.left="{@drawn.x(F64(first))}%" style.top="{@rated}%"></span>
+        <span class="marker" style.left="{@drawn.x(F64(first))}%" style.top="{@rated}%"></span>
       }
       for i, move in plot.ticks(F64(@drawn.moves), least_step: 1.0) key i {
-        <span class="move" style.left="{@drawn.x(move)}%">{figures.plain(move)}</span>
+        <span class="tick" style.left="{@drawn.x(move)}%">{figures.plain(move)}</span>
       }
     </div>
     <figcaption>

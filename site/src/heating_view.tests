@@ -23,15 +23,15 @@ test "with too little rest, the plot crosses the rating at the move that's named
   expect tab.texts(css("#heating hgroup p"))
     == ["From cold, the motor overheats in move 130, which starts after 77.8 s."]
   expect tab.texts(css("#heating .level")) == ["100%", "0", "138%"]
-  expect tab.texts(css("#heating .move")) == ["0", "100", "200", "300", "400"]
+  expect tab.texts(css("#heating .tick")) == ["0", "100", "200", "300", "400"]
 
   // The plot spans 498 moves, and its top is 151% of the rating.
   rated = number_in(tab.attribute(css("#heating line"), "y1"))
   crossing = try points_of(tab, "#heating polyline").first_where(point => point.y < rated)
   expect rated.is_near(33.89, 0.01)
   expect 130.0 <= crossing.x * 4.98 <= 137.0
-  expect style_of(tab, "#heating .crossing").contains("left: 26.1")
-  expect style_of(tab, "#heating .move", text: "300").contains("left: 60.2")
+  expect style_of(tab, "#heating .marker").contains("left: 26.1")
+  expect style_of(tab, "#heating .tick", text: "300").contains("left: 60.2")
 }
 
 test "a label is left out where it would crowd the one at the rating or at zero" {

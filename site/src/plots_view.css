@@ -26,16 +26,7 @@ h3 { margin: 0; color: var(--ink); font-size: 0.82rem; line-height: 1.2 }
 
 .reading small { color: var(--muted-foreground); font-size: 0.75rem; font-weight: 400 }
 .legend { color: var(--muted-foreground); font-size: 0.72rem; line-height: 1.35 }
-
-.legend::before {
-  content: "";
-  display: inline-block;
-  width: 1rem;
-  margin-inline-end: 0.35rem;
-  border-top: 1.5px dashed;
-  vertical-align: middle;
-}
-
+.legend::before { width: 1rem; border-top: 1.5px dashed }
 .legend.dotted::before { border-top: 2px dotted }
 
 .drawing {
@@ -47,27 +38,14 @@ h3 { margin: 0; color: var(--ink); font-size: 0.82rem; line-height: 1.2 }
 }
 
 .torque .drawing { height: 5.6rem; margin-block: 0.7rem }
-svg { display: block; width: 100%; height: 100%; overflow: visible }
 .torque svg { clip-path: inset(-8% -1%) }
-svg * { vector-effect: non-scaling-stroke }
 rect { fill: var(--phase-wash) }
-polyline { fill: none; stroke: var(--ink); stroke-width: 2; stroke-linejoin: round }
-polygon { fill: var(--ink); opacity: 0.12 }
-.zero { stroke: var(--muted-foreground); opacity: 0.45 }
 .guide { stroke: var(--muted-foreground); stroke-width: 1; stroke-dasharray: 5 4 }
 .guide.dotted { stroke-width: 1.5; stroke-dasharray: 0.1 4; stroke-linecap: round }
 
-.level, .times span {
-  position: absolute;
-  color: var(--muted-foreground);
-  font-size: 0.7rem;
-  line-height: 1;
-  white-space: nowrap;
-}
-
-.level { right: calc(100% + 0.5rem); translate: 0 -50%; pointer-events: none }
+.level { pointer-events: none }
 .times { height: 1rem }
-.times span { top: 0.25rem; translate: -50% }
+.times .tick { top: 0.25rem }
 
 .playhead { position: absolute; inset-block: 0; pointer-events: none }
 
@@ -80,15 +58,7 @@ polygon { fill: var(--ink); opacity: 0.12 }
   opacity: 0.5;
 }
 
-.dot {
-  position: absolute;
-  width: 0.65rem;
-  height: 0.65rem;
-  border: 2px solid var(--card);
-  border-radius: 50%;
-  background: var(--ink);
-  translate: -50% -50%;
-}
+.marker { --marker-size: 0.65rem; --tone: var(--ink) }
 
 .numbers { display: flex; height: 1.15rem; border-radius: 4px; overflow: hidden }
 
@@ -133,5 +103,5 @@ input {
 
   .reading { flex: 1; font-size: 0.9rem }
   .torque .reading { flex-basis: 60% }
-  .times span:nth-child(even) { display: none }
+  .times .tick:nth-child(even) { display: none }
 }

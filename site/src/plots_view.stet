@@ -54,7 +54,7 @@ view Lane(quantity: Quantity, answers: Report) {
         {figures.at_scale(@reading, @drawn.highest)} " " <small>{quantity.unit}</small>
       </p>
       for guide in @drawn.guides {
-        <p class="legend" class.dotted={guide.mark == :continuous}>
+        <p class="legend swatch" class.dotted={guide.mark == :continuous}>
           {guide.legend()}
           if not @drawn.scale.has(guide.level) {
             tip = "Above the top of the plot"
@@ -79,7 +79,7 @@ view Lane(quantity: Quantity, answers: Report) {
         </span>
       }
       <span class="playhead" style.left="{playhead.share * 100.0}%">
-        <span class="dot" style.top="{@drawn.scale.y(@reading)}%"></span>
+        <span class="marker" style.top="{@drawn.scale.y(@reading)}%"></span>
       </span>
     </div>
   </div>
@@ -101,7 +101,7 @@ view Curve(drawn: Plot, motion: Motion, label: Str) {
     }
     <line class="zero" x2="100" y1={@zero} y2={@zero}/>
     for guide in drawn.guides { <GuideLines guide={guide} scale={drawn.scale}/> }
-    <polygon points="{@points} 100,{@zero}"/>
+    <polygon class="area" points="{@points} 100,{@zero}"/>
     <polyline points={@points}/>
   </svg>
 }
@@ -124,7 +124,7 @@ view GuideLines(guide: Guide, scale: Scale) {
 view TimeAxis(duration: F64) {
   <div class="track times" aria-hidden="true">
     for i, time in plot.ticks(duration) key i {
-      <span style.left="{time / duration * 100.0}%">
+      <span class="tick" style.left="{time / duration * 100.0}%">
         if duration < 1.0 { {figures.time(time)} } else { "{figures.plain(time)} s" }
       </span>
     }

@@ -70,7 +70,7 @@ test "the cruise's band and the playhead's dot are where they belong" {
 
   // A quarter of the way through, the speed is 1005 mm/s, which is 16% below the plot's top.
   expect style_of(tab, "#plot-speed .playhead").contains("left: 25%")
-  expect style_of(tab, "#plot-speed .dot").contains("top: 16.2")
+  expect style_of(tab, "#plot-speed .marker").contains("top: 16.2")
 }
 
 test "each label is beside what it names, and a limit is marked in both directions" {

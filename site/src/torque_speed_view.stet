@@ -15,13 +15,13 @@ pub view TorqueSpeedPanel(answers: Report, fit: CurveFit) {
         </p>
       </hgroup>
     </header>
-    <figure class.fails={not answers.is_peak_within_rating()}>
+    <figure class="framed" class.fails={not answers.is_peak_within_rating()}>
       <Drawing answers={answers} curve={fit.curve} worst={fit.worst}/>
       <figcaption>
         <span>"Torque in N·m, against rpm"</span>
-        <span class="for-move">"The move"</span>
-        <span class="for-motor">"The motor's curve"</span>
-        <span class="for-mark">{mark_title(fit.worst)}</span>
+        <span class="swatch for-move">"The move"</span>
+        <span class="swatch for-motor">"The motor's curve"</span>
+        <span class="swatch for-marker">{mark_title(fit.worst)}</span>
       </figcaption>
     </figure>
   </section>
@@ -51,15 +51,15 @@ view Drawing(answers: Report, curve: TorqueCurve, worst: WorstMoment) {
       aria-label="Torque against rpm, for the move and for the motor. {mark_title(worst)}"
     >
       <polygon points={plot.points_text(@drawn.outline(curve))}/>
-      <line x2="100" y1="50" y2="50"/>
+      <line class="zero" x2="100" y1="50" y2="50"/>
       <polyline points={plot.points_text(@drawn.path(answers))}/>
     </svg>
     for i, level in @levels key i {
-      <span class="torque-label" style.top="{@drawn.scale.y(level)}%">{figures.signed(level)}</span>
+      <span class="level" style.top="{@drawn.scale.y(level)}%">{figures.signed(level)}</span>
     }
     for i, rpm in plot.ticks(@drawn.end_rpm) key i {
-      <span class="rpm-label" style.left="{@drawn.x(rpm)}%">{figures.plain(rpm)}</span>
+      <span class="tick" style.left="{@drawn.x(rpm)}%">{figures.plain(rpm)}</span>
     }
-    <span class="mark" style.left="{@mark.x}%" style.top="{@mark.y}%"></span>
+    <span class="marker" style.left="{@mark.x}%" style.top="{@mark.y}%"></span>
   </div>
 }

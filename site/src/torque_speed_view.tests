@@ -30,20 +30,20 @@ test "the plot has the motor's curve, the move and its tightest moment" {
     expect has_point(path, rpm, torque)
   }
 
-  mark = style_of(tab, "#torque-speed .fails .mark")
+  mark = style_of(tab, "#torque-speed .fails .marker")
   expect mark.contains("left: 84.04") and mark.contains("top: 27.62")
   expect tab.is_visible("Tightest moment: 0.4676 N·m at 1677 rpm")
-  expect tab.texts(css(".rpm-label")) == ["0", "500", "1000", "1500"]
-  expect tab.texts(css(".torque-label")) == ["0", "0.95", "−0.95", "0.7267"]
-  expect style_of(tab, "#torque-speed .rpm-label", text: "1500").contains("left: 75.18")
-  expect style_of(tab, "#torque-speed .torque-label", text: "0.7267").contains("top: 15.22")
+  expect tab.texts(css("#torque-speed .tick")) == ["0", "500", "1000", "1500"]
+  expect tab.texts(css("#torque-speed .level")) == ["0", "0.95", "−0.95", "0.7267"]
+  expect style_of(tab, "#torque-speed .tick", text: "1500").contains("left: 75.18")
+  expect style_of(tab, "#torque-speed .level", text: "0.7267").contains("top: 15.22")
 }
 
 test "a move that's too fast is drawn whole, and marked at its top speed" {
   tab = open_belt(curve_of("500", "900", "0.1"))
   expect has_point(shape_in(tab, "polyline", 1890.0, 1.045), 1800.0, 0.1146)
   expect has_point(shape_in(tab, "polygon", 1890.0, 1.045), 900.0, 0.1)
-  mark = style_of(tab, "#torque-speed .fails .mark")
+  mark = style_of(tab, "#torque-speed .fails .marker")
   expect mark.contains("left: 95.23") and mark.contains("top: 44.51")
   expect tab.is_visible("Top speed: 1800 rpm")
 }
