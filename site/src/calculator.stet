@@ -6,10 +6,22 @@ import ./link
 import ./report { Report }
 import ./worksheet { Worksheet }
 
+// Where the browser's history keeps a change. Back undoes a new step.
+pub type History = same_step | new_step | already_there
+
+// An Undo is the same kind of change as the one that it undoes. A whole form may be another
+// machine's, which the best cycle's Undo mustn't reach.
+pub table Change  | history: History | withdraws_cycle_undo: Bool {
+  one_field       | :same_step       | false
+  cycle_settings  | :new_step        | false
+  whole_form      | :new_step        | true
+  back_or_forward | :already_there   | true
+}
+
 var sheet = Worksheet(form_in_address())
 
-// How often the whole form has been replaced, which may have made it another machine's.
-pub var replacements = 0
+// The best cycle's Undo goes whenever this count changes.
+pub var cycle_undo_withdrawals = 0
 
 pub live typed = @sheet.typed
 live setup = @sheet.setup
@@ -19,35 +31,26 @@ pub live is_stale = not @unusable_fields.is_empty()
 
 fn form_in_address() -> Form { link.read(name => router.query(name)) }
 
-fn replace_form(take next: Form) {
+// Every change to the form comes through here.
+pub fn change(kind: Change, take next: Form) {
   @sheet.load(next)
-  @replacements += 1
+  if kind.withdraws_cycle_undo { @cycle_undo_withdrawals += 1 }
+  match kind.history {
+    :same_step => router.replace(link.address(@typed))
+    :new_step => router.step(link.address(@typed))
+    :already_there => {}
+  }
 }
 
-// This replaces every field, so it's a step that Back undoes.
-pub fn load(take next: Form) {
-  replace_form(next)
-  router.step(link.address(@typed))
-}
-
-// This is a step too, but it leaves the other fields as they are.
-pub fn load_fields(fields: [Field], source: Form) {
-  var next = @typed
-  for field in fields { next.set(field, source.text(field)) }
-  @sheet.load(next)
-  router.step(link.address(@typed))
-}
-
-pub fn enter(field: Field, text: Str) {
+pub fn change_one_field(field: Field, text: Str) {
   var next = @typed
   next.set(field, text)
-  @sheet.load(next)
-  router.replace(link.address(@typed))
+  change(:one_field, next)
 }
 
 task follow_back_and_forward {
   // Typing can leave two steps with the same address.
   restart on router.url, router.arrival
 
-  if router.arrival == :back_forward { replace_form(form_in_address()) }
+  if router.arrival == :back_forward { change(:back_or_forward, form_in_address()) }
 }

@@ -47,15 +47,19 @@ action apply(offered: Form) {
   overlap if running
 
   before = calculator.typed
-  calculator.load_fields(cycle.settings, offered)
-  if await toasts.show_with_button("Applied the best cycle.", "Undo") {
-    calculator.load_fields(cycle.settings, before)
-  }
+  use_settings_of(offered)
+  if await toasts.show_with_button("Applied the best cycle.", "Undo") { use_settings_of(before) }
+}
+
+fn use_settings_of(source: Form) {
+  var next = calculator.typed
+  for field in cycle.settings { next.set(field, source.text(field)) }
+  calculator.change(:cycle_settings, next)
 }
 
 // Those three settings mustn't reach another machine. Stopping the action takes its toast away.
 task withdraw_undo {
-  restart on calculator.replacements
+  restart on calculator.cycle_undo_withdrawals
 
   apply.stop()
 }

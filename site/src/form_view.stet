@@ -91,7 +91,7 @@ view Entry(field: Field) {
         aria-invalid={@problem is not none}
         aria-describedby="unit-{field.name} problem-{field.name}"
         value={calculator.typed.text(field)}
-        on.input={calculator.enter(field, value)}
+        on.input={calculator.change_one_field(field, value)}
       />
       <span id="unit-{field.name}" class="unit">{field.unit}</span>
     </span>

@@ -49,8 +49,8 @@ action try_example(example: Example) {
   overlap if running
 
   before = calculator.typed
-  calculator.load(example.form())
-  if await toasts.show_with_button("Loaded: {example.title}", "Undo") { calculator.load(before) }
+  calculator.change(:whole_form, example.form())
+  if await toasts.show_with_button("Loaded: {example.title}", "Undo") { calculator.change(:whole_form, before) }
 }
 
 fn copy_link() {

@@ -22,7 +22,7 @@ pub view Slider(field: Field, low: F64, high: F64) {
     if @may_scroll {
       @held_stop = stop
     } else {
-      calculator.enter(field, figures.plain(slider.value_at(stop)))
+      calculator.change_one_field(field, figures.plain(slider.value_at(stop)))
     }
   }
 

@@ -113,7 +113,7 @@ view PeakVerdict(answers: Report) {
 
 view Mend(answers: Report, limit: Limit) {
   if advice.gentler(answers.setup, limit) is some(gentler) {
-    <button class="small" on.click={calculator.enter(limit.field, figures.plain(gentler))}>
+    <button class="small" on.click={calculator.change_one_field(limit.field, figures.plain(gentler))}>
       "Use {figures.plain(gentler)} {limit.field.unit}"
     </button>
   } else {
@@ -144,7 +144,7 @@ view HeatVerdict(answers: Report) {
     if @verdict == :needs_more_rest and answers.rest_needed is some(needed) {
       <button
         class="small"
-        on.click={calculator.enter(:rest, "{report.whole_milliseconds(needed)}")}
+        on.click={calculator.change_one_field(:rest, "{report.whole_milliseconds(needed)}")}
       >
         "Use the rest needed"
       </button>
