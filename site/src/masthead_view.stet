@@ -50,7 +50,9 @@ action try_example(example: Example) {
 
   before = calculator.typed
   calculator.change(:whole_form, example.form())
-  if await toasts.show_with_button("Loaded: {example.title}", "Undo") { calculator.change(:whole_form, before) }
+  if await toasts.show_with_button("Loaded: {example.title}", "Undo") {
+    calculator.change(:whole_form, before)
+  }
 }
 
 fn copy_link() {

@@ -38,7 +38,9 @@ pub type Course = flat | varying(List<(F64, F64)>)
 // A line that's marked across a plot, which is never above its level or below its lowest.
 pub data Guide { key mark: Mark, level: F64, lowest: F64, course: Course }
 
-fn flat_guide(mark: Mark, level: F64) -> Guide { Guide { mark, level, lowest: level, course: :flat } }
+fn flat_guide(mark: Mark, level: F64) -> Guide {
+  Guide { mark, level, lowest: level, course: :flat }
+}
 
 // With a torque curve, this follows what the motor has at each moment.
 fn peak_guide(answers: Report) -> Guide {

@@ -113,7 +113,10 @@ view PeakVerdict(answers: Report) {
 
 view Mend(answers: Report, limit: Limit) {
   if advice.gentler(answers.setup, limit) is some(gentler) {
-    <button class="small" on.click={calculator.change_one_field(limit.field, figures.plain(gentler))}>
+    <button
+      class="small"
+      on.click={calculator.change_one_field(limit.field, figures.plain(gentler))}
+    >
       "Use {figures.plain(gentler)} {limit.field.unit}"
     </button>
   } else {

@@ -142,6 +142,8 @@ view TooLong(answers: Report, has_table: Bool) {
         "This move takes {answers.last_tick().with_commas()} ticks, and a table can have {positions.max_ticks.with_commas()}."
       }
     </p>
-    <button on.click={calculator.change_one_field(:period, @longer)}>"Use a tick of {@longer} ms"</button>
+    <button on.click={calculator.change_one_field(:period, @longer)}>
+      "Use a tick of {@longer} ms"
+    </button>
   </div>
 }
