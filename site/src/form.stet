@@ -104,6 +104,8 @@ pub fn Form.setup(self) -> Setup? {
     is_nearest(setup.target, setup.distance, setup.counts_per_mm)
   }
 
+  claim never panics
+
   (distance, drive) = (try @usable(:distance), try @encoder())
   Setup {
     distance,

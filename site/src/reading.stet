@@ -36,6 +36,7 @@ pub fn Refusal.message(self, field: Field) -> Text {
 
 pub fn read(field: Field, text: Str) -> Reading {
   claim if result is :accepted(number) { field.low <= number <= field.high }
+  claim text != "" or result is :refused(_)
 
   if field == :counts_per_turn {
     read_count(field, text.trim())
