@@ -3,9 +3,43 @@ import test_tabs { css, open_tab }
 import ./field { Field }
 import ./figures
 import ./helpers { any_form, curve_of }
-import ./page_helpers { open_belt, open_form }
+import ./page_helpers { offer_in, open_belt, open_form }
 
 with test_tabs
+
+test "the example in README.md runs as it's shown" {
+  tab = open_tab("/")
+  tab.type("Distance", "300")
+  tab.type("Moving mass", "12")
+  expect tab.texts(css(".summary p")) == [
+    "420 ms",
+    "Top speed 1200 mm/s, with the motor at 1800 rpm.",
+    "960 ms",
+    "Between repeats, for about 43.5 moves a minute.",
+    "Within rating",
+    "0.9177 N·m is 97% of the 0.95 N·m peak rating.",
+    "Overheats",
+    "With 400 ms of rest, it heads for 168% of its rated heat.",
+  ]
+  expect tab.is_visible("Use the rest needed")
+  expect offer_in(tab) == ["1030 mm/s", "6780 mm/s²", "400 ms", "477.08 ms", "877.08 ms", "68.4"]
+
+  tab.click("Use these settings")
+  expect tab.texts(css("#move-time .figure, .verdict"))
+    == ["477.08 ms", "Within rating", "Within rating"]
+  expect tab.has_text(css("#positions"), "ends on exactly 30,000 counts, at tick 478,")
+
+  tab.click("Download CSV")
+  file = tab.downloads()[0]
+  lines = file.text().lines().map(line => "{line}")
+  expect file.name == "move.csv" and lines.size == 480
+  expect [0, 1, 101, 479].map(index => lines[index]) == [
+    "tick,time_ms,position_counts,step_counts,speed_mm_s,acceleration_mm_s2",
+    "0,0,0,0,0,0",
+    "100,100,2371,56,563.079,6780",
+    "478,478,30000,0,0,0",
+  ]
+}
 
 test "the page draws every field at each end of its range" {
   set_time_limit(120s)
